@@ -1,0 +1,10 @@
+// The colors. None of them carries a meaning that a shape or a word doesn't carry too.
+import extra/tui { Style }
+
+pub const plain = Style {}
+pub const faint = Style { color: :numbered(244) }
+pub const heading = Style { color: :numbered(110), bold: true }
+pub const inspector = Style { color: :numbered(51), bold: true }
+pub const lit_stone = Style { color: :numbered(180) }
+pub const fogged_stone = Style { color: :numbered(242) }
+pub const fog = Style { color: :numbered(239) }

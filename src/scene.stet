@@ -1,0 +1,58 @@
+// Draws the viaduct from the side, with one column for each step.
+import extra/tui { Frame, Style }
+import ./palette
+import ./shift { Shift }
+import ./viaduct { Place, Stop, all_places, junction_step }
+
+pub const height = 10
+
+const left_margin = 3
+const arch = ["█", "▛", "▘", " ", "▝", "▜"]
+
+// What a line is drawn in, from top to bottom.
+type Layer = names | fittings | track | deck | arches
+
+fn put(edit frame: Frame, place: Place, layer: Layer, text: Str, style: Style, shift_by: Int = 0) {
+  top = if place.line == :high { 0 } else { Layer.all.size }
+  frame.put(left_margin + place.step + shift_by, top + Int(layer), text, style)
+}
+
+// `drift` counts how far the fog has blown, and only affects the picture.
+pub fn draw(edit frame: Frame, shift: Shift, drift: Int) {
+  draw_valley(edit frame, drift)
+  for place in all_places() { draw_stonework(edit frame, shift, place) }
+  for stop in Stop.all {
+    put(edit frame, stop.place(), :names, stop.title, palette.plain, -stop.title.size / 2)
+  }
+
+  put(edit frame, shift.place, :track, "@", palette.inspector)
+}
+
+// The piers go down into banks of fog, each of which drifts at its own speed.
+fn draw_valley(edit frame: Frame, drift: Int) {
+  for depth, pier in ["█", "▓", "▒", "░", " "] {
+    row = Layer.all.size + depth
+    for column in 0..left_margin + junction_step - 1 {
+      blown = F64(column) + F64(drift) * (0.3 + 0.15 * F64(depth))
+      thickness = (blown / 4.0 + 2.0 * F64(depth)).sin() + (blown / 9.0).sin() + 0.6 * F64(depth)
+      if thickness > 1.4 {
+        frame.put(column, row, "░", palette.fog)
+      } else if (column - left_margin) % arch.size == 0 {
+        frame.put(column, row, pier, palette.fogged_stone)
+      }
+    }
+  }
+
+  // The ramp from the junction to the low line.
+  for depth, ramp in ["║", "║", "║", "╚"] {
+    frame.put(left_margin + junction_step, Layer.all.size + depth, ramp, palette.fogged_stone)
+  }
+}
+
+fn draw_stonework(edit frame: Frame, shift: Shift, place: Place) {
+  style = if shift.place.distance(place) <= 4 { palette.lit_stone } else { palette.fogged_stone }
+  put(edit frame, place, :arches, arch[place.step % arch.size], style)
+  put(edit frame, place, :deck, "█", style)
+  if place.is_stop() { put(edit frame, place, :fittings, "⌂", palette.plain) }
+  if place.is_alcove() { put(edit frame, place, :fittings, "∩", palette.plain) }
+}
