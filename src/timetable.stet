@@ -1,0 +1,115 @@
+// What's printed for the day: the trips, their times, and the sections where trams must go slowly.
+import random { Rng }
+import ./viaduct { Line, Place, Section, Step, Stop, junction_step, last_step, section_length }
+
+// Times are minutes since midnight. The inspector takes one step in a minute.
+pub const shift_start = 6 * 60
+pub const shift_end = 10 * 60
+
+// Steps a minute.
+pub const full_speed = 3
+pub const slow_speed = 2
+
+// A tram has six minutes to cross a section, and two to stand at the next stop.
+const minutes_per_leg = 8
+const legs_per_trip = 4
+
+// Trips start an even number of legs apart. Trams that keep time then only ever meet at a stop.
+const minutes_between_starts = 2 * minutes_per_leg
+const start_count = (shift_end - shift_start) / minutes_between_starts
+
+pub type Minute = Int where 0 <= it <= 24 * 60
+pub type StartTime = Int where shift_start <= it <= shift_end
+
+// How many steps a tram has come from the start of its trip.
+pub type Progress = Step
+
+pub type Heading = eastbound | westbound
+
+pub data Trip {
+  line: Line,
+  heading: Heading,
+  start: StartTime,
+  is_slow: [Bool; legs_per_trip] = [false; legs_per_trip],  // for each section, in the order run
+}
+
+pub fn is_at_stop(progress: Progress) -> Bool { progress % section_length == 0 }
+
+// Returns the progress at which a tram reaches its next stop.
+pub fn next_stop(progress: Progress) -> Progress {
+  require progress < last_step
+
+  (progress / section_length + 1) * section_length
+}
+
+pub fn Trip.place_at(self, progress: Progress) -> Place {
+  Place.on(@line, if @heading == :eastbound { progress } else { last_step - progress })
+}
+
+// Returns none if the trip doesn't pass this place.
+pub fn Trip.progress_to(self, place: Place) -> Progress? {
+  claim if result is some(progress) { @place_at(progress) == place }
+  claim every progress: Progress {
+    if @place_at(progress) == place { result == progress }
+  }
+
+  if place.step > junction_step and place.line != @line { return none }
+  if @heading == :eastbound { place.step } else { last_step - place.step }
+}
+
+// Returns the stop that a tram is at, or the last one that it left.
+pub fn Trip.last_stop(self, progress: Progress) -> Stop {
+  @place_at(progress - progress % section_length).stop() else panic("every section ends at a stop")
+}
+
+pub fn Trip.destination(self) -> Stop { @last_stop(last_step) }
+
+// Returns the printed time for leaving `last_stop(progress)`.
+pub fn Trip.departure(self, progress: Progress) -> Minute {
+  @start + progress / section_length * minutes_per_leg
+}
+
+// Returns the printed time for the end of the trip, which doesn't allow for slow orders.
+pub fn Trip.arrival(self) -> Minute { @departure(last_step - 1) + section_length / full_speed }
+
+pub fn Trip.speed(self, progress: Progress) -> Int {
+  require progress < last_step
+
+  if @is_slow[progress / section_length] { slow_speed } else { full_speed }
+}
+
+// Returns where a minute's running takes a tram that has nothing in its way.
+pub fn Trip.run(self, progress: Progress) -> Progress {
+  if progress == last_step { return progress }
+  min(progress + @speed(progress), next_stop(progress))
+}
+
+pub type TripCount = Int where 1 <= it <= start_count
+
+// Returns `each_way` trips in each direction, in order of their starts.
+pub fn plan_trips(edit rng: Rng, each_way: TripCount, slow_sections: [Section]) -> List<Trip> {
+  var trips = List<Trip>()
+  for heading in Heading.all {
+    for index in 0..each_way {
+      // Each trip starts in its own share of the shift, which spreads them out.
+      slot = rng.between(index * start_count / each_way, (index + 1) * start_count / each_way - 1)
+      line = if rng.chance(0.5) { Line.high } else { Line.low }
+      trip = Trip { line, heading, start: shift_start + slot * minutes_between_starts }
+      trips.push(with_slow_orders(trip, slow_sections))
+    }
+  }
+
+  trips.sorted_by(trip => trip.start)
+}
+
+fn with_slow_orders(trip: Trip, slow_sections: [Section]) -> Trip {
+  var slowed = trip
+  for leg in 0..legs_per_trip {
+    section = trip.place_at(leg * section_length + 1).section()
+    slowed.is_slow[leg] = slow_sections.any(slow => slow == section)
+  }
+
+  slowed
+}
+
+pub fn clock_time(minute: Int) -> Text { "{minute / 60}:{(minute % 60).zero_pad(2)}" }
