@@ -12,14 +12,14 @@ pub const slow_speed = 2
 
 // A tram has six minutes to cross a section, and two to stand at the next stop.
 const minutes_per_leg = 8
-const legs_per_trip = 4
+pub const legs_per_trip = 4
 
 // Trips start an even number of legs apart. Trams that keep time then only ever meet at a stop.
 const minutes_between_starts = 2 * minutes_per_leg
 const start_count = (shift_end - shift_start) / minutes_between_starts
 
 pub type Minute = Int where 0 <= it <= 24 * 60
-pub type StartTime = Int where shift_start <= it <= shift_end
+pub type ShiftTime = Int where shift_start <= it <= shift_end
 
 // How many steps a tram has come from the start of its trip.
 pub type Progress = Step
@@ -29,7 +29,7 @@ pub type Heading = eastbound | westbound
 pub data Trip {
   line: Line,
   heading: Heading,
-  start: StartTime,
+  start: ShiftTime,
   is_slow: [Bool; legs_per_trip] = [false; legs_per_trip],  // for each section, in the order run
 }
 
@@ -82,6 +82,19 @@ pub fn Trip.speed(self, progress: Progress) -> Int {
 pub fn Trip.run(self, progress: Progress) -> Progress {
   if progress == last_step { return progress }
   min(progress + @speed(progress), next_stop(progress))
+}
+
+// Like `run`, but the tram stops a step short of anyone who's on the track at `obstacle`.
+pub fn Trip.run_up_to(self, progress: Progress, obstacle: Place?) -> Progress {
+  unhindered = @run(progress)
+  place = obstacle else return unhindered
+  blocked = @progress_to(place) else return unhindered
+  if progress < blocked <= unhindered { blocked - 1 } else { unhindered }
+}
+
+// Returns whether the clock lets a tram move. It only ever holds one at a stop.
+pub fn Trip.is_time_to_go(self, progress: Progress, held_until: Minute, now: Int) -> Bool {
+  not is_at_stop(progress) or now >= max(@departure(progress), held_until)
 }
 
 pub type TripCount = Int where 1 <= it <= start_count

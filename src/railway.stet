@@ -1,0 +1,158 @@
+// Where the trams really are, and how they move.
+import random { Rng }
+import ./timetable { Minute, Progress, ShiftTime, Trip, is_at_stop, legs_per_trip, shift_end }
+import ./viaduct { Place, Section, last_step, section_length }
+
+// Minutes lost at a stop, to passengers or to the fog.
+pub type Delay = Int where 0 <= it <= 60
+
+// Whether a tram has had to stop for the inspector.
+pub type Brakes = off | just_applied | still_on
+
+pub data Tram {
+  trip: Trip,
+  delays: [Delay; legs_per_trip],
+  progress: Progress,
+  held_until: Minute,  // when it was or will be ready to leave the last stop that it reached
+  brakes: Brakes,
+}
+
+pub fn Tram.new(trip: Trip, delays: [Delay; legs_per_trip]) -> Tram {
+  Tram { trip, delays, progress: 0, held_until: trip.start + delays[0], brakes: :off }
+}
+
+// Returns a tram that's delayed at some of its stops, by up to `worst` minutes.
+pub fn Tram.running_late(trip: Trip, worst: Delay, edit rng: Rng) -> Tram {
+  var delays: [Delay; legs_per_trip] = [0; legs_per_trip]
+  for edit delay in delays {
+    if rng.chance(0.4) { delay = rng.between(0, worst) }
+  }
+
+  Tram.new(trip, delays)
+}
+
+pub fn Tram.place(self) -> Place { @trip.place_at(@progress) }
+
+pub fn Tram.section(self) -> Section? { @place().section() }
+
+// Returns the section that it's in or will enter next, or none if its trip is over.
+pub fn Tram.section_ahead(self) -> Section? {
+  if @progress == last_step { return none }
+  @trip.place_at(if is_at_stop(@progress) { @progress + 1 } else { @progress }).section()
+}
+
+pub type Railway { pub readonly now: ShiftTime, pub readonly trams: List<Tram> }
+  // No two trams are ever in the same section.
+  claim every i in 0..@trams.size {
+    every j in 0..@trams.size {
+      if i != j { are_apart(@trams[i], @trams[j]) }
+    }
+  }
+  // No tram is ever past a stop until its printed time for leaving has gone by.
+  claim every tram in @trams { has_kept_to_timetable(tram, @now) }
+  // A tram is only ever held at a stop.
+  claim every tram in @trams { is_at_stop(tram.progress) or tram.held_until <= @now }
+
+spec fn are_apart(one: Tram, other: Tram) -> Bool {
+  one.section() is none or one.section() != other.section()
+}
+
+spec fn has_kept_to_timetable(tram: Tram, now: Int) -> Bool {
+  every stop: Progress {
+    if is_at_stop(stop) and stop < tram.progress { now > tram.trip.departure(stop) }
+  }
+}
+
+pub fn Railway.new(trams: [Tram]) -> Railway {
+  require trams.all(tram => tram.progress == 0)
+
+  claim result.trams == trams
+
+  Railway { now: timetable.shift_start, trams }
+}
+
+// Returns the position in `trams` of the tram that's in a section.
+pub fn Railway.occupant(self, section: Section) -> Size? { find_occupant(@trams, section) }
+
+fn find_occupant(trams: [Tram], section: Section) -> Size? {
+  trams.find_where(tram => tram.section() == section)
+}
+
+// Runs the trams for a minute. `obstacle` is where the inspector is, unless she's in shelter.
+pub fn Railway.advance(edit self, obstacle: Place?) {
+  require @now < shift_end
+
+  claim @now == old @now + 1 and @trams.size == old @trams.size
+  claim every i in 0..@trams.size {
+    is_legal_move((old @trams)[i], @trams[i], old @now, obstacle)
+  }
+
+  // A tram doesn't even enter a section in the minute that another is leaving it.
+  claim every i in 0..@trams.size { entered_only_if_empty(old @trams, i, @trams[i]) }
+
+  before = copy @trams
+
+  // Trams move in the timetable's order, so the earlier of two that want a section gets it.
+  for i in 0..@trams.size {
+    invariant @trams.size == before.size
+    invariant every j in 0..i { is_legal_move(before[j], @trams[j], @now, obstacle) }
+    invariant every j in 0..i { entered_only_if_empty(before, j, @trams[j]) }
+    invariant every j in i..@trams.size { @trams[j] == before[j] }
+    invariant every j in 0..@trams.size {
+      every k in 0..@trams.size {
+        if j != k { are_apart(@trams[j], @trams[k]) }
+      }
+    }
+
+    invariant every tram in @trams { has_kept_to_timetable(tram, @now + 1) }
+    invariant every tram in @trams { is_at_stop(tram.progress) or tram.held_until <= @now + 1 }
+
+    if may_move(@trams[i], before, @trams, @now) {
+      @trams[i].drive(@now, obstacle)
+    } else {
+      @trams[i].brakes = :off
+    }
+  }
+
+  @now += 1
+}
+
+// What a minute can do to a tram: it stands at a stop, or it runs until something is in its way.
+pub spec fn is_legal_move(before: Tram, after: Tram, now: Int, obstacle: Place?) -> Bool {
+  (trip, from) = (before.trip, before.progress)
+  stood = is_at_stop(from) and after.progress == from and after.brakes == :off
+  ran = trip.is_time_to_go(from, before.held_until, now)
+    and after.progress == trip.run_up_to(from, obstacle)
+    and (after.brakes == :off) == (after.progress == trip.run(from))
+  after.trip == trip and after.held_until >= before.held_until and (stood or ran)
+}
+
+spec fn entered_only_if_empty(before: [Tram], index: Int, after: Tram) -> Bool {
+  every j in 0..before.size {
+    if j != index { are_apart(after, before[j]) }
+  }
+}
+
+// A section has to have been empty as the minute began, and not have been taken since.
+fn may_move(tram: Tram, before: [Tram], trams: [Tram], now: ShiftTime) -> Bool {
+  section = tram.section_ahead() else return false
+  has_clear_signal = not is_at_stop(tram.progress)
+    or (find_occupant(before, section) is none and find_occupant(trams, section) is none)
+  has_clear_signal and tram.trip.is_time_to_go(tram.progress, tram.held_until, now)
+}
+
+fn Tram.drive(edit self, now: ShiftTime, obstacle: Place?) {
+  from = @progress
+  @progress = @trip.run_up_to(from, obstacle)
+  @brakes = if @progress == @trip.run(from) {
+    :off
+  } else if @brakes == :off {
+    :just_applied
+  } else {
+    :still_on
+  }
+
+  if from < @progress < last_step and is_at_stop(@progress) {
+    @held_until = max(now + 1, @trip.departure(@progress)) + @delays[@progress / section_length]
+  }
+}

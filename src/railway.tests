@@ -1,0 +1,59 @@
+import ./timetable { Heading, TripCount, shift_start }
+import ./viaduct { Stop }
+
+fn tram(heading: Heading, start: Int, delays: [Delay; 4] = [0; 4]) -> Tram {
+  Tram.new(Trip { line: :high, heading, start: shift_start + start }, delays)
+}
+
+// Returns how far each tram has come after some minutes.
+fn progress_after(trams: [Tram], minutes: Int, obstacle: Place? = none) -> List<Progress> {
+  var railway = Railway.new(trams)
+  for _ in 0..minutes { railway.advance(obstacle) }
+  railway.trams.map(moved => moved.progress)
+}
+
+test "a punctual tram leaves on the minute, and waits for its time at the next stop" {
+  trams = [tram(:eastbound, 16)]
+  expect [16, 17, 22, 24, 25, 46, 99].map(minutes => progress_after(trams, minutes)[0])
+    == [0, 3, 18, 18, 21, 72, 72]
+}
+
+test "a late tram makes up two minutes at each stop" {
+  trams = [tram(:eastbound, 0, [5, 0, 0, 0])]
+  expect [5, 11, 17, 23, 24, 30].map(minutes => progress_after(trams, minutes)[0])
+    == [0, 18, 36, 54, 54, 72]
+}
+
+test "one delay holds up the tram that's coming the other way" {
+  // They should meet at the junction at 6:16, but the first is still on its way until 6:20.
+  trams = [tram(:eastbound, 0, [0, 6, 0, 0]), tram(:westbound, 0)]
+  expect progress_after(trams, 19) == [33, 36]
+  expect progress_after(trams, 21) == [39, 39]
+}
+
+test "of two trams that want a section, the earlier in the timetable gets it" {
+  expect progress_after([tram(:eastbound, 0, [16, 0, 0, 0]), tram(:eastbound, 16)], 17) == [3, 0]
+}
+
+test "a tram stops a step short of the inspector, and goes on when she's clear" {
+  var railway = Railway.new([tram(:eastbound, 0)]), seen = List<(Progress, Brakes)>()
+  for minute in 0..4 {
+    railway.advance(if minute < 3 { Place.on(:high, 5) } else { none })
+    seen.push((railway.trams[0].progress, railway.trams[0].brakes))
+  }
+
+  expect seen == [(3, :off), (4, :just_applied), (4, :still_on), (7, :off)]
+}
+
+test "a tram isn't stopped by someone on the other branch" {
+  expect progress_after([tram(:eastbound, 0)], 30, Place.on(:low, 40)) == [72]
+}
+
+test "however late they run, trams never lock each other out" (seed: u32, each_way: TripCount) {
+  var rng = random.new(seed), trams = List<Tram>()
+  for trip in timetable.plan_trips(edit rng, each_way, []) {
+    if trip.start < shift_start + 60 { trams.push(Tram.running_late(trip, 12, edit rng)) }
+  }
+
+  expect progress_after(trams, 240).all(progress => progress == 72)
+}
