@@ -8,3 +8,5 @@ pub const inspector = Style { color: :numbered(51), bold: true }
 pub const lit_stone = Style { color: :numbered(180) }
 pub const fogged_stone = Style { color: :numbered(242) }
 pub const fog = Style { color: :numbered(239) }
+pub const tram = Style { color: :numbered(220), bold: true }
+pub const danger = Style { color: :numbered(203), bold: true }

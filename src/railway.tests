@@ -1,9 +1,5 @@
-import ./timetable { Heading, TripCount, shift_start }
-import ./viaduct { Stop }
-
-fn tram(heading: Heading, start: Int, delays: [Delay; 4] = [0; 4]) -> Tram {
-  Tram.new(Trip { line: :high, heading, start: shift_start + start }, delays)
-}
+import ./helpers { tram }
+import ./timetable { TripCount, shift_start }
 
 // Returns how far each tram has come after some minutes.
 fn progress_after(trams: [Tram], minutes: Int, obstacle: Place? = none) -> List<Progress> {

@@ -2,6 +2,7 @@
 import extra/tui { Frame, Style }
 import ./palette
 import ./shift { Shift }
+import ./timetable { Progress, Trip }
 import ./viaduct { Place, Stop, all_places, junction_step }
 
 pub const height = 10
@@ -25,6 +26,7 @@ pub fn draw(edit frame: Frame, shift: Shift, drift: Int) {
     put(edit frame, stop.place(), :names, stop.title, palette.plain, -stop.title.size / 2)
   }
 
+  for tram in shift.trams_in_sight() { draw_tram(edit frame, tram.trip, tram.progress) }
   put(edit frame, shift.place, :track, "@", palette.inspector)
 }
 
@@ -50,9 +52,24 @@ fn draw_valley(edit frame: Frame, drift: Int) {
 }
 
 fn draw_stonework(edit frame: Frame, shift: Shift, place: Place) {
-  style = if shift.place.distance(place) <= 4 { palette.lit_stone } else { palette.fogged_stone }
+  style = if shift.place.distance(place) <= shift.visibility {
+    palette.lit_stone
+  } else {
+    palette.fogged_stone
+  }
+
   put(edit frame, place, :arches, arch[place.step % arch.size], style)
   put(edit frame, place, :deck, "█", style)
   if place.is_stop() { put(edit frame, place, :fittings, "⌂", palette.plain) }
   if place.is_alcove() { put(edit frame, place, :fittings, "∩", palette.plain) }
+}
+
+// A tram's nose is at its place, and its body trails behind.
+fn draw_tram(edit frame: Frame, trip: Trip, progress: Progress) {
+  for body in max(progress - 2, 0)..progress {
+    put(edit frame, trip.place_at(body), :track, "■", palette.tram)
+  }
+
+  nose = if trip.heading == :eastbound { "►" } else { "◄" }
+  put(edit frame, trip.place_at(progress), :track, nose, palette.tram)
 }

@@ -2,11 +2,15 @@
 import extra/term_ui as ui
 import extra/tui { Frame }
 import ./app { App }
+import ./journal
 import ./palette
 import ./scene
+import ./shift { Shift }
+import ./timetable { clock_time, shift_end }
 
 const width = 80
 const min_height = 24
+const journal_row = 17
 const fog_beat = 500ms
 
 // This runs again after every key or timer, so the state only changes inside a handler.
@@ -20,10 +24,11 @@ pub fn show(edit app: App) {
 }
 
 fn handle_keys(edit app: App) {
-  if ui.is_pressed(:left) { app.shift.walk(:west) }
-  if ui.is_pressed(:right) { app.shift.walk(:east) }
-  if ui.is_pressed(:down) { app.shift.walk(:down) }
-  if ui.is_pressed(:up) { app.shift.walk(:up) }
+  if ui.is_pressed(:left) { app.act(:walk(:west)) }
+  if ui.is_pressed(:right) { app.act(:walk(:east)) }
+  if ui.is_pressed(:down) { app.act(:walk(:down)) }
+  if ui.is_pressed(:up) { app.act(:walk(:up)) }
+  if ui.is_pressed(:char('w')) { app.act(:wait) }
   if ui.is_pressed(:char('q')) { ui.quit() }
 }
 
@@ -40,8 +45,28 @@ fn draw_centered(edit screen: Frame, app: App, drift: Int) {
 }
 
 fn draw_shift(edit page: Frame, app: App, drift: Int) {
+  draw_header(edit page, app.shift)
   var picture = Frame.new((width, scene.height))
   scene.draw(edit picture, app.shift, drift)
   page.put_frame(0, 1, picture)
-  page.put(1, page.rows - 1, "←→↑↓ walk  q quit", palette.faint)
+  draw_journal(edit page, app.shift)
+  if app.refusal is some(refusal) {
+    page.put(1, page.rows - 1, refusal.message, palette.danger)
+  } else {
+    page.put(1, page.rows - 1, "←→↑↓ walk  w wait  q quit", palette.faint)
+  }
+}
+
+fn draw_header(edit page: Frame, today: Shift) {
+  page.put(1, 0, clock_time(today.now()), palette.heading)
+  page.append("  until {clock_time(shift_end)}", palette.faint)
+  page.append("   Trams stopped {today.forced_stops}", palette.plain)
+}
+
+// Shows as many of the latest lines as there's room for.
+fn draw_journal(edit page: Frame, today: Shift) {
+  page.put(1, journal_row - 1, "─".repeat(width - 2), palette.fog)
+  for i, line in journal.lines(today).last_items(page.rows - 1 - journal_row) {
+    page.put(1, journal_row + i, line.text, line.style)
+  }
 }

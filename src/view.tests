@@ -1,11 +1,13 @@
 // A Session runs the view with no terminal.
+import ./helpers { shift_from_depot, tram }
+import ./railway { Tram }
 
 const right = "\x1b[C"
 const down = "\x1b[B"
 
 // Returns the text on the screen after these keys are typed.
-fn screen_after(keys: Str, size: (Int, Int) = (80, 24)) -> Text {
-  var app = App.new(), session = ui.Session.new(size)
+fn screen_after(keys: Str, trams: [Tram] = [], size: (Int, Int) = (80, 24)) -> Text {
+  var app = App { shift: shift_from_depot(trams) }, session = ui.Session.new(size)
   session.send_keys(keys)
   frame = session.render((edit provider) => with ui.View = edit provider { show(edit app) })
   frame.text()
@@ -26,10 +28,20 @@ test "the arrows walk her along the viaduct, and down to the low line" {
   expect position_of(screen_after(right.repeat(36) + down), '@') == (40, 8)
 }
 
+test "a tram that she stops is drawn behind her, and goes in the journal" {
+  screen = screen_after(right.repeat(8) + "w".repeat(11), [tram(:eastbound, 16)])
+  expect screen.contains("■■►@") and screen.contains("6:19  Brakes shriek. No. 1 has to stop")
+}
+
+test "a refusal is shown until her next action" {
+  expect screen_after(down).contains("only fog that way")
+  expect not screen_after(down + right).contains("only fog that way")
+}
+
 test "a window that's too small says so" {
-  expect screen_after("", each((79, 24), (80, 23))).contains("Enlarge the window")
+  expect screen_after("", size: each((79, 24), (80, 23))).contains("Enlarge the window")
 }
 
 test "a screen of any size can be drawn" (columns: u8, rows: u8) {
-  _ = screen_after("", (Int(columns), Int(rows)))
+  _ = screen_after("", size: (Int(columns), Int(rows)))
 }

@@ -1,0 +1,42 @@
+import ./helpers { repeat, shift_from_depot, tram }
+import ./timetable { shift_start }
+
+fn events(today: Shift) -> List<Event> { today.journal.map(entry => entry.event) }
+
+test "a step takes a minute, and a step into the fog takes none" {
+  var today = shift_from_depot([])
+  expect today.act(:walk(:west)) fails :no_track
+  repeat(edit today, :walk(:east), 5)
+  expect today.place.step == 5 and today.now() == shift_start + 5
+}
+
+test "a tram passes her in an alcove" {
+  var today = shift_from_depot([tram(:eastbound, 16)])
+  repeat(edit today, :walk(:east), 6)
+  repeat(edit today, :wait, 20)
+  expect events(today) == [:tram_passed(0)] and today.forced_stops == 0
+}
+
+test "on open track she stops a tram, which counts once however long it follows her" {
+  var today = shift_from_depot([tram(:eastbound, 16)])
+  repeat(edit today, :walk(:east), 8)
+  repeat(edit today, :wait, 20)
+  expect today.act(:walk(:west)) fails :tram_in_the_way
+  repeat(edit today, :walk(:east), 4)
+  expect events(today) == [:tram_forced_to_stop(0), :tram_passed(0)] and today.forced_stops == 1
+}
+
+test "the fog hides a tram until it's close" {
+  var today = shift_from_depot([tram(:westbound, 0)])
+  repeat(edit today, :wait, 28)
+  expect today.trams_in_sight().is_empty()
+  today.act(:wait)
+  expect today.trams_in_sight().map(seen => seen.place().step) == [3]
+}
+
+test "nothing can be done after ten o'clock" {
+  var today = shift_from_depot([])
+  repeat(edit today, :wait, 240)
+  expect today.is_over()
+  expect today.act(:wait) fails :shift_over
+}
