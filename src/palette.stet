@@ -10,3 +10,4 @@ pub const fogged_stone = Style { color: :numbered(242) }
 pub const fog = Style { color: :numbered(239) }
 pub const tram = Style { color: :numbered(220), bold: true }
 pub const danger = Style { color: :numbered(203), bold: true }
+pub const ghost = Style { color: :numbered(136) }

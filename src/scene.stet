@@ -2,7 +2,7 @@
 import extra/tui { Frame, Style }
 import ./palette
 import ./shift { Shift }
-import ./timetable { Progress, Trip }
+import ./timetable { Progress, Trip, is_out_of_shed }
 import ./viaduct { Place, Stop, all_places, junction_step }
 
 pub const height = 10
@@ -26,7 +26,7 @@ pub fn draw(edit frame: Frame, shift: Shift, drift: Int) {
     put(edit frame, stop.place(), :names, stop.title, palette.plain, -stop.title.size / 2)
   }
 
-  for tram in shift.trams_in_sight() { draw_tram(edit frame, tram.trip, tram.progress) }
+  draw_trams(edit frame, shift)
   put(edit frame, shift.place, :track, "@", palette.inspector)
 }
 
@@ -62,6 +62,22 @@ fn draw_stonework(edit frame: Frame, shift: Shift, place: Place) {
   put(edit frame, place, :deck, "█", style)
   if place.is_stop() { put(edit frame, place, :fittings, "⌂", palette.plain) }
   if place.is_alcove() { put(edit frame, place, :fittings, "∩", palette.plain) }
+}
+
+// Draws the trams that she's sure of, over a ghost at each place where another might be.
+fn draw_trams(edit frame: Frame, shift: Shift) {
+  for tram in shift.reckoning.trams {
+    ghost = if tram.trip.heading == :eastbound { "›" } else { "‹" }
+    for progress in tram.possible.filter(is_out_of_shed) {
+      put(edit frame, tram.trip.place_at(progress), :track, ghost, palette.ghost)
+    }
+  }
+
+  for tram in shift.reckoning.trams {
+    if tram.certain() is some(progress) and is_out_of_shed(progress) {
+      draw_tram(edit frame, tram.trip, progress)
+    }
+  }
 }
 
 // A tram's nose is at its place, and its body trails behind.

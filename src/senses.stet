@@ -1,20 +1,19 @@
 // All that the inspector can find out about the trams. Nothing else that she knows may come from
 // the railway's true state.
 import ./railway { Railway }
-import ./timetable { Progress, Trip }
-import ./viaduct { Place, last_step }
+import ./timetable { Progress, Trip, is_out_of_shed }
+import ./viaduct { Place }
 
 // A stretch of the viaduct.
 pub type Zone = around(Place, radius: Int)
 
-// A tram is in its shed before and after its trip, and so isn't in any zone.
 pub fn Zone.holds(self, trip: Trip, progress: Progress) -> Bool {
   place = trip.place_at(progress)
   is_inside = match self {
     :around(center, radius) => center.distance(place) <= radius
   }
 
-  is_inside and 0 < progress < last_step
+  is_inside and is_out_of_shed(progress)
 }
 
 // A fact about the trams. Each is named by its position in the timetable.

@@ -1,5 +1,6 @@
 // One day's work on the viaduct. Nothing moves until the inspector does something.
 import ./railway { Railway, Tram }
+import ./reckoning { Reckoning }
 import ./senses
 import ./timetable { ShiftTime, shift_end }
 import ./viaduct { Direction, Place, Stop }
@@ -19,6 +20,7 @@ pub data Entry { time: ShiftTime, event: Event }
 
 pub type Shift {
   railway: Railway,
+  pub readonly reckoning: Reckoning,
   pub readonly visibility: Int,  // how many steps she can see
   pub readonly place: Place,
   pub readonly forced_stops: Size = 0,
@@ -27,21 +29,17 @@ pub type Shift {
 }
   // No tram ever runs her down.
   claim @place.is_shelter() or every tram in @railway.trams { tram.place() != @place }
+  // She never rules out the place where a tram really is.
+  claim @reckoning.allows(@railway.trams)
 
 pub fn Shift.new(trams: [Tram], start: Stop, visibility: Int) -> Shift {
-  Shift { railway: Railway.new(trams), visibility, place: start.place() }
+  reckoning = Reckoning.new(trams.map(tram => tram.trip))
+  Shift { railway: Railway.new(trams), reckoning, visibility, place: start.place() }
 }
 
 pub fn Shift.now(self) -> ShiftTime { @railway.now }
 
 pub fn Shift.is_over(self) -> Bool { @now() == shift_end }
-
-// Returns the trams that she can see.
-pub fn Shift.trams_in_sight(self) -> List<Tram> {
-  senses.look(@railway, @place, @visibility).filter_map(clue => {
-    if clue is :tram_at(index, _) { @railway.trams[index] } else { none }
-  })
-}
 
 // An action that's refused takes no time.
 pub fn Shift.act(edit self, action: Action) {
@@ -66,7 +64,11 @@ fn Shift.step_to(edit self, next: Place) {
 
 fn Shift.pass_minute(edit self) {
   before = copy @railway.trams
-  @railway.advance(if @place.is_shelter() { none } else { @place })
+  obstacle = if @place.is_shelter() { none } else { @place }
+  @reckoning.advance(@railway.now, obstacle)
+  @railway.advance(obstacle)
+  @reckoning.learn(senses.look(@railway, @place, @visibility))
+
   events = what_happened(before, @railway.trams, @place)
   @forced_stops += events.count(event => event is :tram_forced_to_stop(_))
   for event in events { @journal.push(Entry { time: @railway.now, event }) }

@@ -29,9 +29,9 @@ test "on open track she stops a tram, which counts once however long it follows 
 test "the fog hides a tram until it's close" {
   var today = shift_from_depot([tram(:westbound, 0)])
   repeat(edit today, :wait, 28)
-  expect today.trams_in_sight().is_empty()
+  expect today.reckoning.trams[0].certain() is none
   today.act(:wait)
-  expect today.trams_in_sight().map(seen => seen.place().step) == [3]
+  expect today.reckoning.trams[0].certain() == 69
 }
 
 test "nothing can be done after ten o'clock" {

@@ -35,6 +35,9 @@ pub data Trip {
 
 pub fn is_at_stop(progress: Progress) -> Bool { progress % section_length == 0 }
 
+// A tram is in a shed, where it can't be seen or heard, before and after its trip.
+pub fn is_out_of_shed(progress: Progress) -> Bool { 0 < progress < last_step }
+
 // Returns the progress at which a tram reaches its next stop.
 pub fn next_stop(progress: Progress) -> Progress {
   require progress < last_step

@@ -33,6 +33,13 @@ test "a tram that she stops is drawn behind her, and goes in the journal" {
   expect screen.contains("■■►@") and screen.contains("6:19  Brakes shriek. No. 1 has to stop")
 }
 
+test "ghosts show where an overdue tram might be, and not where it is" {
+  for delay in [0, 9] {
+    screen = screen_after("w".repeat(4), [tram(:westbound, 0, [delay, 0, 0, 0])])
+    expect screen.lines()[3].contains("  ‹  ‹  ‹  ‹") and not screen.contains("◄")
+  }
+}
+
 test "a refusal is shown until her next action" {
   expect screen_after(down).contains("only fog that way")
   expect not screen_after(down + right).contains("only fog that way")

@@ -1,0 +1,89 @@
+// Where the trams might be, for all that the inspector knows. This is worked out from the timetable
+// and her clues alone, and the real trams only appear in claims.
+import ./railway { Railway, Tram, is_legal_move }
+import ./senses { Clue, Zone }
+import ./timetable { Minute, Progress, ShiftTime, Trip, is_at_stop }
+import ./viaduct { Place }
+
+pub data Whereabouts {
+  trip: Trip,
+  possible: List<Progress>,  // every position that she hasn't ruled out
+  held_until: Minute,        // it won't leave a stop before this
+}
+
+pub data Reckoning { trams: List<Whereabouts> }
+
+pub spec fn Whereabouts.allows(self, tram: Tram) -> Bool {
+  @trip == tram.trip and @possible.has(tram.progress) and @held_until <= tram.held_until
+}
+
+// Whether the truth is among the things that she thinks possible.
+pub spec fn Reckoning.allows(self, trams: [Tram]) -> Bool {
+  @trams.size == trams.size and every i in 0..trams.size { @trams[i].allows(trams[i]) }
+}
+
+pub fn Reckoning.new(trips: [Trip]) -> Reckoning {
+  Reckoning { trams: trips.map(trip => Whereabouts { trip, possible: [0], held_until: 0 }) }
+}
+
+// Returns the tram's position if she's sure of it.
+pub fn Whereabouts.certain(self) -> Progress? {
+  if @possible is [only] { only } else { none }
+}
+
+// Moves on from the minute `now` to the next. A tram may linger at any stop, but once it has left,
+// its speed is known.
+pub fn Reckoning.advance(edit self, now: ShiftTime, obstacle: Place?) {
+  claim @trams.size == old @trams.size
+  claim every i in 0..@trams.size { follows((old @trams)[i], @trams[i], now, obstacle) }
+
+  for edit whereabouts in @trams { whereabouts.advance(now, obstacle) }
+}
+
+// Whether a tram that `before` allows can only move to somewhere that `after` allows.
+pub spec fn follows(before: Whereabouts, after: Whereabouts, now: Int, obstacle: Place?) -> Bool {
+  every was: Tram {
+    every tram: Tram {
+      if before.allows(was) and is_legal_move(was, tram, now, obstacle) { after.allows(tram) }
+    }
+  }
+}
+
+fn Whereabouts.advance(edit self, now: ShiftTime, obstacle: Place?) {
+  claim follows(old self, self, now, obstacle)
+
+  var next = List<Progress>()
+  for progress in @possible {
+    if is_at_stop(progress) { next.push_unique(progress) }
+    if @trip.is_time_to_go(progress, @held_until, now) {
+      next.push_unique(@trip.run_up_to(progress, obstacle))
+    }
+  }
+
+  @possible = next
+}
+
+pub fn Reckoning.learn(edit self, clues: [Clue]) {
+  claim every truth: Railway {
+    if (old self).allows(truth.trams) and every clue in clues { clue.is_true(truth) } {
+      @allows(truth.trams)
+    }
+  }
+
+  for clue in clues { @apply(clue) }
+}
+
+fn Reckoning.apply(edit self, clue: Clue) {
+  claim every truth: Railway {
+    if (old self).allows(truth.trams) and clue.is_true(truth) { @allows(truth.trams) }
+  }
+
+  match clue {
+    :tram_at(i, progress) => @trams[i].possible = [progress]
+    :tram_outside(i, zone) => @trams[i].rule_out(zone)
+  }
+}
+
+fn Whereabouts.rule_out(edit self, zone: Zone) {
+  @possible = @possible.filter(progress => not zone.holds(@trip, progress))
+}
