@@ -2,7 +2,7 @@
 // and her clues alone, and the real trams only appear in claims.
 import ./railway { Railway, Tram, is_legal_move }
 import ./senses { Clue, Zone }
-import ./timetable { Minute, Progress, ShiftTime, Trip, is_at_stop }
+import ./timetable { Minute, Progress, ShiftTime, Trip, delay_never_helps, is_at_stop }
 import ./viaduct { Place }
 
 pub data Whereabouts {
@@ -29,6 +29,42 @@ pub fn Reckoning.new(trips: [Trip]) -> Reckoning {
 // Returns the tram's position if she's sure of it.
 pub fn Whereabouts.certain(self) -> Progress? {
   if @possible is [only] { only } else { none }
+}
+
+// Returns the earliest that this tram could be at a place, or none if it can't come there again.
+pub fn Whereabouts.earliest_at(self, place: Place, now: ShiftTime) -> Int? {
+  claim every tram: Tram {
+    if @allows(tram) and tram.trip.progress_to(place) is some(target) and tram.progress <= target {
+      result is some(time)
+        and time <= tram.trip.soonest(tram.progress, now, tram.held_until, target)
+    }
+  }
+
+  target = try @trip.progress_to(place)
+  prove every tram: Tram {
+    if @allows(tram) {
+      @trip.soonest(tram.progress, now, @held_until, target)
+        <= @trip.soonest(tram.progress, now, tram.held_until, target)
+    }
+  } by {
+    delay_never_helps(@trip, tram.progress, now, now, @held_until, tram.held_until, target)
+  }
+
+  var earliest: Int? = none
+  for i, progress in @possible {
+    invariant every seen in @possible[..i] {
+      if seen <= target {
+        earliest is some(time) and time <= @trip.soonest(seen, now, @held_until, target)
+      }
+    }
+
+    if progress <= target {
+      arrival = @trip.earliest_arrival(progress, now, @held_until, target)
+      earliest = min(earliest else arrival, arrival)
+    }
+  }
+
+  earliest
 }
 
 // Moves on from the minute `now` to the next. A tram may linger at any stop, but once it has left,

@@ -1,5 +1,6 @@
-import ./timetable { shift_start }
-import ./viaduct { Stop }
+import ./railway { Delay }
+import ./timetable { Heading, shift_start }
+import ./viaduct { Line, Stop }
 
 const eastbound = Trip { line: :high, heading: :eastbound, start: shift_start + 16 }
 
@@ -32,4 +33,36 @@ test "once she has seen a tram, she can follow it as far as the next stop" {
   expect reckoning.trams[0].certain() == 18
   reckoning.advance(shift_start + 24, none)
   expect positions(reckoning) == [18, 21] and reckoning.trams[0].certain() is none
+}
+
+test "the earliest arrival follows the timetable until a tram is overdue" {
+  mill = Stop.mill.place()
+  expect after_minutes([eastbound], 0).trams[0].earliest_at(mill, shift_start) == shift_start + 22
+
+  var reckoning = after_minutes([eastbound], 30)
+  reckoning.learn([:tram_outside(0, :around(mill, 12))])
+
+  // The nearest that it can be is 15 steps away.
+  expect reckoning.trams[0].earliest_at(mill, shift_start + 30) == shift_start + 35
+}
+
+test "a tram can't arrive where it has already been, or on the other branch" {
+  var reckoning = after_minutes([eastbound], 21)
+  reckoning.learn([:tram_at(0, 12)])
+  place = each(Place.on(:high, 11), Stop.kiln.place())
+  expect reckoning.trams[0].earliest_at(place, shift_start + 21) is none
+}
+
+test "a tram with no more delays arrives at exactly the earliest time" (
+  line: Line,
+  heading: Heading,
+  is_slow: [Bool; 4],
+  held: Delay,
+  target: Progress,
+) {
+  trip = Trip { line, heading, start: shift_start, is_slow }
+  var truth = Railway.new([Tram.new(trip, [held, 0, 0, 0])])
+  earliest = trip.earliest_arrival(0, shift_start, shift_start + held, target)
+  while truth.trams[0].progress < target { truth.advance(none) }
+  expect truth.now == earliest
 }

@@ -100,6 +100,80 @@ pub fn Trip.is_time_to_go(self, progress: Progress, held_until: Minute, now: Int
   not is_at_stop(progress) or now >= max(@departure(progress), held_until)
 }
 
+// Returns the time when a tram that's at `from` now would reach `target`, if it had no new delay.
+pub fn Trip.earliest_arrival(
+  self,
+  from: Progress,
+  now: Minute,
+  held_until: Minute,
+  target: Progress,
+) -> Int {
+  claim result == @soonest(from, now, held_until, target)
+
+  var progress = from, time: Int = now
+  while progress < target {
+    invariant @soonest(progress, time, held_until, target)
+      == @soonest(from, now, held_until, target)
+
+    if is_at_stop(progress) { time = max(time, max(@departure(progress), held_until)) }
+    end = min(next_stop(progress), target)
+    time += (end - progress).ceil_div(@speed(progress))
+    progress = end
+  }
+
+  time
+}
+
+// The same, for claims.
+pub spec fn Trip.soonest(self, from: Progress, now: Int, held_until: Int, target: Progress) -> Int {
+  decreases target - from
+  claim result >= now
+  claim if from < target { result > now }
+
+  if from >= target { return now }
+  leaves = if is_at_stop(from) { max(now, max(@departure(from), held_until)) } else { now }
+  end = min(next_stop(from), target)
+  @soonest(end, leaves + (end - from).ceil_div(@speed(from)), held_until, target)
+}
+
+// A tram that starts later, or is held for longer, can't arrive sooner.
+pub proof fn delay_never_helps(
+  trip: Trip,
+  from: Progress,
+  now: Int,
+  later: Int,
+  held_until: Int,
+  held_longer: Int,
+  target: Progress,
+) {
+  require now <= later, held_until <= held_longer
+  decreases target - from
+
+  claim trip.soonest(from, now, held_until, target)
+    <= trip.soonest(from, later, held_longer, target)
+
+  if from < target {
+    end = min(next_stop(from), target)
+    running = (end - from).ceil_div(trip.speed(from))
+    leaves = if is_at_stop(from) { max(now, max(trip.departure(from), held_until)) } else { now }
+    leaves_later = if is_at_stop(from) {
+      max(later, max(trip.departure(from), held_longer))
+    } else {
+      later
+    }
+
+    delay_never_helps(
+      trip,
+      end,
+      leaves + running,
+      leaves_later + running,
+      held_until,
+      held_longer,
+      target,
+    )
+  }
+}
+
 pub type TripCount = Int where 1 <= it <= start_count
 
 // Returns `each_way` trips in each direction, in order of their starts.
