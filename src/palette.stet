@@ -11,3 +11,5 @@ pub const fog = Style { color: :numbered(239) }
 pub const tram = Style { color: :numbered(220), bold: true }
 pub const danger = Style { color: :numbered(203), bold: true }
 pub const ghost = Style { color: :numbered(136) }
+pub const warning = Style { color: :numbered(214), bold: true }
+pub const safe = Style { color: :numbered(77), bold: true }

@@ -41,6 +41,15 @@ pub fn Tram.section_ahead(self) -> Section? {
   @trip.place_at(if is_at_stop(@progress) { @progress + 1 } else { @progress }).section()
 }
 
+// Whether a tram can't be at `place` by `time`, because it's too far off or isn't going there.
+pub spec fn Tram.is_beaten_to(self, place: Place, now: Int, time: Int) -> Bool {
+  if @trip.progress_to(place) is some(target) and @progress <= target {
+    time < @trip.soonest(@progress, now, @held_until, target)
+  } else {
+    true
+  }
+}
+
 pub type Railway { pub readonly now: ShiftTime, pub readonly trams: List<Tram> }
   // No two trams are ever in the same section.
   claim every i in 0..@trams.size {

@@ -67,6 +67,19 @@ pub fn Whereabouts.earliest_at(self, place: Place, now: ShiftTime) -> Int? {
   earliest
 }
 
+// Returns the earliest that any tram could be at a place, or none if no more are coming.
+pub fn Reckoning.earliest_at(self, place: Place, now: ShiftTime) -> Int? {
+  claim every trams: List<Tram> {
+    every time: Int {
+      if @allows(trams) and (result is none or result is some(first) and time < first) {
+        every tram in trams { tram.is_beaten_to(place, now, time) }
+      }
+    }
+  }
+
+  @trams.filter_map(tram => tram.earliest_at(place, now)).min()
+}
+
 // Moves on from the minute `now` to the next. A tram may linger at any stop, but once it has left,
 // its speed is known.
 pub fn Reckoning.advance(edit self, now: ShiftTime, obstacle: Place?) {

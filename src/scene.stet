@@ -1,6 +1,7 @@
 // Draws the viaduct from the side, with one column for each step.
 import extra/tui { Frame, Style }
 import ./palette
+import ./shelter { Shelter }
 import ./shift { Shift }
 import ./timetable { Progress, Trip, is_out_of_shed }
 import ./viaduct { Place, Stop, all_places, junction_step }
@@ -26,6 +27,7 @@ pub fn draw(edit frame: Frame, shift: Shift, drift: Int) {
     put(edit frame, stop.place(), :names, stop.title, palette.plain, -stop.title.size / 2)
   }
 
+  for shelter in shift.shelters() { draw_mark(edit frame, shelter) }
   draw_trams(edit frame, shift)
   put(edit frame, shift.place, :track, "@", palette.inspector)
 }
@@ -60,8 +62,19 @@ fn draw_stonework(edit frame: Frame, shift: Shift, place: Place) {
 
   put(edit frame, place, :arches, arch[place.step % arch.size], style)
   put(edit frame, place, :deck, "█", style)
-  if place.is_stop() { put(edit frame, place, :fittings, "⌂", palette.plain) }
-  if place.is_alcove() { put(edit frame, place, :fittings, "∩", palette.plain) }
+  if place.is_shelter() { draw_shelter(edit frame, place, palette.plain) }
+}
+
+// Colors a shelter, and puts a tick or a cross over an alcove.
+fn draw_mark(edit frame: Frame, shelter: Shelter) {
+  place = shelter.way.end()
+  (mark, style) = if shelter.is_safe() { ("✓", palette.safe) } else { ("×", palette.danger) }
+  draw_shelter(edit frame, place, style)
+  if place.is_alcove() { put(edit frame, place, :names, mark, style) }
+}
+
+fn draw_shelter(edit frame: Frame, place: Place, style: Style) {
+  put(edit frame, place, :fittings, if place.is_stop() { "⌂" } else { "∩" }, style)
 }
 
 // Draws the trams that she's sure of, over a ghost at each place where another might be.

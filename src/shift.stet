@@ -2,6 +2,7 @@
 import ./railway { Railway, Tram }
 import ./reckoning { Reckoning }
 import ./senses
+import ./shelter { Shelter }
 import ./timetable { ShiftTime, shift_end }
 import ./viaduct { Direction, Place, Stop }
 
@@ -40,6 +41,20 @@ pub fn Shift.new(trams: [Tram], start: Stop, visibility: Int) -> Shift {
 pub fn Shift.now(self) -> ShiftTime { @railway.now }
 
 pub fn Shift.is_over(self) -> Bool { @now() == shift_end }
+
+// Returns the shelters around her, nearest first.
+pub fn Shift.shelters(self) -> List<Shelter> {
+  // Each is marked safe only if she'd beat every real tram to each step of the way.
+  claim every found in result {
+    found.way.start() == @place
+      and found.way.end().is_shelter()
+      and if found.spare is some(spare) {
+        found.way.is_clear(@railway.trams, @now(), @now() + spare)
+      }
+  }
+
+  shelter.survey(@place, @reckoning, @now())
+}
 
 // An action that's refused takes no time.
 pub fn Shift.act(edit self, action: Action) {

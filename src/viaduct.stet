@@ -81,6 +81,11 @@ table section_of(line: Line, step: Step) -> Section {
   :low  | _       => :kiln_quarry
 }
 
+// Returns whether a place is in this section, or is the stop at one of its ends.
+pub fn Section.reaches(self, place: Place) -> Bool {
+  @west.step <= place.step <= @east.step and Place.on(@east.line, place.step) == place
+}
+
 // Returns the number of steps along the track, by way of the junction if need be.
 pub fn Place.distance(self, other: Place) -> Int {
   if @line == other.line or min(@step, other.step) <= junction_step {

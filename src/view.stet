@@ -4,13 +4,16 @@ import extra/tui { Frame }
 import ./app { App }
 import ./journal
 import ./palette
+import ./panels
 import ./scene
 import ./shift { Shift }
 import ./timetable { clock_time, shift_end }
 
 const width = 80
 const min_height = 24
-const journal_row = 17
+const panel_row = 1 + scene.height + 1
+const panel_width = 38
+const journal_row = panel_row + panels.height + 1
 const fog_beat = 500ms
 
 // This runs again after every key or timer, so the state only changes inside a handler.
@@ -46,15 +49,30 @@ fn draw_centered(edit screen: Frame, app: App, drift: Int) {
 
 fn draw_shift(edit page: Frame, app: App, drift: Int) {
   draw_header(edit page, app.shift)
-  var picture = Frame.new((width, scene.height))
-  scene.draw(edit picture, app.shift, drift)
-  page.put_frame(0, 1, picture)
+  draw_inset(
+    edit page,
+    (0, 1),
+    (width, scene.height),
+    (edit inset) => scene.draw(edit inset, app.shift, drift),
+  )
+  draw_inset(
+    edit page,
+    (1, panel_row),
+    (panel_width, panels.height),
+    (edit inset) => panels.draw_shelters(edit inset, app.shift),
+  )
   draw_journal(edit page, app.shift)
   if app.refusal is some(refusal) {
     page.put(1, page.rows - 1, refusal.message, palette.danger)
   } else {
     page.put(1, page.rows - 1, "←→↑↓ walk  w wait  q quit", palette.faint)
   }
+}
+
+fn draw_inset(edit page: Frame, corner: (Size, Size), size: (Int, Int), draw: fn(edit Frame)) {
+  var inset = Frame.new(size)
+  draw(edit inset)
+  page.put_frame(corner.0, corner.1, inset)
 }
 
 fn draw_header(edit page: Frame, today: Shift) {

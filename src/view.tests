@@ -40,6 +40,19 @@ test "ghosts show where an overdue tram might be, and not where it is" {
   }
 }
 
+test "each alcove is marked, and the panel counts down her time to spare" {
+  trams = [tram(:eastbound, 16)]
+  expect screen_after(right.repeat(8), trams).contains("← alcove   2 steps  safe, 7 to spare")
+
+  screen = screen_after(right.repeat(8) + "w".repeat(7), trams)
+  expect screen.contains("← alcove   2 steps  safe, go NOW")
+  expect screen.contains("→ alcove   4 steps  safe, go NOW")
+  expect screen.lines()[1].starts_with(" Depot   ✓     ✓")
+
+  too_late = screen_after(right.repeat(8) + "w".repeat(8), trams)
+  expect too_late.lines()[1].starts_with(" Depot   ×     ×") and not too_late.contains("safe")
+}
+
 test "a refusal is shown until her next action" {
   expect screen_after(down).contains("only fog that way")
   expect not screen_after(down + right).contains("only fog that way")

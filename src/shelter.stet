@@ -1,0 +1,98 @@
+// Which alcoves and platforms the inspector is sure to reach ahead of every tram.
+import ./railway { Tram }
+import ./reckoning { Reckoning }
+import ./timetable { ShiftTime, shift_end }
+import ./viaduct { Line, Place, Section, Step }
+
+// A walk in one direction along one line.
+pub data Way { line: Line, from: Step, to: Step }
+
+pub fn Way.steps(self) -> Int { (@to - @from).abs() }
+
+pub fn Way.start(self) -> Place { Place.on(@line, @from) }
+
+pub fn Way.end(self) -> Place { Place.on(@line, @to) }
+
+pub fn Way.passes(self, step: Step) -> Bool { min(@from, @to) <= step <= max(@from, @to) }
+
+// Whether someone who sets off at `set_off` beats each of these trams to every step of the way,
+// even if it has no more delays. A platform is off the track, so a tram may be at a stop first.
+pub spec fn Way.is_clear(self, trams: [Tram], now: Int, set_off: Int) -> Bool {
+  every step: Step {
+    if @passes(step) { @is_clear_at(step, trams, now, set_off) }
+  }
+}
+
+pub spec fn Way.is_clear_at(self, step: Step, trams: [Tram], now: Int, set_off: Int) -> Bool {
+  place = Place.on(@line, step)
+  place.is_stop() or every tram in trams {
+    tram.is_beaten_to(place, now, set_off + (step - @from).abs())
+  }
+}
+
+pub data Shelter {
+  way: Way,
+  spare: Size?,  // how long she can wait before she sets off, or none if it isn't safe
+}
+
+pub fn Shelter.is_safe(self) -> Bool { @spare is not none }
+
+// Returns the other shelters in her section, or in each section that ends at her platform. The
+// nearest come first.
+pub fn survey(place: Place, reckoning: Reckoning, now: ShiftTime) -> List<Shelter> {
+  claim every shelter in result {
+    shelter.way.start() == place and shelter.way.end().is_shelter()
+  }
+
+  claim every trams: List<Tram> {
+    every shelter in result {
+      if reckoning.allows(trams) and shelter.spare is some(spare) {
+        shelter.way.is_clear(trams, now, now + spare)
+      }
+    }
+  }
+
+  ways_to_shelter(place).map(way => {
+    Shelter { way, spare: Size.of(latest_start(way, reckoning, now) - now) }
+  })
+}
+
+fn ways_to_shelter(place: Place) -> List<Way> {
+  claim every way in result { way.start() == place and way.end().is_shelter() }
+
+  var ways = List<Way>()
+  for section in Section.all {
+    if not section.reaches(place) { continue }
+    for to in section.west.step..=section.east.step {
+      way = Way { line: section.east.line, from: place.step, to }
+      if to != place.step and way.end().is_shelter() { ways.push(way) }
+    }
+  }
+
+  ways.sorted_by(way => way.steps())
+}
+
+// Returns the latest time at which she can safely set off, which may already have gone by.
+fn latest_start(way: Way, reckoning: Reckoning, now: ShiftTime) -> Int {
+  claim every trams: List<Tram> {
+    if reckoning.allows(trams) { way.is_clear(trams, now, result) }
+  }
+
+  var latest = shift_end
+  for step in min(way.from, way.to)..max(way.from, way.to) + 1 {
+    invariant every trams: List<Tram> {
+      every done: Step {
+        if reckoning.allows(trams) and way.passes(done) and done < step {
+          way.is_clear_at(done, trams, now, latest)
+        }
+      }
+    }
+
+    place = Place.on(way.line, step)
+    if not place.is_stop() and reckoning.earliest_at(place, now) is some(arrival) {
+      latest = min(latest, arrival - 1 - (step - way.from).abs())
+    }
+  }
+
+  latest
+}
