@@ -1,6 +1,9 @@
 // Where the trams really are, and how they move.
 import random { Rng }
-import ./timetable { Minute, Progress, ShiftTime, Trip, is_at_stop, legs_per_trip, shift_end }
+import ./timetable {
+  Minute, Progress, ShiftTime, Trip, delay_never_helps, is_at_stop, legs_per_trip,
+  running_never_gains, shift_end,
+}
 import ./viaduct { Place, Section, last_step, section_length }
 
 // Minutes lost at a stop, to passengers or to the fog.
@@ -134,6 +137,47 @@ pub spec fn is_legal_move(before: Tram, after: Tram, now: Int, obstacle: Place?)
     and after.progress == trip.run_up_to(from, obstacle)
     and (after.brakes == :off) == (after.progress == trip.run(from))
   after.trip == trip and after.held_until >= before.held_until and (stood or ran)
+}
+
+pub spec fn are_legal_moves(before: [Tram], after: [Tram], now: Int, obstacle: Place?) -> Bool {
+  after.size == before.size
+    and every i in 0..after.size { is_legal_move(before[i], after[i], now, obstacle) }
+}
+
+// A tram can't gain on its earliest arrival, however it moves.
+pub proof fn stays_beaten(
+  before: Tram,
+  after: Tram,
+  now: Int,
+  obstacle: Place?,
+  place: Place,
+  time: Int,
+) {
+  require is_legal_move(before, after, now, obstacle), before.is_beaten_to(place, now, time)
+
+  claim after.is_beaten_to(place, now + 1, time)
+
+  if before.trip.progress_to(place) is some(target) and after.progress <= target {
+    running_never_gains(
+      before.trip, before.progress, after.progress, now, before.held_until, target,
+    )
+    delay_never_helps(
+      before.trip,
+      after.progress,
+      now + 1,
+      now + 1,
+      before.held_until,
+      after.held_until,
+      target,
+    )
+  }
+}
+
+// A tram that can't be at a place in a minute's time won't have to stop for someone there.
+pub proof fn beaten_tram_runs_free(before: Tram, after: Tram, now: Int, place: Place) {
+  require is_legal_move(before, after, now, place), before.is_beaten_to(place, now, now + 1)
+
+  claim after.brakes == :off
 }
 
 spec fn entered_only_if_empty(before: [Tram], index: Int, after: Tram) -> Bool {

@@ -1,5 +1,5 @@
 // Which alcoves and platforms the inspector is sure to reach ahead of every tram.
-import ./railway { Tram }
+import ./railway { Tram, are_legal_moves, beaten_tram_runs_free, stays_beaten }
 import ./reckoning { Reckoning }
 import ./timetable { ShiftTime, shift_end }
 import ./viaduct { Line, Place, Section, Step }
@@ -15,6 +15,13 @@ pub fn Way.end(self) -> Place { Place.on(@line, @to) }
 
 pub fn Way.passes(self, step: Step) -> Bool { min(@from, @to) <= step <= max(@from, @to) }
 
+// Returns what's left of the way after its first step.
+pub fn Way.rest(self) -> Way {
+  require @from != @to
+
+  Way { ..self, from: if @from < @to { @from + 1 } else { @from - 1 } }
+}
+
 // Whether someone who sets off at `set_off` beats each of these trams to every step of the way,
 // even if it has no more delays. A platform is off the track, so a tram may be at a stop first.
 pub spec fn Way.is_clear(self, trams: [Tram], now: Int, set_off: Int) -> Bool {
@@ -27,6 +34,40 @@ pub spec fn Way.is_clear_at(self, step: Step, trams: [Tram], now: Int, set_off: 
   place = Place.on(@line, step)
   place.is_stop() or every tram in trams {
     tram.is_beaten_to(place, now, set_off + (step - @from).abs())
+  }
+}
+
+// Someone who takes the first step of a clear way stops no tram, and the rest of it is still clear.
+pub proof fn stays_clear(way: Way, before: [Tram], after: [Tram], now: Int, obstacle: Place?) {
+  require way.from != way.to and way.is_clear(before, now, now)
+  require are_legal_moves(before, after, now, obstacle)
+  require obstacle is none or (obstacle == way.rest().start() and not way.rest().start().is_stop())
+
+  claim every tram in after { tram.brakes == :off }
+  claim way.rest().is_clear(after, now + 1, now + 1)
+
+  rest = way.rest()
+  prove way.is_clear_at(rest.from, before, now, now)
+  prove every i in 0..after.size { after[i].brakes == :off } by {
+    if obstacle is some(place) { beaten_tram_runs_free(before[i], after[i], now, place) }
+  }
+
+  prove every step: Step {
+    every i in 0..after.size {
+      if rest.passes(step) and not Place.on(way.line, step).is_stop() {
+        after[i].is_beaten_to(Place.on(way.line, step), now + 1, now + (step - way.from).abs())
+      }
+    }
+  } by {
+    prove way.is_clear_at(step, before, now, now)
+    stays_beaten(
+      before[i],
+      after[i],
+      now,
+      obstacle,
+      Place.on(way.line, step),
+      now + (step - way.from).abs(),
+    )
   }
 }
 

@@ -2,16 +2,18 @@
 import ./railway { Railway, Tram }
 import ./reckoning { Reckoning }
 import ./senses
-import ./shelter { Shelter }
+import ./shelter { Shelter, Way, stays_clear }
 import ./timetable { ShiftTime, shift_end }
 import ./viaduct { Direction, Place, Stop }
 
-pub type Action = walk(Direction) | wait
+pub type Action = walk(Direction) | wait | take_shelter
 
-pub table Refusal | message: Str {
-  shift_over      | "The shift is over."
-  no_track        | "There's only fog that way."
-  tram_in_the_way | "There's a tram in the way."
+pub table Refusal   | message: Str {
+  shift_over        | "The shift is over."
+  no_track          | "There's only fog that way."
+  tram_in_the_way   | "There's a tram in the way."
+  already_sheltered | "You're already in shelter."
+  no_safe_shelter   | "You can't be sure of any shelter. Choose a way, and hope."
 }
 
 // Trams are named by their positions in the timetable.
@@ -63,9 +65,43 @@ pub fn Shift.act(edit self, action: Action) {
   match action {
     :walk(direction) => @step_to(@place.neighbor(direction) else fail Refusal.no_track)
     :wait => @pass_minute()
+    :take_shelter => @take_shelter()
   }
 
   @first_new_entry = entry_count
+}
+
+// Walks to the nearest shelter that's marked safe.
+fn Shift.take_shelter(edit self) {
+  claim @forced_stops == old @forced_stops
+  claim if succeeds { @place.is_shelter() or @is_over() }
+
+  if @place.is_shelter() { fail Refusal.already_sheltered }
+  nearest = @shelters().first_where(found => found.is_safe()) else fail Refusal.no_safe_shelter
+  @follow(nearest.way)
+}
+
+// Walks the whole of a way, by the same steps that the player could take one at a time.
+fn Shift.follow(edit self, way: Way) {
+  proved require way.start() == @place and way.is_clear(@railway.trams, @now(), @now())
+
+  // Nothing blocks her, and no tram has to stop for her.
+  claim succeeds and (@place == way.end() or @is_over())
+  claim @forced_stops == old @forced_stops
+
+  var left = way
+  while left.from != left.to and not @is_over() {
+    invariant left.start() == @place and left.end() == way.end()
+    invariant left.is_clear(@railway.trams, @now(), @now())
+    invariant @forced_stops == old @forced_stops
+
+    spec trams = @railway.trams
+    spec now = @now()
+    prove left.is_clear_at(left.rest().from, trams, now, now)
+    @step_to(left.rest().start())
+    proof stays_clear(left, trams, @railway.trams, now, obstacle_at(@place))
+    left = left.rest()
+  }
 }
 
 fn Shift.step_to(edit self, next: Place) {
@@ -79,14 +115,19 @@ fn Shift.step_to(edit self, next: Place) {
 
 fn Shift.pass_minute(edit self) {
   before = copy @railway.trams
-  obstacle = if @place.is_shelter() { none } else { @place }
+  obstacle = obstacle_at(@place)
   @reckoning.advance(@railway.now, obstacle)
   @railway.advance(obstacle)
   @reckoning.learn(senses.look(@railway, @place, @visibility))
 
-  events = what_happened(before, @railway.trams, @place)
-  @forced_stops += events.count(event => event is :tram_forced_to_stop(_))
-  for event in events { @journal.push(Entry { time: @railway.now, event }) }
+  @forced_stops += @railway.trams.count(tram => tram.brakes == :just_applied)
+  for event in what_happened(before, @railway.trams, @place) {
+    @journal.push(Entry { time: @railway.now, event })
+  }
+}
+
+fn obstacle_at(place: Place) -> Place? {
+  if place.is_shelter() { none } else { place }
 }
 
 fn what_happened(before: [Tram], after: [Tram], place: Place) -> List<Event> {

@@ -26,6 +26,20 @@ test "on open track she stops a tram, which counts once however long it follows 
   expect events(today) == [:tram_forced_to_stop(0), :tram_passed(0)] and today.forced_stops == 1
 }
 
+test "she can take shelter at the last safe moment, but no later" {
+  var today = shift_from_depot([tram(:eastbound, 16)])
+  expect today.act(:take_shelter) fails :already_sheltered
+  repeat(edit today, :walk(:east), 8)
+  repeat(edit today, :wait, 7)
+
+  var dawdled = copy today
+  dawdled.act(:wait)
+  expect dawdled.act(:take_shelter) fails :no_safe_shelter
+
+  today.act(:take_shelter)
+  expect today.place.step == 6 and today.now() == shift_start + 17 and today.forced_stops == 0
+}
+
 test "the fog hides a tram until it's close" {
   var today = shift_from_depot([tram(:westbound, 0)])
   repeat(edit today, :wait, 28)

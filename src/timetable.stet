@@ -174,6 +174,37 @@ pub proof fn delay_never_helps(
   }
 }
 
+// A minute's standing or running never brings the earliest arrival forward.
+pub proof fn running_never_gains(
+  trip: Trip,
+  from: Progress,
+  to: Progress,
+  now: Int,
+  held_until: Minute,
+  target: Progress,
+) {
+  require from <= to <= min(trip.run(from), target)
+  require to == from or trip.is_time_to_go(from, held_until, now)
+
+  claim trip.soonest(from, now, held_until, target) <= trip.soonest(to, now + 1, held_until, target)
+
+  if to == from {
+    delay_never_helps(trip, from, now, now + 1, held_until, held_until, target)
+  } else {
+    end = min(next_stop(from), target)
+    speed = trip.speed(from)
+    delay_never_helps(
+      trip,
+      end,
+      now + (end - from).ceil_div(speed),
+      now + 1 + (end - to).ceil_div(speed),
+      held_until,
+      held_until,
+      target,
+    )
+  }
+}
+
 pub type TripCount = Int where 1 <= it <= start_count
 
 // Returns `each_way` trips in each direction, in order of their starts.
