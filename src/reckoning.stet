@@ -130,7 +130,24 @@ fn Reckoning.apply(edit self, clue: Clue) {
   match clue {
     :tram_at(i, progress) => @trams[i].possible = [progress]
     :tram_outside(i, zone) => @trams[i].rule_out(zone)
+    :no_tram_in(zone) => for edit tram in @trams { tram.rule_out(zone) }
+    :some_tram_in(zone) => if @only_candidate(zone) is some(i) { @trams[i].confine_to(zone) }
   }
+}
+
+// A signal or a sound doesn't say which tram it is, but sometimes it can only be one.
+fn Reckoning.only_candidate(self, zone: Zone) -> Size? {
+  first = @trams.find_where(tram => tram.may_be_in(zone))
+  last = @trams.find_last_where(tram => tram.may_be_in(zone))
+  if first == last { first } else { none }
+}
+
+fn Whereabouts.may_be_in(self, zone: Zone) -> Bool {
+  @possible.any(progress => zone.holds(@trip, progress))
+}
+
+fn Whereabouts.confine_to(edit self, zone: Zone) {
+  @possible = @possible.filter(progress => zone.holds(@trip, progress))
 }
 
 fn Whereabouts.rule_out(edit self, zone: Zone) {

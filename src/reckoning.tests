@@ -26,6 +26,23 @@ test "she rules out what she can see is empty, but not a tram in its shed" {
   expect positions(reckoning) == [0, 9]
 }
 
+test "a clear signal rules out its section" {
+  var reckoning = after_minutes([eastbound], 24)
+  reckoning.learn([:no_tram_in(:section(:depot_mill))])
+  expect positions(reckoning) == [0, 18]
+}
+
+test "a red signal places a tram, unless it could be either of two" {
+  red = [Clue.some_tram_in(:section(:depot_mill))]
+  var one_overdue = after_minutes([eastbound], 19)
+  one_overdue.learn(red)
+  expect positions(one_overdue) == [3, 6, 9]
+
+  var two_overdue = after_minutes([eastbound, eastbound], 19)
+  two_overdue.learn(red)
+  expect positions(two_overdue, each(0, 1)) == [0, 3, 6, 9]
+}
+
 test "once she has seen a tram, she can follow it as far as the next stop" {
   var reckoning = after_minutes([eastbound], 21)
   reckoning.learn([:tram_at(0, 12)])

@@ -1,10 +1,11 @@
 // Draws the viaduct from the side, with one column for each step.
 import extra/tui { Frame, Style }
 import ./palette
+import ./senses { signal_posts }
 import ./shelter { Shelter }
 import ./shift { Shift }
 import ./timetable { Progress, Trip, is_out_of_shed }
-import ./viaduct { Place, Stop, all_places, junction_step }
+import ./viaduct { Place, Section, Stop, all_places, junction_step }
 
 pub const height = 10
 
@@ -27,6 +28,7 @@ pub fn draw(edit frame: Frame, shift: Shift, drift: Int) {
     put(edit frame, stop.place(), :names, stop.title, palette.plain, -stop.title.size / 2)
   }
 
+  draw_signals(edit frame, shift)
   for shelter in shift.shelters() { draw_mark(edit frame, shelter) }
   draw_trams(edit frame, shift)
   put(edit frame, shift.place, :track, "@", palette.inspector)
@@ -63,6 +65,22 @@ fn draw_stonework(edit frame: Frame, shift: Shift, place: Place) {
   put(edit frame, place, :arches, arch[place.step % arch.size], style)
   put(edit frame, place, :deck, "█", style)
   if place.is_shelter() { draw_shelter(edit frame, place, palette.plain) }
+}
+
+// Where she can't see a signal's lamp, there's just its post.
+fn draw_signals(edit frame: Frame, shift: Shift) {
+  for section in Section.all {
+    for post in signal_posts(section) {
+      put(edit frame, post, :fittings, "╷", palette.fogged_stone)
+    }
+  }
+
+  for signal in shift.signals() {
+    match signal.aspect {
+      :clear => put(edit frame, signal.post, :fittings, "○", palette.safe)
+      :occupied => put(edit frame, signal.post, :fittings, "●", palette.danger)
+    }
+  }
 }
 
 // Colors a shelter, and puts a tick or a cross over an alcove.

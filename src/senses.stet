@@ -2,28 +2,35 @@
 // the railway's true state.
 import ./railway { Railway }
 import ./timetable { Progress, Trip, is_out_of_shed }
-import ./viaduct { Place }
+import ./viaduct { Place, Section }
 
 // A stretch of the viaduct.
-pub type Zone = around(Place, radius: Int)
+pub type Zone = around(Place, radius: Int) | section(Section)
 
 pub fn Zone.holds(self, trip: Trip, progress: Progress) -> Bool {
   place = trip.place_at(progress)
   is_inside = match self {
     :around(center, radius) => center.distance(place) <= radius
+    :section(section) => place.section() == section
   }
 
   is_inside and is_out_of_shed(progress)
 }
 
 // A fact about the trams. Each is named by its position in the timetable.
-pub type Clue = tram_at(index: Size, Progress) | tram_outside(index: Size, Zone)
+pub type Clue =
+  | tram_at(index: Size, Progress)
+  | tram_outside(index: Size, Zone)
+  | no_tram_in(Zone)
+  | some_tram_in(Zone)
 
 pub spec fn Clue.is_true(self, railway: Railway) -> Bool {
   trams = railway.trams
   match self {
     :tram_at(i, progress) => i < trams.size and trams[i].progress == progress
     :tram_outside(i, zone) => i < trams.size and not zone.holds(trams[i].trip, trams[i].progress)
+    :no_tram_in(zone) => every tram in trams { not zone.holds(tram.trip, tram.progress) }
+    :some_tram_in(zone) => any tram in trams { zone.holds(tram.trip, tram.progress) }
   }
 }
 
@@ -39,4 +46,50 @@ pub fn look(railway: Railway, place: Place, visibility: Int) -> List<Clue> {
   }
 
   clues
+}
+
+// A signal's lamp shows through the fog for this many steps beyond what she can see.
+const lamp_reach = 3
+
+pub type Aspect = clear | occupied
+
+pub data Signal { post: Place, section: Section, aspect: Aspect }
+
+// Each section has a signal just inside each of its ends.
+pub fn signal_posts(section: Section) -> [Place; 2] {
+  line = section.east.line
+  [Place.on(line, section.west.step + 1), Place.on(line, section.east.step - 1)]
+}
+
+pub spec fn Signal.is_true(self, railway: Railway) -> Bool {
+  has_tram = any tram in railway.trams { tram.section() == @section }
+  @post.section() == @section and (@aspect == :occupied) == has_tram
+}
+
+// Returns the signals whose lamps she can see.
+pub fn read_signals(railway: Railway, place: Place, visibility: Int) -> List<Signal> {
+  claim every signal in result { signal.is_true(railway) }
+
+  var signals = List<Signal>()
+  for section in Section.all {
+    aspect: Aspect = if railway.occupant(section) is none { :clear } else { :occupied }
+    for post in signal_posts(section) {
+      if place.distance(post) <= visibility + lamp_reach {
+        signals.push(Signal { post, section, aspect })
+      }
+    }
+  }
+
+  signals
+}
+
+pub fn Signal.clue(self) -> Clue {
+  claim every railway: Railway {
+    if @is_true(railway) { result.is_true(railway) }
+  }
+
+  match @aspect {
+    :clear => :no_tram_in(:section(@section))
+    :occupied => :some_tram_in(:section(@section))
+  }
 }

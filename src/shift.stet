@@ -1,7 +1,7 @@
 // One day's work on the viaduct. Nothing moves until the inspector does something.
 import ./railway { Railway, Tram }
 import ./reckoning { Reckoning }
-import ./senses
+import ./senses { Signal }
 import ./shelter { Shelter, Way, stays_clear }
 import ./timetable { ShiftTime, shift_end }
 import ./viaduct { Direction, Place, Stop }
@@ -43,6 +43,13 @@ pub fn Shift.new(trams: [Tram], start: Stop, visibility: Int) -> Shift {
 pub fn Shift.now(self) -> ShiftTime { @railway.now }
 
 pub fn Shift.is_over(self) -> Bool { @now() == shift_end }
+
+// Returns the signals that she can see.
+pub fn Shift.signals(self) -> List<Signal> {
+  claim every signal in result { signal.is_true(@railway) }
+
+  senses.read_signals(@railway, @place, @visibility)
+}
 
 // Returns the shelters around her, nearest first.
 pub fn Shift.shelters(self) -> List<Shelter> {
@@ -119,6 +126,7 @@ fn Shift.pass_minute(edit self) {
   @reckoning.advance(@railway.now, obstacle)
   @railway.advance(obstacle)
   @reckoning.learn(senses.look(@railway, @place, @visibility))
+  @reckoning.learn(@signals().map(signal => signal.clue()))
 
   @forced_stops += @railway.trams.count(tram => tram.brakes == :just_applied)
   for event in what_happened(before, @railway.trams, @place) {

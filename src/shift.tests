@@ -40,12 +40,21 @@ test "she can take shelter at the last safe moment, but no later" {
   expect today.place.step == 6 and today.now() == shift_start + 17 and today.forced_stops == 0
 }
 
-test "the fog hides a tram until it's close" {
-  var today = shift_from_depot([tram(:westbound, 0)])
-  repeat(edit today, :wait, 28)
+test "out of sight of the signals, the fog hides a tram until it's close" {
+  var today = shift_from_depot([tram(:westbound, 32)])
+  repeat(edit today, :walk(:east), 28)
+  repeat(edit today, :wait, 21)
   expect today.reckoning.trams[0].certain() is none
   today.act(:wait)
-  expect today.reckoning.trams[0].certain() == 69
+  expect today.reckoning.trams[0].certain() == 42
+}
+
+test "if she sees a signal turn red, she knows just where the tram is" {
+  var today = shift_from_depot([tram(:westbound, 0)])
+  repeat(edit today, :wait, 24)
+  expect today.reckoning.trams[0].certain() is none
+  today.act(:wait)
+  expect today.reckoning.trams[0].certain() == 57
 }
 
 test "nothing can be done after ten o'clock" {

@@ -53,6 +53,14 @@ test "each alcove is marked, and the panel counts down her time to spare" {
   expect too_late.lines()[1].starts_with(" Depot   ×     ×") and not too_late.contains("safe")
 }
 
+test "near a stop she sees both its signals, and each shows its own section" {
+  // This is between the junction and the mill from 6:17 to 6:21.
+  trams = [tram(:westbound, 0)]
+  expect screen_after(right.repeat(16), trams).lines()[2].contains("○⌂○")
+  expect screen_after(right.repeat(17), trams).lines()[2].contains("○⌂●")
+  expect screen_after("w".repeat(17), trams).lines()[2].starts_with("   ⌂○    ∩     ∩    ╷⌂╷")
+}
+
 test "a refusal is shown until her next action" {
   expect screen_after(down).contains("only fog that way")
   expect not screen_after(down + right).contains("only fog that way")
