@@ -1,6 +1,7 @@
 // Puts the events of a shift into words.
 import extra/tui { Run }
 import ./palette
+import ./senses { Sound }
 import ./shift { Event, Shift }
 import ./timetable { clock_time }
 
@@ -26,5 +27,19 @@ fn describe(event: Event) -> List<Run> {
       text = "Brakes shriek. {tram_name(index)} has to stop for you. Get to shelter!"
       [Run { text, style: palette.danger }]
     }
+    :listened(west, east) => [describe_sounds(west, east)]
   }
+}
+
+fn describe_sounds(west: Sound, east: Sound) -> Run {
+  if west.loudness is none and east.loudness is none {
+    return Run { text: "The rails are still. There's no tram within {senses.earshot} steps." }
+  }
+
+  Run { text: "West: {describe_sound(west)}.  East: {describe_sound(east)}.", style: palette.tram }
+}
+
+fn describe_sound(sound: Sound) -> Text {
+  loudness = sound.loudness else return "still"
+  "{loudness.name}, {loudness.nearest} to {loudness.farthest} steps off"
 }

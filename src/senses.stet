@@ -2,19 +2,29 @@
 // the railway's true state.
 import ./railway { Railway }
 import ./timetable { Progress, Trip, is_out_of_shed }
-import ./viaduct { Place, Section }
+import ./viaduct { Place, Section, junction_step }
+
+pub type Side = west | east
 
 // A stretch of the viaduct.
-pub type Zone = around(Place, radius: Int) | section(Section)
+pub type Zone = around(Place, radius: Int) | section(Section) | beside(Place, Side, reach: Int)
 
 pub fn Zone.holds(self, trip: Trip, progress: Progress) -> Bool {
   place = trip.place_at(progress)
   is_inside = match self {
     :around(center, radius) => center.distance(place) <= radius
     :section(section) => place.section() == section
+    :beside(center, side, reach) =>
+      side_of(place, center) == side and center.distance(place) <= reach
   }
 
   is_inside and is_out_of_shed(progress)
+}
+
+// From one branch, the other lies to the west, by way of the junction.
+fn side_of(place: Place, center: Place) -> Side {
+  is_on_her_line = center.step <= junction_step or place.line == center.line
+  if is_on_her_line and place.step > center.step { :east } else { :west }
 }
 
 // A fact about the trams. Each is named by its position in the timetable.
@@ -92,4 +102,37 @@ pub fn Signal.clue(self) -> Clue {
     :clear => :no_tram_in(:section(@section))
     :occupied => :some_tram_in(:section(@section))
   }
+}
+
+// How the rails sound when the nearest tram is this many steps away.
+pub table Loudness | nearest: Int | farthest: Int {
+  ringing          | 0            | 6
+  humming          | 7            | 12
+  whispering       | 13           | 18
+}
+
+pub const earshot = Loudness.whispering.farthest
+
+pub data Sound { side: Side, loudness: Loudness? }
+
+// Returns what she hears in the rails on one side.
+pub fn listen(railway: Railway, place: Place, side: Side) -> Sound {
+  claim every clue in result.clues(place) { clue.is_true(railway) }
+
+  for loudness in Loudness.all {
+    zone = Zone.beside(place, side, loudness.farthest)
+    if railway.trams.any(tram => zone.holds(tram.trip, tram.progress)) {
+      return Sound { side, loudness }
+    }
+  }
+
+  Sound { side, loudness: none }
+}
+
+pub fn Sound.clues(self, place: Place) -> List<Clue> {
+  loudness = @loudness else return [:no_tram_in(:beside(place, @side, earshot))]
+  [
+    :no_tram_in(:beside(place, @side, loudness.nearest - 1)),
+    :some_tram_in(:beside(place, @side, loudness.farthest)),
+  ]
 }

@@ -1,12 +1,12 @@
 // One day's work on the viaduct. Nothing moves until the inspector does something.
 import ./railway { Railway, Tram }
 import ./reckoning { Reckoning }
-import ./senses { Signal }
+import ./senses { Signal, Sound }
 import ./shelter { Shelter, Way, stays_clear }
 import ./timetable { ShiftTime, shift_end }
 import ./viaduct { Direction, Place, Stop }
 
-pub type Action = walk(Direction) | wait | take_shelter
+pub type Action = walk(Direction) | wait | take_shelter | listen
 
 pub table Refusal   | message: Str {
   shift_over        | "The shift is over."
@@ -17,7 +17,7 @@ pub table Refusal   | message: Str {
 }
 
 // Trams are named by their positions in the timetable.
-pub type Event = tram_passed(Size) | tram_forced_to_stop(Size)
+pub type Event = tram_passed(Size) | tram_forced_to_stop(Size) | listened(west: Sound, east: Sound)
 
 pub data Entry { time: ShiftTime, event: Event }
 
@@ -73,9 +73,19 @@ pub fn Shift.act(edit self, action: Action) {
     :walk(direction) => @step_to(@place.neighbor(direction) else fail Refusal.no_track)
     :wait => @pass_minute()
     :take_shelter => @take_shelter()
+    :listen => @listen()
   }
 
   @first_new_entry = entry_count
+}
+
+fn Shift.listen(edit self) {
+  @pass_minute()
+  west = senses.listen(@railway, @place, :west)
+  east = senses.listen(@railway, @place, :east)
+  @reckoning.learn(west.clues(@place))
+  @reckoning.learn(east.clues(@place))
+  @record(:listened(west, east))
 }
 
 // Walks to the nearest shelter that's marked safe.
@@ -129,10 +139,10 @@ fn Shift.pass_minute(edit self) {
   @reckoning.learn(@signals().map(signal => signal.clue()))
 
   @forced_stops += @railway.trams.count(tram => tram.brakes == :just_applied)
-  for event in what_happened(before, @railway.trams, @place) {
-    @journal.push(Entry { time: @railway.now, event })
-  }
+  for event in what_happened(before, @railway.trams, @place) { @record(event) }
 }
+
+fn Shift.record(edit self, take event: Event) { @journal.push(Entry { time: @railway.now, event }) }
 
 fn obstacle_at(place: Place) -> Place? {
   if place.is_shelter() { none } else { place }

@@ -63,3 +63,12 @@ test "nothing can be done after ten o'clock" {
   expect today.is_over()
   expect today.act(:wait) fails :shift_over
 }
+
+test "still rails make it safe to go on when a tram is overdue" {
+  var today = shift_from_depot([tram(:westbound, 0, [60, 0, 0, 0])])
+  repeat(edit today, :walk(:east), 25)
+  repeat(edit today, :wait, 10)
+  expect not today.shelters()[0].is_safe()
+  today.act(:listen)
+  expect today.shelters()[0].way.to == 28 and today.shelters()[0].spare == 2
+}

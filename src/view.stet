@@ -31,6 +31,7 @@ fn handle_keys(edit app: App) {
   if ui.is_pressed(:right) { app.act(:walk(:east)) }
   if ui.is_pressed(:down) { app.act(:walk(:down)) }
   if ui.is_pressed(:up) { app.act(:walk(:up)) }
+  if ui.is_pressed(:char('l')) { app.act(:listen) }
   if ui.is_pressed(:char('w')) { app.act(:wait) }
   if ui.is_pressed(:char('s')) { app.act(:take_shelter) }
   if ui.is_pressed(:char('q')) { ui.quit() }
@@ -66,7 +67,7 @@ fn draw_shift(edit page: Frame, app: App, drift: Int) {
   if app.refusal is some(refusal) {
     page.put(1, page.rows - 1, refusal.message, palette.danger)
   } else {
-    page.put(1, page.rows - 1, "←→↑↓ walk  w wait  s shelter  q quit", palette.faint)
+    page.put(1, page.rows - 1, "←→↑↓ walk  l listen  w wait  s shelter  q quit", palette.faint)
   }
 }
 

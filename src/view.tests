@@ -61,6 +61,13 @@ test "near a stop she sees both its signals, and each shows its own section" {
   expect screen_after("w".repeat(17), trams).lines()[2].starts_with("   ⌂○    ∩     ∩    ╷⌂╷")
 }
 
+test "listening tells her which side a tram is on, and roughly how far" {
+  trams = [tram(:westbound, 0)]
+  expect screen_after("l", trams).contains("6:01  The rails are still.")
+  expect screen_after("w".repeat(25) + "l", trams)
+    .contains("6:26  West: still.  East: humming, 7 to 12 steps off.")
+}
+
 test "a refusal is shown until her next action" {
   expect screen_after(down).contains("only fog that way")
   expect not screen_after(down + right).contains("only fog that way")
