@@ -1,11 +1,17 @@
 // Small railways, for the tests of several modules.
-import ./railway { Delay, Tram }
+import ./railway { Delay, Railway, Tram }
 import ./shift { Action, Shift }
 import ./timetable { Heading, Trip, shift_start }
 
 // Returns a tram on the high line that's due to start `start` minutes into the shift.
 pub fn tram(heading: Heading, start: Int, delays: [Delay; 4] = [0; 4]) -> Tram {
   Tram.new(Trip { line: :high, heading, start: shift_start + start }, delays)
+}
+
+pub fn after_minutes(trams: [Tram], minutes: Int) -> Railway {
+  var truth = Railway.new(trams)
+  for _ in 0..minutes { truth.advance(none) }
+  truth
 }
 
 pub fn shift_from_depot(trams: [Tram]) -> Shift { Shift.new(trams, :depot, 3) }

@@ -1,18 +1,24 @@
 // Puts the events of a shift into words.
 import extra/tui { Run }
+import ./depot { Report }
 import ./palette
 import ./senses { Sound }
-import ./shift { Event, Shift }
-import ./timetable { clock_time }
+import ./shift { Entry, Event, Shift }
+import ./timetable { Trip, clock_time, next_stop }
+import ./viaduct { section_length }
 
-// Returns the whole journal. Lines from before her latest action are faint.
-pub fn lines(today: Shift) -> List<Run> {
-  var runs = List<Run>()
-  for i, entry in today.journal {
-    for line in describe(entry.event) {
-      style = if i < today.first_new_entry { palette.faint } else { line.style }
-      runs.push(Run { text: "{clock_time(entry.time).pad_start(5)}  {line.text}", style })
-    }
+// Returns the lines from before her latest action, which are faint, and then the lines from it.
+pub fn lines(today: Shift) -> (List<Run>, List<Run>) {
+  older = today.journal[..today.first_new_entry].flat_map(entry => entry_lines(entry, today))
+  newest = today.journal[today.first_new_entry..].flat_map(entry => entry_lines(entry, today))
+  (older.map(line => Run { ..line, style: palette.faint }), newest)
+}
+
+fn entry_lines(entry: Entry, today: Shift) -> List<Run> {
+  var runs = describe(entry.event, today)
+  for row, edit line in runs {
+    time = if row == 0 { clock_time(entry.time) } else { "" }
+    line.text = "{time.pad_start(5)}  {line.text}"
   }
 
   runs
@@ -20,7 +26,7 @@ pub fn lines(today: Shift) -> List<Run> {
 
 pub fn tram_name(index: Size) -> Text { "No. {index + 1}" }
 
-fn describe(event: Event) -> List<Run> {
+fn describe(event: Event, today: Shift) -> List<Run> {
   match event {
     :tram_passed(index) => [Run { text: "{tram_name(index)} rattles past, its windows streaming." }]
     :tram_forced_to_stop(index) => {
@@ -28,6 +34,7 @@ fn describe(event: Event) -> List<Run> {
       [Run { text, style: palette.danger }]
     }
     :listened(west, east) => [describe_sounds(west, east)]
+    :telephoned(reports) => describe_call(reports, today)
   }
 }
 
@@ -42,4 +49,40 @@ fn describe_sounds(west: Sound, east: Sound) -> Run {
 fn describe_sound(sound: Sound) -> Text {
   loudness = sound.loudness else return "still"
   "{loudness.name}, {loudness.nearest} to {loudness.farthest} steps off"
+}
+
+fn describe_call(reports: [Report], today: Shift) -> List<Run> {
+  var said = List<Run>()
+  for i, report in reports {
+    news = describe_report(report, today.trip(i)) else continue
+    said.push(Run { text: "  {tram_name(i)} {news}.", style: palette.tram })
+  }
+
+  greeting = if said.is_empty() {
+    "Nothing's out, and nothing's due just yet."
+  } else {
+    "This is all that's out or due:"
+  }
+
+  [Run { text: "Depot here. {greeting}" }] + said
+}
+
+// Returns none for a tram that isn't worth mentioning.
+fn describe_report(report: Report, trip: Trip) -> Text? {
+  stop = trip.last_stop(report.progress).title
+  bound = "for {trip.destination().title}"
+  match report.status {
+    :not_due | :finished => none
+    :held_until(time) => {
+      late = time - trip.departure(report.progress)
+      timekeeping = if late == 0 { "on time" } else { "{late} late" }
+      "{bound} is at {stop} until {clock_time(time)}, {timekeeping}"
+    }
+    :waiting_for(other) => "{bound} is at {stop}, waiting for {tram_name(other)} to clear the line"
+    :ready_to_leave => "{bound} is at {stop}, and ready to leave"
+    :running => {
+      steps = (report.progress % section_length).with_noun("step", "steps")
+      "{bound} is {steps} out of {stop}, towards {trip.last_stop(next_stop(report.progress)).title}"
+    }
+  }
 }

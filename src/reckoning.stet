@@ -130,6 +130,7 @@ fn Reckoning.apply(edit self, clue: Clue) {
   match clue {
     :tram_at(i, progress) => @trams[i].possible = [progress]
     :tram_outside(i, zone) => @trams[i].rule_out(zone)
+    :tram_held(i, until) => @trams[i].held_until = until
     :no_tram_in(zone) => for edit tram in @trams { tram.rule_out(zone) }
     :some_tram_in(zone) => if @only_candidate(zone) is some(i) { @trams[i].confine_to(zone) }
   }

@@ -1,7 +1,6 @@
-// All that the inspector can find out about the trams. Nothing else that she knows may come from
-// the railway's true state.
+// What the inspector can see and hear of the trams, and the clues that it gives her.
 import ./railway { Railway }
-import ./timetable { Progress, Trip, is_out_of_shed }
+import ./timetable { Minute, Progress, Trip, is_out_of_shed }
 import ./viaduct { Place, Section, junction_step }
 
 pub type Side = west | east
@@ -31,6 +30,7 @@ fn side_of(place: Place, center: Place) -> Side {
 pub type Clue =
   | tram_at(index: Size, Progress)
   | tram_outside(index: Size, Zone)
+  | tram_held(index: Size, until: Minute)
   | no_tram_in(Zone)
   | some_tram_in(Zone)
 
@@ -39,6 +39,7 @@ pub spec fn Clue.is_true(self, railway: Railway) -> Bool {
   match self {
     :tram_at(i, progress) => i < trams.size and trams[i].progress == progress
     :tram_outside(i, zone) => i < trams.size and not zone.holds(trams[i].trip, trams[i].progress)
+    :tram_held(i, until) => i < trams.size and trams[i].held_until == until
     :no_tram_in(zone) => every tram in trams { not zone.holds(tram.trip, tram.progress) }
     :some_tram_in(zone) => any tram in trams { zone.holds(tram.trip, tram.progress) }
   }

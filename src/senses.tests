@@ -1,11 +1,4 @@
-import ./helpers { tram }
-import ./railway { Tram }
-
-fn after_minutes(trams: [Tram], minutes: Int) -> Railway {
-  var truth = Railway.new(trams)
-  for _ in 0..minutes { truth.advance(none) }
-  truth
-}
+import ./helpers { after_minutes, tram }
 
 test "the rails grow louder as a tram comes nearer" {
   // It's at step 3.

@@ -1,12 +1,13 @@
 // One day's work on the viaduct. Nothing moves until the inspector does something.
+import ./depot { Report }
 import ./railway { Railway, Tram }
 import ./reckoning { Reckoning }
 import ./senses { Signal, Sound }
 import ./shelter { Shelter, Way, stays_clear }
-import ./timetable { ShiftTime, shift_end }
+import ./timetable { ShiftTime, Trip, shift_end }
 import ./viaduct { Direction, Place, Stop }
 
-pub type Action = walk(Direction) | wait | take_shelter | listen
+pub type Action = walk(Direction) | wait | take_shelter | listen | telephone
 
 pub table Refusal   | message: Str {
   shift_over        | "The shift is over."
@@ -14,10 +15,15 @@ pub table Refusal   | message: Str {
   tram_in_the_way   | "There's a tram in the way."
   already_sheltered | "You're already in shelter."
   no_safe_shelter   | "You can't be sure of any shelter. Choose a way, and hope."
+  no_telephone      | "The telephones are on the platforms."
 }
 
 // Trams are named by their positions in the timetable.
-pub type Event = tram_passed(Size) | tram_forced_to_stop(Size) | listened(west: Sound, east: Sound)
+pub type Event =
+  | tram_passed(Size)
+  | tram_forced_to_stop(Size)
+  | listened(west: Sound, east: Sound)
+  | telephoned(List<Report>)
 
 pub data Entry { time: ShiftTime, event: Event }
 
@@ -43,6 +49,8 @@ pub fn Shift.new(trams: [Tram], start: Stop, visibility: Int) -> Shift {
 pub fn Shift.now(self) -> ShiftTime { @railway.now }
 
 pub fn Shift.is_over(self) -> Bool { @now() == shift_end }
+
+pub fn Shift.trip(self, index: Size) -> Trip { @reckoning.trams[index].trip }
 
 // Returns the signals that she can see.
 pub fn Shift.signals(self) -> List<Signal> {
@@ -74,6 +82,7 @@ pub fn Shift.act(edit self, action: Action) {
     :wait => @pass_minute()
     :take_shelter => @take_shelter()
     :listen => @listen()
+    :telephone => @telephone()
   }
 
   @first_new_entry = entry_count
@@ -86,6 +95,22 @@ fn Shift.listen(edit self) {
   @reckoning.learn(west.clues(@place))
   @reckoning.learn(east.clues(@place))
   @record(:listened(west, east))
+}
+
+fn Shift.telephone(edit self) {
+  // What she's told is true at the moment when she hangs up.
+  claim if succeeds {
+    @journal.last()?.event is some(:telephoned(reports)) and depot.are_true(reports, @railway)
+  }
+
+  if not @place.is_stop() { fail Refusal.no_telephone }
+  for _ in 0..depot.call_minutes {
+    if not @is_over() { @pass_minute() }
+  }
+
+  reports = depot.report(@railway)
+  @reckoning.learn(depot.clues(reports))
+  @record(:telephoned(reports))
 }
 
 // Walks to the nearest shelter that's marked safe.

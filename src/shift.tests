@@ -72,3 +72,19 @@ test "still rails make it safe to go on when a tram is overdue" {
   today.act(:listen)
   expect today.shelters()[0].way.to == 28 and today.shelters()[0].spare == 2
 }
+
+test "a call takes two minutes, and news of a delay gives her longer" {
+  var today = shift_from_depot([tram(:eastbound, 0, [20, 0, 0, 0])])
+  expect not today.shelters()[0].is_safe()
+  today.act(:telephone)
+  expect today.now() == shift_start + 2 and today.shelters()[0].spare == 13
+  today.act(:walk(:east))
+  expect today.act(:telephone) fails :no_telephone
+}
+
+test "a call in the last minute doesn't run past the end of the shift" {
+  var today = shift_from_depot([])
+  repeat(edit today, :wait, 239)
+  today.act(:telephone)
+  expect today.now() == shift_end
+}

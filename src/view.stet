@@ -32,6 +32,7 @@ fn handle_keys(edit app: App) {
   if ui.is_pressed(:down) { app.act(:walk(:down)) }
   if ui.is_pressed(:up) { app.act(:walk(:up)) }
   if ui.is_pressed(:char('l')) { app.act(:listen) }
+  if ui.is_pressed(:char('t')) { app.act(:telephone) }
   if ui.is_pressed(:char('w')) { app.act(:wait) }
   if ui.is_pressed(:char('s')) { app.act(:take_shelter) }
   if ui.is_pressed(:char('q')) { ui.quit() }
@@ -67,7 +68,12 @@ fn draw_shift(edit page: Frame, app: App, drift: Int) {
   if app.refusal is some(refusal) {
     page.put(1, page.rows - 1, refusal.message, palette.danger)
   } else {
-    page.put(1, page.rows - 1, "←→↑↓ walk  l listen  w wait  s shelter  q quit", palette.faint)
+    page.put(
+      1,
+      page.rows - 1,
+      "←→↑↓ walk  l listen  t phone  w wait  s shelter  q quit",
+      palette.faint,
+    )
   }
 }
 
@@ -83,10 +89,16 @@ fn draw_header(edit page: Frame, today: Shift) {
   page.append("   Trams stopped {today.forced_stops}", palette.plain)
 }
 
-// Shows as many of the latest lines as there's room for.
+// Shows as many of the latest lines as there's room for. A long call covers the panels until her
+// next action.
 fn draw_journal(edit page: Frame, today: Shift) {
-  page.put(1, journal_row - 1, "─".repeat(width - 2), palette.fog)
-  for i, line in journal.lines(today).last_items(page.rows - 1 - journal_row) {
-    page.put(1, journal_row + i, line.text, line.style)
-  }
+  (older, newest) = journal.lines(today)
+  end = page.rows - 1
+  top = max(min(journal_row, end - newest.size), panel_row)
+  page.put(1, top - 1, "─".repeat(width - 2), palette.fog)
+  draw_inset(edit page, (0, top), (width, end - top), (edit inset) => {
+    for row, line in (older + newest).last_items(inset.rows) {
+      inset.put(1, row, line.text, line.style)
+    }
+  })
 }

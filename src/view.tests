@@ -68,6 +68,32 @@ test "listening tells her which side a tram is on, and roughly how far" {
     .contains("6:26  West: still.  East: humming, 7 to 12 steps off.")
 }
 
+test "the depot's report is put into words" {
+  trams = [
+    tram(:eastbound, 0, [0, 6, 0, 0]),
+    tram(:westbound, 0),
+    tram(:eastbound, 32, [5, 0, 0, 0]),
+  ]
+  screen = screen_after("w".repeat(14) + "t", trams)
+  expect screen.contains("6:16  Depot here. This is all that's out or due:")
+  expect screen.contains("No. 1 for Summit is 6 steps out of Mill, towards Junction.")
+  expect screen.contains("No. 2 for Depot is at Junction, waiting for No. 1 to clear the line.")
+  expect screen.contains("No. 3 for Summit is at Depot until 6:37, 5 late.")
+
+  expect screen_after("w".repeat(5) + "t", trams).contains("is at Chapel until 6:08, on time.")
+  expect screen_after("w".repeat(18) + "t", trams).contains("is at Junction, and ready to leave.")
+  expect screen_after("t", [tram(:eastbound, 32)]).contains("Nothing's out")
+}
+
+test "a long call covers the panels until her next action" {
+  trams = List.filled(9, tram(:eastbound, 16))
+  screen = screen_after("t", trams)
+  expect screen.contains("Depot here")
+    and screen.contains("No. 9")
+    and not screen.contains("SHELTER")
+  expect screen_after("tw", trams).contains("SHELTER")
+}
+
 test "a refusal is shown until her next action" {
   expect screen_after(down).contains("only fog that way")
   expect not screen_after(down + right).contains("only fog that way")

@@ -1,0 +1,19 @@
+import ./helpers { after_minutes, tram }
+import ./timetable { shift_start }
+
+// The first is six minutes late leaving the mill, and holds up the second at the junction.
+fn statuses_after(minutes: Int) -> List<Status> {
+  trams = [
+    tram(:eastbound, 0, [0, 6, 0, 0]),
+    tram(:westbound, 0),
+    tram(:eastbound, 32, [5, 0, 0, 0]),
+  ]
+  report(after_minutes(trams, minutes)).map(told => told.status)
+}
+
+test "the depot says what each tram is doing" {
+  expect statuses_after(9) == [:held_until(shift_start + 14), :running, :not_due]
+  expect statuses_after(16) == [:running, :waiting_for(0), :held_until(shift_start + 37)]
+  expect statuses_after(20)[..2] == [:ready_to_leave, :ready_to_leave]
+  expect statuses_after(40) == [:finished, :finished, :running]
+}
