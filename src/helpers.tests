@@ -2,6 +2,7 @@
 import ./railway { Delay, Railway, Tram }
 import ./shift { Action, Shift }
 import ./timetable { Heading, Trip, shift_start }
+import ./viaduct { Place }
 
 // Returns a tram on the high line that's due to start `start` minutes into the shift.
 pub fn tram(heading: Heading, start: Int, delays: [Delay; 4] = [0; 4]) -> Tram {
@@ -14,7 +15,9 @@ pub fn after_minutes(trams: [Tram], minutes: Int) -> Railway {
   truth
 }
 
-pub fn shift_from_depot(trams: [Tram]) -> Shift { Shift.new(trams, :depot, 3) }
+pub fn shift_from_depot(trams: [Tram], loose: [Place] = []) -> Shift {
+  Shift.new(trams, loose, :depot, 3)
+}
 
 pub fn repeat(edit today: Shift, action: Action, times: Int) {
   for _ in 0..times { today.act(action) }

@@ -1,6 +1,7 @@
 // Puts the events of a shift into words.
 import extra/tui { Run }
 import ./depot { Report }
+import ./masonry { Tap }
 import ./palette
 import ./senses { Sound }
 import ./shift { Entry, Event, Shift }
@@ -33,8 +34,28 @@ fn describe(event: Event, today: Shift) -> List<Run> {
       text = "Brakes shriek. {tram_name(index)} has to stop for you. Get to shelter!"
       [Run { text, style: palette.danger }]
     }
+    :tapped(tap) => [describe_tap(tap)]
     :listened(west, east) => [describe_sounds(west, east)]
     :telephoned(reports) => describe_call(reports, today)
+  }
+}
+
+fn describe_tap(tap: Tap) -> Run {
+  echo = tap.hollow_at.map(distance => distance.with_noun("step", "steps"))
+  match (tap.found, echo) {
+    (false, none) => Run { text: "Tink. The stones ring true." }
+    (false, some(steps)) => Run {
+      text: "Tock. Something's hollow, {steps} away.",
+      style: palette.warning,
+    }
+    (true, none) => Run {
+      text: "Clunk! A loose stone. You chalk it for the masons.",
+      style: palette.chalk,
+    }
+    (true, some(steps)) => Run {
+      text: "Clunk! You chalk a loose stone, and there's another {steps} away.",
+      style: palette.chalk,
+    }
   }
 }
 

@@ -13,3 +13,4 @@ pub const danger = Style { color: :numbered(203), bold: true }
 pub const ghost = Style { color: :numbered(136) }
 pub const warning = Style { color: :numbered(214), bold: true }
 pub const safe = Style { color: :numbered(77), bold: true }
+pub const chalk = Style { color: :numbered(213), bold: true }

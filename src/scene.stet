@@ -1,5 +1,6 @@
 // Draws the viaduct from the side, with one column for each step.
 import extra/tui { Frame, Style }
+import ./masonry { Mark }
 import ./palette
 import ./senses { signal_posts }
 import ./shelter { Shelter }
@@ -63,7 +64,13 @@ fn draw_stonework(edit frame: Frame, shift: Shift, place: Place) {
   }
 
   put(edit frame, place, :arches, arch[place.step % arch.size], style)
-  put(edit frame, place, :deck, "█", style)
+  match if place.is_stop() { Mark.sound } else { shift.masonry.mark(place) } {
+    :untested => put(edit frame, place, :deck, "░", style)
+    :suspect => put(edit frame, place, :deck, "?", palette.warning)
+    :sound => put(edit frame, place, :deck, "█", style)
+    :chalked => put(edit frame, place, :deck, "X", palette.chalk)
+  }
+
   if place.is_shelter() { draw_shelter(edit frame, place, palette.plain) }
 }
 

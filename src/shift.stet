@@ -1,5 +1,6 @@
 // One day's work on the viaduct. Nothing moves until the inspector does something.
 import ./depot { Report }
+import ./masonry { Masonry, Tap }
 import ./railway { Railway, Tram }
 import ./reckoning { Reckoning }
 import ./senses { Signal, Sound }
@@ -7,7 +8,7 @@ import ./shelter { Shelter, Way, stays_clear }
 import ./timetable { ShiftTime, Trip, shift_end }
 import ./viaduct { Direction, Place, Stop }
 
-pub type Action = walk(Direction) | wait | take_shelter | listen | telephone
+pub type Action = walk(Direction) | wait | take_shelter | tap | listen | telephone
 
 pub table Refusal   | message: Str {
   shift_over        | "The shift is over."
@@ -22,6 +23,7 @@ pub table Refusal   | message: Str {
 pub type Event =
   | tram_passed(Size)
   | tram_forced_to_stop(Size)
+  | tapped(Tap)
   | listened(west: Sound, east: Sound)
   | telephoned(List<Report>)
 
@@ -30,6 +32,7 @@ pub data Entry { time: ShiftTime, event: Event }
 pub type Shift {
   railway: Railway,
   pub readonly reckoning: Reckoning,
+  pub readonly masonry: Masonry,
   pub readonly visibility: Int,  // how many steps she can see
   pub readonly place: Place,
   pub readonly forced_stops: Size = 0,
@@ -41,9 +44,15 @@ pub type Shift {
   // She never rules out the place where a tram really is.
   claim @reckoning.allows(@railway.trams)
 
-pub fn Shift.new(trams: [Tram], start: Stop, visibility: Int) -> Shift {
+pub fn Shift.new(trams: [Tram], loose: [Place], start: Stop, visibility: Int) -> Shift {
   reckoning = Reckoning.new(trams.map(tram => tram.trip))
-  Shift { railway: Railway.new(trams), reckoning, visibility, place: start.place() }
+  Shift {
+    railway: Railway.new(trams),
+    reckoning,
+    masonry: Masonry.new(loose),
+    visibility,
+    place: start.place(),
+  }
 }
 
 pub fn Shift.now(self) -> ShiftTime { @railway.now }
@@ -81,11 +90,17 @@ pub fn Shift.act(edit self, action: Action) {
     :walk(direction) => @step_to(@place.neighbor(direction) else fail Refusal.no_track)
     :wait => @pass_minute()
     :take_shelter => @take_shelter()
+    :tap => @tap()
     :listen => @listen()
     :telephone => @telephone()
   }
 
   @first_new_entry = entry_count
+}
+
+fn Shift.tap(edit self) {
+  @pass_minute()
+  @record(:tapped(@masonry.tap(@place)))
 }
 
 fn Shift.listen(edit self) {

@@ -3,6 +3,7 @@ import extra/term_ui as ui
 import extra/tui { Frame }
 import ./app { App }
 import ./journal
+import ./masonry { all_stones }
 import ./palette
 import ./panels
 import ./scene
@@ -31,6 +32,7 @@ fn handle_keys(edit app: App) {
   if ui.is_pressed(:right) { app.act(:walk(:east)) }
   if ui.is_pressed(:down) { app.act(:walk(:down)) }
   if ui.is_pressed(:up) { app.act(:walk(:up)) }
+  if ui.is_pressed(:char(' ')) { app.act(:tap) }
   if ui.is_pressed(:char('l')) { app.act(:listen) }
   if ui.is_pressed(:char('t')) { app.act(:telephone) }
   if ui.is_pressed(:char('w')) { app.act(:wait) }
@@ -71,7 +73,7 @@ fn draw_shift(edit page: Frame, app: App, drift: Int) {
     page.put(
       1,
       page.rows - 1,
-      "←→↑↓ walk  l listen  t phone  w wait  s shelter  q quit",
+      "←→↑↓ walk  space tap  l listen  t phone  w wait  s shelter  q quit",
       palette.faint,
     )
   }
@@ -86,6 +88,8 @@ fn draw_inset(edit page: Frame, corner: (Size, Size), size: (Int, Int), draw: fn
 fn draw_header(edit page: Frame, today: Shift) {
   page.put(1, 0, clock_time(today.now()), palette.heading)
   page.append("  until {clock_time(shift_end)}", palette.faint)
+  page.append("   Sounded {today.masonry.tested_count()}/{all_stones().size}", palette.plain)
+  page.append("   Found {today.masonry.chalked.size}", palette.plain)
   page.append("   Trams stopped {today.forced_stops}", palette.plain)
 }
 

@@ -1,13 +1,15 @@
 // A Session runs the view with no terminal.
 import ./helpers { shift_from_depot, tram }
 import ./railway { Tram }
+import ./viaduct { Place }
 
 const right = "\x1b[C"
 const down = "\x1b[B"
+const loose_stone = Place.on(:high, 7)
 
 // Returns the text on the screen after these keys are typed.
 fn screen_after(keys: Str, trams: [Tram] = [], size: (Int, Int) = (80, 24)) -> Text {
-  var app = App { shift: shift_from_depot(trams) }, session = ui.Session.new(size)
+  var app = App { shift: shift_from_depot(trams, [loose_stone]) }, session = ui.Session.new(size)
   session.send_keys(keys)
   frame = session.render((edit provider) => with ui.View = edit provider { show(edit app) })
   frame.text()
@@ -92,6 +94,14 @@ test "a long call covers the panels until her next action" {
     and screen.contains("No. 9")
     and not screen.contains("SHELTER")
   expect screen_after("tw", trams).contains("SHELTER")
+}
+
+test "tapping marks the deck, and leads her to a loose stone" {
+  hollow = screen_after(right.repeat(5) + " ")
+  expect hollow.contains("█░░?███?░") and hollow.contains("Something's hollow, 2 steps away.")
+
+  found = screen_after(right.repeat(5) + " " + right.repeat(2) + " ")
+  expect found.contains("█░░░███X██░") and found.contains("Sounded 6/102   Found 1")
 }
 
 test "a refusal is shown until her next action" {

@@ -1,0 +1,44 @@
+fn high(step: Int) -> Place { Place.on(:high, step) }
+
+// Returns the marks on steps 1 to 12 of the high line.
+fn marks(masonry: Masonry) -> Text {
+  var shown = ""
+  for step in 1..=12 {
+    shown.add(match masonry.mark(high(step)) {
+      :untested => "."
+      :suspect => "?"
+      :sound => "="
+      :chalked => "X"
+    })
+  }
+
+  shown
+}
+
+test "a tap that rings true clears two stones on each side" {
+  var masonry = Masonry.new([high(8)])
+  expect masonry.tap(high(5)) == Tap { found: false, hollow_at: none }
+  expect marks(masonry) == "..=====....." and masonry.tested_count() == 5
+}
+
+test "an echo gives the distance to a loose stone, but not the side" {
+  var masonry = Masonry.new([high(7)])
+  expect masonry.tap(high(5)) == Tap { found: false, hollow_at: 2 }
+  expect marks(masonry) == "..?===?....."
+
+  expect masonry.tap(high(7)) == Tap { found: true, hollow_at: none }
+  expect marks(masonry) == "...===X==..."
+  expect not masonry.tap(high(7)).found and masonry.chalked == [high(7)]
+}
+
+test "finding a stone doesn't hide the one next to it" {
+  var masonry = Masonry.new([high(7), high(8)])
+  expect masonry.tap(high(7)) == Tap { found: true, hollow_at: 1 }
+  expect marks(masonry) == ".....?X?...."
+}
+
+test "a tap at the junction carries into all three sections" {
+  var masonry = Masonry.new([Place.on(:low, 38)])
+  expect masonry.tap(high(36)).hollow_at == 2
+  expect masonry.tested_count() == 3 and masonry.mark(Place.on(:low, 38)) == :suspect
+}
