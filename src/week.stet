@@ -1,0 +1,99 @@
+// Five shifts in a row: each day's weather and traffic, her pay, and what one day leaves the next.
+import random { Rng }
+import ./masonry { all_stones }
+import ./railway { Delay, Tram }
+import ./shift { Shift }
+import ./timetable { TripCount, plan_trips }
+import ./viaduct { Place, Section, Stop }
+
+pub table Day | title: Str | start: Stop | visibility: Int | trips_each_way: TripCount
+    | worst_delay: Delay | new_loose_stones: Size {
+  monday    | "Monday"    | :depot  | 5 | 5 | 6  | 6
+  tuesday   | "Tuesday"   | :quarry | 4 | 6 | 9  | 6
+  wednesday | "Wednesday" | :summit | 3 | 7 | 12 | 7
+  thursday  | "Thursday"  | :depot  | 3 | 8 | 14 | 7
+  friday    | "Friday"    | :quarry | 2 | 9 | 16 | 8
+}
+
+// Pay is in crowns.
+pub const wage_per_fast_section = 3
+pub const bounty_per_stone = 5
+pub const fine_per_stop = 15
+
+pub data Payslip {
+  day: Day,
+  fast_sections: Size,  // those that had no slow order
+  stones_found: Size,
+  forced_stops: Size,
+}
+
+pub fn Payslip.wage(self) -> Int { wage_per_fast_section * @fast_sections }
+
+pub fn Payslip.bounty(self) -> Int { bounty_per_stone * @stones_found }
+
+pub fn Payslip.fines(self) -> Int { fine_per_stop * @forced_stops }
+
+// This can be negative, so that there's never a day on which stopping a tram is free.
+pub fn Payslip.total(self) -> Int { @wage() + @bounty() - @fines() }
+
+pub type Week {
+  rng: Rng,
+  pub readonly day: Day,
+  pub readonly slow_sections: List<Section>,
+  pub readonly earlier_payslips: List<Payslip>,
+  pub shift: Shift,
+}
+
+pub fn Week.new(seed: u32) -> Week { start_day(random.new(seed), :monday, [], []) }
+
+// `missed` has the loose stones that yesterday left unfound. They're still there to be found.
+fn start_day(take source: Rng, day: Day, missed: [Place], earlier_payslips: [Payslip]) -> Week {
+  claim result.slow_sections == sections_with(missed)
+  claim every stone in missed { result.shift.masonry.loose.has(stone) }
+
+  var rng = source
+  slow_sections = sections_with(missed)
+  trips = plan_trips(edit rng, day.trips_each_way, slow_sections)
+  trams = trips.map(trip => Tram.running_late(trip, day.worst_delay, edit rng))
+  loosened = rng.sample(all_stones().filter(stone => not missed.has(stone)), day.new_loose_stones)
+  shift = Shift.new(trams, missed + loosened, day.start, day.visibility)
+  Week { rng, day, slow_sections, earlier_payslips, shift }
+}
+
+pub fn sections_with(stones: [Place]) -> List<Section> {
+  claim every section: Section {
+    result.has(section) == any stone in stones { stone.section() == section }
+  }
+
+  Section.all.filter(section => stones.any(stone => stone.section() == section))
+}
+
+// Returns today's pay so far.
+pub fn Week.payslip(self) -> Payslip {
+  Payslip {
+    day: @day,
+    fast_sections: Section.all.count(section => not @slow_sections.has(section)),
+    stones_found: @shift.masonry.chalked.size,
+    forced_stops: @shift.forced_stops,
+  }
+}
+
+pub fn Week.payslips(self) -> List<Payslip> { @earlier_payslips + [@payslip()] }
+
+pub fn Week.total_pay(self) -> Int { @payslips().sum(payslip => payslip.total()) }
+
+// Returns the week as it is tomorrow morning, or none after Friday.
+pub fn Week.next_day(self) -> Week? {
+  claim (result is none) == (@day == :friday)
+
+  // Tomorrow's slow orders are for just those sections where she missed a stone.
+  claim if result is some(tomorrow) {
+    every section: Section {
+      tomorrow.slow_sections.has(section)
+        == any stone in @shift.masonry.loose { stone.section() == section }
+    }
+  }
+
+  day = try Day.all.get(Int(@day) + 1)
+  start_day(@rng, day, @shift.masonry.loose, @payslips())
+}

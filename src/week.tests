@@ -1,0 +1,53 @@
+import ./helpers { repeat, shift_from_depot, tram }
+import ./railway { Railway }
+import ./timetable { Trip }
+
+// Returns a Monday on which she has chalked one of two loose stones, and stopped a tram.
+fn poor_monday() -> Week {
+  var week = Week.new(1)
+  week.shift = shift_from_depot([tram(:eastbound, 16)], [Place.on(:high, 3), Place.on(:low, 40)])
+  repeat(edit week.shift, :walk(:east), 3)
+  repeat(edit week.shift, :tap, 20)
+  week
+}
+
+fn minutes_to_run(trip: Trip) -> Int {
+  var truth = Railway.new([Tram.new(trip, [0; 4])])
+  while truth.trams[0].progress < 54 { truth.advance(none) }
+  truth.now - trip.start
+}
+
+test "she's paid for fast sections and for stones, and fined for stopping a tram" {
+  expect Week.new(1).total_pay() == 18
+  expect poor_monday().total_pay() == 18 + 5 - 15
+}
+
+test "fines can take a day's pay below nothing" {
+  expect Payslip { day: :monday, fast_sections: 6, stones_found: 0, forced_stops: 2 }.total() == -12
+}
+
+test "a missed stone is still loose tomorrow, and its section earns nothing" {
+  tuesday = poor_monday().next_day() else panic("Tuesday follows Monday")
+  expect tuesday.slow_sections == [:junction_kiln]
+  expect tuesday.shift.masonry.loose.has(Place.on(:low, 40))
+    and tuesday.shift.masonry.loose.size == 7
+  expect tuesday.payslip().wage() == 15 and tuesday.total_pay() == 8 + 15
+}
+
+test "a missed stone slows the trams that cross it tomorrow, and no others" {
+  tuesday = poor_monday().next_day() else panic("Tuesday follows Monday")
+  trips = tuesday.shift.reckoning.trams
+    .map(known => known.trip)
+    .filter(trip => trip.heading == :eastbound)
+  expect trips.any(trip => trip.line == :low) and trips.any(trip => trip.line == :high)
+  for trip in trips {
+    expect minutes_to_run(trip) == if trip.line == :low { 25 } else { 22 }
+  }
+}
+
+test "a week has five days, and no stone comes loose twice over" (seed: u32) {
+  var week = Week.new(seed)
+  while week.next_day() is some(tomorrow) { week = tomorrow }
+  expect week.payslips().map(payslip => payslip.day) == Day.all
+  expect Set.of(week.shift.masonry.loose).size == 34 and week.shift.masonry.loose.size == 34
+}
