@@ -1,22 +1,49 @@
-// The state of the interface.
-import random
-import ./masonry
-import ./railway { Tram }
-import ./shift { Action, Refusal, Shift }
-import ./timetable
+// The state of the interface, and what the player can do to it.
+import ./shift { Action }
+import ./week { Week }
+
+pub type Page = briefing | on_duty | payslip | end_of_week
+
+// These can't be undone, so the player is asked first.
+pub table Question | prompt: Str {
+  clock_off        | "Clock off now? Any loose stones that are left will slow the trams. (y/n)"
+  quit             | "Quit? The week isn't saved. (y/n)"
+}
 
 pub data App {
-  shift: Shift,
-  refusal: Refusal? = none,  // why the last action couldn't be done
+  seed: u32,
+  week: Week,
+  page: Page = :briefing,
+  question: Question? = none,
+  notice: Text? = none,  // why the last key did nothing
 }
 
-pub fn App.new(seed: u32) -> App {
-  var rng = random.new(seed)
-  trams = timetable.plan_trips(edit rng, 6, []).map(trip => Tram.running_late(trip, 8, edit rng))
-  App { shift: Shift.new(trams, rng.sample(masonry.all_stones(), 6), :depot, 4) }
-}
+pub fn App.new(seed: u32) -> App { App { seed, week: Week.new(seed) } }
 
 pub fn App.act(edit self, action: Action) {
-  @refusal = none
-  @shift.act(action) catch refusal { @refusal = refusal }
+  @notice = none
+  @week.shift.act(action) catch refusal { @notice = refusal.message }
+}
+
+pub fn App.ask(edit self, question: Question) {
+  if question == :clock_off and not @week.shift.place.is_stop() {
+    @notice = "You can only clock off from a platform."
+  } else {
+    (@question, @notice) = (question, none)
+  }
+}
+
+// Goes on to whatever follows this page. A shift is only left this way once its time is up.
+pub fn App.go_on(edit self) {
+  match @page {
+    :briefing => @page = :on_duty
+    :on_duty => if @week.shift.is_over() { @page = :payslip }
+    :payslip => match @week.next_day() {
+      some(tomorrow) => (@week, @page) = (tomorrow, :briefing)
+      none => @page = :end_of_week
+    }
+    :end_of_week => {}
+  }
+
+  @notice = none
 }

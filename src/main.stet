@@ -11,7 +11,7 @@ import ./view
 
 // Walk a fogbound tram viaduct, and tap it for loose stones.
 data Options {
-  seed: u32?,  // play the same trams again
+  seed: u32?,  // play the same week again
 }
 
 Options is cli.Cli

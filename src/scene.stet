@@ -22,13 +22,14 @@ fn put(edit frame: Frame, place: Place, layer: Layer, text: Str, style: Style, s
 }
 
 // `drift` counts how far the fog has blown, and only affects the picture.
-pub fn draw(edit frame: Frame, shift: Shift, drift: Int) {
+pub fn draw(edit frame: Frame, shift: Shift, slow_sections: [Section], drift: Int) {
   draw_valley(edit frame, drift)
   for place in all_places() { draw_stonework(edit frame, shift, place) }
   for stop in Stop.all {
     put(edit frame, stop.place(), :names, stop.title, palette.plain, -stop.title.size / 2)
   }
 
+  for section in slow_sections { draw_slow_order(edit frame, section) }
   draw_signals(edit frame, shift)
   for shelter in shift.shelters() { draw_mark(edit frame, shelter) }
   draw_trams(edit frame, shift)
@@ -72,6 +73,17 @@ fn draw_stonework(edit frame: Frame, shift: Shift, place: Place) {
   }
 
   if place.is_shelter() { draw_shelter(edit frame, place, palette.plain) }
+}
+
+// The board hangs from the middle arch.
+fn draw_slow_order(edit frame: Frame, section: Section) {
+  put(
+    edit frame,
+    Place.on(section.east.line, section.west.step + 7),
+    :arches,
+    "slow ",
+    palette.ghost,
+  )
 }
 
 // Where she can't see a signal's lamp, there's just its post.

@@ -1,17 +1,20 @@
 // What the screen shows, and what each key does.
 import extra/term_ui as ui
-import extra/tui { Frame }
-import ./app { App }
+import extra/tui { Frame, Run }
+import ./app { App, Question }
 import ./journal
 import ./masonry { all_stones }
+import ./pages
 import ./palette
 import ./panels
 import ./scene
 import ./shift { Shift }
 import ./timetable { clock_time, shift_end }
+import ./week { Week }
 
 const width = 80
 const min_height = 24
+const text_margin = 3
 const panel_row = 1 + scene.height + 1
 const panel_width = 38
 const journal_row = panel_row + panels.height + 1
@@ -28,6 +31,15 @@ pub fn show(edit app: App) {
 }
 
 fn handle_keys(edit app: App) {
+  if app.question is some(question) { return handle_answer(edit app, question) }
+  if app.page == :on_duty { handle_work(edit app) }
+  if ui.is_pressed(:enter) { app.go_on() }
+  if ui.is_pressed(:char('q')) {
+    if app.page == :end_of_week { ui.quit() } else { app.ask(:quit) }
+  }
+}
+
+fn handle_work(edit app: App) {
   if ui.is_pressed(:left) { app.act(:walk(:west)) }
   if ui.is_pressed(:right) { app.act(:walk(:east)) }
   if ui.is_pressed(:down) { app.act(:walk(:down)) }
@@ -37,7 +49,18 @@ fn handle_keys(edit app: App) {
   if ui.is_pressed(:char('t')) { app.act(:telephone) }
   if ui.is_pressed(:char('w')) { app.act(:wait) }
   if ui.is_pressed(:char('s')) { app.act(:take_shelter) }
-  if ui.is_pressed(:char('q')) { ui.quit() }
+  if ui.is_pressed(:char('c')) { app.ask(:clock_off) }
+}
+
+fn handle_answer(edit app: App, question: Question) {
+  if ui.is_pressed(:char('n')) or ui.is_pressed(:escape) { app.question = none }
+  if ui.is_pressed(:char('y')) {
+    app.question = none
+    match question {
+      :clock_off => app.page = :payslip
+      :quit => ui.quit()
+    }
+  }
 }
 
 fn draw_centered(edit screen: Frame, app: App, drift: Int) {
@@ -48,35 +71,57 @@ fn draw_centered(edit screen: Frame, app: App, drift: Int) {
   }
 
   var page = Frame.new((width, screen.rows))
-  draw_shift(edit page, app, drift)
+  match app.page {
+    :briefing => draw_text(edit page, pages.briefing(app.week))
+    :on_duty => draw_shift(edit page, app.week, drift)
+    :payslip => draw_text(edit page, pages.payslip(app.week))
+    :end_of_week => draw_text(edit page, pages.end_of_week(app.week, app.seed))
+  }
+
+  page.put_row(1, page.rows - 1, [status_line(app)])
   screen.put_frame((screen.columns - width) / 2, 0, page)
 }
 
-fn draw_shift(edit page: Frame, app: App, drift: Int) {
-  draw_header(edit page, app.shift)
-  draw_inset(
-    edit page,
-    (0, 1),
-    (width, scene.height),
-    (edit inset) => scene.draw(edit inset, app.shift, drift),
-  )
-  draw_inset(
-    edit page,
-    (1, panel_row),
-    (panel_width, panels.height),
-    (edit inset) => panels.draw_shelters(edit inset, app.shift),
-  )
-  draw_journal(edit page, app.shift)
-  if app.refusal is some(refusal) {
-    page.put(1, page.rows - 1, refusal.message, palette.danger)
-  } else {
-    page.put(
-      1,
-      page.rows - 1,
-      "←→↑↓ walk  space tap  l listen  t phone  w wait  s shelter  q quit",
-      palette.faint,
-    )
+fn status_line(app: App) -> Run {
+  if app.question is some(question) { return Run { text: question.prompt, style: palette.warning } }
+  if app.page == :on_duty and app.week.shift.is_over() {
+    return Run {
+      text: "The hooter sounds, and the shift is over. Press Enter.",
+      style: palette.warning,
+    }
   }
+
+  if app.notice is some(notice) { return Run { text: notice, style: palette.danger } }
+  keys = match app.page {
+    :briefing => "Enter start work  q quit"
+    :on_duty => "arrows walk  Space tap  l listen  t phone  w wait  s shelter  c clock off"
+    :payslip => "Enter go home  q quit"
+    :end_of_week => "q quit"
+  }
+
+  Run { text: keys, style: palette.faint }
+}
+
+// Draws each run as a paragraph.
+fn draw_text(edit page: Frame, paragraphs: [Run]) {
+  for row, line in paragraphs.flat_map(
+    paragraph => tui.wrap([paragraph], width - 2 * text_margin)
+  ) {
+    page.put_row(text_margin, 1 + row, line)
+  }
+}
+
+fn draw_shift(edit page: Frame, current: Week, drift: Int) {
+  draw_header(edit page, current)
+  draw_inset(edit page, (0, 1), (width, scene.height), (edit inset) => {
+    scene.draw(edit inset, current.shift, current.slow_sections, drift)
+  })
+
+  draw_inset(edit page, (1, panel_row), (panel_width, panels.height), (edit inset) => {
+    panels.draw_shelters(edit inset, current.shift)
+  })
+
+  draw_journal(edit page, current.shift)
 }
 
 fn draw_inset(edit page: Frame, corner: (Size, Size), size: (Int, Int), draw: fn(edit Frame)) {
@@ -85,12 +130,17 @@ fn draw_inset(edit page: Frame, corner: (Size, Size), size: (Int, Int), draw: fn
   page.put_frame(corner.0, corner.1, inset)
 }
 
-fn draw_header(edit page: Frame, today: Shift) {
-  page.put(1, 0, clock_time(today.now()), palette.heading)
-  page.append("  until {clock_time(shift_end)}", palette.faint)
+fn draw_header(edit page: Frame, current: Week) {
+  today = current.shift
+  page.put(1, 0, "{current.day.title} {clock_time(today.now())}", palette.heading)
+  page.append(" until {clock_time(shift_end)}", palette.faint)
   page.append("   Sounded {today.masonry.tested_count()}/{all_stones().size}", palette.plain)
   page.append("   Found {today.masonry.chalked.size}", palette.plain)
-  page.append("   Trams stopped {today.forced_stops}", palette.plain)
+  page.append(
+    "   Stopped {today.forced_stops}",
+    if today.forced_stops > 0 { palette.danger } else { palette.plain },
+  )
+  page.append("   Pay {current.total_pay()}", palette.plain)
 }
 
 // Shows as many of the latest lines as there's room for. A long call covers the panels until her

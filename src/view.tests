@@ -7,12 +7,17 @@ const right = "\x1b[C"
 const down = "\x1b[B"
 const loose_stone = Place.on(:high, 7)
 
-// Returns the text on the screen after these keys are typed.
+fn render(edit session: ui.Session, edit state: App) -> Text {
+  session.render((edit provider) => with ui.View = edit provider { show(edit state) }).text()
+}
+
+// Returns the text on the screen after these keys are typed, in a shift that has just these trams.
 fn screen_after(keys: Str, trams: [Tram] = [], size: (Int, Int) = (80, 24)) -> Text {
-  var app = App { shift: shift_from_depot(trams, [loose_stone]) }, session = ui.Session.new(size)
+  var state = App.new(1), session = ui.Session.new(size)
+  state.week.shift = shift_from_depot(trams, [loose_stone])
+  state.go_on()
   session.send_keys(keys)
-  frame = session.render((edit provider) => with ui.View = edit provider { show(edit app) })
-  frame.text()
+  render(edit session, edit state)
 }
 
 // Returns the column and row where `char` first appears.
@@ -107,6 +112,34 @@ test "tapping marks the deck, and leads her to a loose stone" {
 test "a refusal is shown until her next action" {
   expect screen_after(down).contains("only fog that way")
   expect not screen_after(down + right).contains("only fog that way")
+}
+
+test "a shift ends at ten, and keys that are still held don't skip the payslip" {
+  expect screen_after("\r").contains("Monday 6:00")
+  expect screen_after("w".repeat(250)).contains("the shift is over. Press Enter.")
+
+  payslip = screen_after("w".repeat(250) + "\rwww  ")
+  expect payslip.contains("PAYSLIP: Monday") and payslip.contains("jolts over 1 loose stone that")
+}
+
+test "she can clock off early from a platform, once she has confirmed it" {
+  expect screen_after("c").contains("Clock off now?")
+  expect screen_after("cwn").contains("Monday 6:00")
+  expect screen_after(right + "cy").contains("only clock off from a platform")
+
+  payslip = screen_after(right.repeat(7) + " " + right.repeat(11) + "cy")
+  expect payslip.contains("Crowns for the day                23") and payslip.contains("like silk")
+}
+
+test "the next day's briefing and picture show the slow orders" {
+  expect screen_after("cy\r").contains("Depot to Mill")
+  expect screen_after("cy\r\r").lines()[5].starts_with("   █▛▘ ▝▜█slow █")
+}
+
+test "the week ends after Friday, with her pay and the seed" {
+  screen = screen_after("cy\r" + "\rcy\r".repeat(4))
+  expect screen.contains("THE END OF THE WEEK") and screen.contains("--seed 1.")
+  expect screen.contains("Friday     0 found, 0 stopped") and screen.contains("ticket office")
 }
 
 test "a window that's too small says so" {
