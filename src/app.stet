@@ -4,6 +4,9 @@ import ./week { Week }
 
 pub type Page = briefing | on_duty | payslip | end_of_week
 
+// She can read these at any point, and it takes no time.
+pub type Leaflet = timetable | help
+
 // These can't be undone, so the player is asked first.
 pub table Question | prompt: Str {
   clock_off        | "Clock off now? Any loose stones that are left will slow the trams. (y/n)"
@@ -14,6 +17,7 @@ pub data App {
   seed: u32,
   week: Week,
   page: Page = :briefing,
+  leaflet: Leaflet? = none,  // covers the page while it's open
   question: Question? = none,
   notice: Text? = none,  // why the last key did nothing
 }

@@ -1,15 +1,21 @@
-// The pages that come before and after a shift.
+// The pages of text: the briefing, the timetable, the help and her pay.
 import extra/tui { Run }
+import ./depot
+import ./journal { tram_name }
+import ./masonry
 import ./palette
-import ./timetable { clock_time, shift_end, shift_start }
-import ./viaduct { Section }
+import ./senses
+import ./shift { Shift }
+import ./timetable { Heading, clock_time, shift_end, shift_start }
+import ./viaduct { Section, last_step, section_length }
 import ./week { Day, Week, bounty_per_stone, fine_per_stop, wage_per_fast_section }
 
 fn heading(text: Str) -> Run { Run { text, style: palette.heading } }
 
 fn prose(text: Str) -> Run { Run { text } }
 
-const gap = Run { text: "" }
+// An empty paragraph would take up no row.
+const gap = Run { text: " " }
 
 table weather(day: Day) -> Str {
   :monday    => "A thin mist lies in the valley, and the trams are nearly on time."
@@ -52,6 +58,60 @@ fn slow_orders(sections: [Section]) -> List<Run> {
     text: "  {section.west.title} to {section.east.title}",
     style: palette.warning,
   })
+}
+
+// The printed timetable has a row for each tram, with its stops in the order that it calls at them.
+pub fn printed_timetable(today: Shift) -> List<Run> {
+  var lines: List<Run> = [
+    heading(
+      "TIMETABLE  It's now {clock_time(today.now())}. A tram may leave late, but never early."
+    ),
+  ]
+  for direction in Heading.all {
+    lines.push(gap)
+    for index, tram in today.reckoning.trams {
+      if tram.trip.heading != direction { continue }
+      var row = tram_name(index).pad_end(6)
+      for progress in 0..=last_step by section_length {
+        row.add(
+          "{clock_time(tram.trip.due_at(progress)).pad_start(6)} {tram.trip.last_stop(progress).title.pad_end(6)}"
+        )
+      }
+
+      is_past = tram.trip.due_at(last_step) < today.now()
+      lines.push(Run { text: row, style: if is_past { palette.faint } else { palette.plain } })
+    }
+  }
+
+  lines
+}
+
+pub fn help() -> List<Run> {
+  [
+    heading("KEYS  Each takes a minute, unless it says otherwise."),
+    prose("← →    Walk. At the Junction, ↓ leads to the low line."),
+    prose("Space  Tap. This sounds {masonry.tap_reach} stones each way, and finds one underfoot."),
+    prose("l      Listen to the rails, for trams within {senses.earshot} steps."),
+    prose(
+      "t      Telephone the depot from a platform ({depot.call_minutes} minutes). It knows where"
+    ),
+    prose("       every tram is, and how long each will be held."),
+    prose("w      Wait."),
+    prose("s      Walk all the way to the nearest safe shelter."),
+    prose("Tab    Read the timetable (no time).     c  Clock off early.     q  Quit."),
+    gap,
+    heading("THE PICTURE"),
+    prose("@      You.        ■■►  A tram.        › ‹  A tram might be here."),
+    prose("∩ ⌂    An alcove and a platform, where trams can pass you."),
+    prose("✓ ×    You're sure to reach this alcove first, or you're not."),
+    prose("○ ●    A signal: the section that it stands in is clear, or has a tram."),
+    prose("░ █    A stone that's untested, and one that rang true."),
+    prose("? X    A stone that may be loose, and one that you've chalked."),
+    gap,
+    prose(
+      "Trams cover {timetable.full_speed} steps a minute, or {timetable.slow_speed} under a slow order. A section only takes one at a time, so a late tram holds up the one that it should meet. The ticks don't count on that, but you can."
+    ),
+  ]
 }
 
 pub fn payslip(current: Week) -> List<Run> {

@@ -1,14 +1,14 @@
 // The panels below the picture, which sum up what the inspector knows.
 import extra/tui { Frame }
+import ./journal { tram_name }
 import ./palette
+import ./scene { heading_mark }
 import ./shelter { Shelter, Way }
 import ./shift { Shift }
-import ./viaduct { Place }
+import ./timetable { clock_time }
+import ./viaduct { Place, last_step }
 
 pub const height = 5
-
-// With this little time to spare, she's told to hurry.
-const close_call = 1
 
 // Shows where she's standing, and the nearest shelter in each direction.
 pub fn draw_shelters(edit frame: Frame, today: Shift) {
@@ -22,8 +22,8 @@ pub fn draw_shelters(edit frame: Frame, today: Shift) {
     shown.push(key)
 
     name = shelter.way.end().stop()?.title else "alcove"
-    steps = shelter.way.steps().with_noun("step", "steps")
-    frame.put(0, shown.size, "{key} {name.pad_end(9)}{steps.pad_end(9)}", palette.plain)
+    steps = shelter.way.steps().with_noun("step ", "steps")
+    frame.put(0, shown.size, "{key} {name.pad_end(9)}{steps.pad_start(8)}  ", palette.plain)
     append_verdict(edit frame, shelter)
   }
 }
@@ -42,9 +42,40 @@ fn append_verdict(edit frame: Frame, shelter: Shelter) {
   match shelter.spare {
     none => frame.append("not sure of it", palette.danger)
     some(0) => frame.append("safe, go NOW", palette.warning)
-    some(spare) => {
-      style = if spare <= close_call { palette.warning } else { palette.safe }
-      frame.append("safe, {spare} to spare", style)
-    }
+    some(spare) => frame.append("safe, {spare} to spare", palette.safe)
   }
+}
+
+data Approach { index: Size, due: Int, earliest: Int }
+
+// Shows the trams that may yet pass her, starting with the one that could come soonest.
+pub fn draw_approaching(edit frame: Frame, today: Shift) {
+  frame.put(0, 0, "TO PASS HERE       due   earliest", palette.heading)
+  for row, approach in approaches(today).first_items(height - 1) {
+    trip = today.trip(approach.index)
+    name = "{tram_name(approach.index).pad_end(7)}{heading_mark(trip.heading)} {trip.destination().title}"
+    due_style = if approach.due < today.now() { palette.warning } else { palette.plain }
+    minutes = approach.earliest - today.now()
+    frame.put(0, 1 + row, name.pad_end(17), palette.plain)
+    frame.append(clock_time(approach.due).pad_start(5), due_style)
+    frame.append(if minutes == 0 { "   now" } else { "   in {minutes} min" }, palette.plain)
+  }
+}
+
+fn approaches(today: Shift) -> List<Approach> {
+  var found = List<Approach>()
+  for index, tram in today.reckoning.trams {
+    here = tram.trip.progress_to(today.place) else continue
+    earliest = tram.earliest_at(today.place, today.now()) else continue
+
+    // A tram that has finished here has nothing more to do with her.
+    if tram.certain() == last_step { continue }
+    found.push(Approach {
+      index,
+      due: tram.trip.due_at(here),
+      earliest: max(earliest, tram.trip.start),
+    })
+  }
+
+  found.sorted_by(approach => approach.earliest)
 }

@@ -5,7 +5,7 @@ import ./palette
 import ./senses { signal_posts }
 import ./shelter { Shelter }
 import ./shift { Shift }
-import ./timetable { Progress, Trip, is_out_of_shed }
+import ./timetable { Heading, Progress, Trip, is_out_of_shed }
 import ./viaduct { Place, Section, Stop, all_places, junction_step }
 
 pub const height = 10
@@ -117,7 +117,7 @@ fn draw_shelter(edit frame: Frame, place: Place, style: Style) {
 // Draws the trams that she's sure of, over a ghost at each place where another might be.
 fn draw_trams(edit frame: Frame, shift: Shift) {
   for tram in shift.reckoning.trams {
-    ghost = if tram.trip.heading == :eastbound { "›" } else { "‹" }
+    ghost = heading_mark(tram.trip.heading)
     for progress in tram.possible.filter(is_out_of_shed) {
       put(edit frame, tram.trip.place_at(progress), :track, ghost, palette.ghost)
     }
@@ -128,6 +128,10 @@ fn draw_trams(edit frame: Frame, shift: Shift) {
       draw_tram(edit frame, tram.trip, progress)
     }
   }
+}
+
+pub fn heading_mark(heading: Heading) -> Str {
+  if heading == :eastbound { "›" } else { "‹" }
 }
 
 // A tram's nose is at its place, and its body trails behind.

@@ -72,8 +72,15 @@ pub fn Trip.departure(self, progress: Progress) -> Minute {
   @start + progress / section_length * minutes_per_leg
 }
 
-// Returns the printed time for the end of the trip, which doesn't allow for slow orders.
-pub fn Trip.arrival(self) -> Minute { @departure(last_step - 1) + section_length / full_speed }
+// Returns the printed time for leaving a stop, or for passing any other place. It doesn't allow for
+// slow orders.
+pub fn Trip.due_at(self, progress: Progress) -> Minute {
+  if progress == last_step {
+    return @departure(last_step - 1) + section_length / full_speed
+  }
+
+  @departure(progress) + (progress % section_length).ceil_div(full_speed)
+}
 
 pub fn Trip.speed(self, progress: Progress) -> Int {
   require progress < last_step

@@ -4,7 +4,7 @@ test "a trip calls at each stop on its line, eight minutes apart" {
   calls = [0, 18, 36, 54].map(at => (from_quarry.last_stop(at), from_quarry.departure(at)))
   expect calls.map(((stop, time)) => "{stop.title} {clock_time(time)}").join(", ")
     == "Quarry 6:16, Kiln 6:24, Junction 6:32, Mill 6:40"
-  expect from_quarry.destination() == :depot and clock_time(from_quarry.arrival()) == "6:46"
+  expect from_quarry.destination() == :depot and clock_time(from_quarry.due_at(72)) == "6:46"
 }
 
 test "a trip passes the shared track and its own branch" {

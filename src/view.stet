@@ -14,9 +14,9 @@ import ./week { Week }
 
 const width = 80
 const min_height = 24
-const text_margin = 3
+const text_margin = 2
 const panel_row = 1 + scene.height + 1
-const panel_width = 38
+const panel_width = 39
 const journal_row = panel_row + panels.height + 1
 const fog_beat = 500ms
 
@@ -32,7 +32,10 @@ pub fn show(edit app: App) {
 
 fn handle_keys(edit app: App) {
   if app.question is some(question) { return handle_answer(edit app, question) }
+  if app.leaflet is not none { return close_leaflet_at_any_key(edit app) }
   if app.page == :on_duty { handle_work(edit app) }
+  if ui.is_pressed(:char('?')) { app.leaflet = :help }
+  if ui.is_pressed(:tab) { app.leaflet = :timetable }
   if ui.is_pressed(:enter) { app.go_on() }
   if ui.is_pressed(:char('q')) {
     if app.page == :end_of_week { ui.quit() } else { app.ask(:quit) }
@@ -50,6 +53,15 @@ fn handle_work(edit app: App) {
   if ui.is_pressed(:char('w')) { app.act(:wait) }
   if ui.is_pressed(:char('s')) { app.act(:take_shelter) }
   if ui.is_pressed(:char('c')) { app.ask(:clock_off) }
+}
+
+// Keys such as Ctrl-C keep their usual meanings.
+fn close_leaflet_at_any_key(edit app: App) {
+  ui.intercept_keys(event => {
+    is_plain_key = event is :key(_, :plain)
+    if is_plain_key { app.leaflet = none }
+    is_plain_key
+  })
 }
 
 fn handle_answer(edit app: App, question: Question) {
@@ -71,11 +83,13 @@ fn draw_centered(edit screen: Frame, app: App, drift: Int) {
   }
 
   var page = Frame.new((width, screen.rows))
-  match app.page {
-    :briefing => draw_text(edit page, pages.briefing(app.week))
-    :on_duty => draw_shift(edit page, app.week, drift)
-    :payslip => draw_text(edit page, pages.payslip(app.week))
-    :end_of_week => draw_text(edit page, pages.end_of_week(app.week, app.seed))
+  match (app.leaflet, app.page) {
+    (some(:timetable), _) => draw_text(edit page, pages.printed_timetable(app.week.shift))
+    (some(:help), _) => draw_text(edit page, pages.help())
+    (none, :briefing) => draw_text(edit page, pages.briefing(app.week))
+    (none, :on_duty) => draw_shift(edit page, app.week, drift)
+    (none, :payslip) => draw_text(edit page, pages.payslip(app.week))
+    (none, :end_of_week) => draw_text(edit page, pages.end_of_week(app.week, app.seed))
   }
 
   page.put_row(1, page.rows - 1, [status_line(app)])
@@ -84,6 +98,10 @@ fn draw_centered(edit screen: Frame, app: App, drift: Int) {
 
 fn status_line(app: App) -> Run {
   if app.question is some(question) { return Run { text: question.prompt, style: palette.warning } }
+  if app.leaflet is not none {
+    return Run { text: "Press any key to go back.", style: palette.faint }
+  }
+
   if app.page == :on_duty and app.week.shift.is_over() {
     return Run {
       text: "The hooter sounds, and the shift is over. Press Enter.",
@@ -93,8 +111,8 @@ fn status_line(app: App) -> Run {
 
   if app.notice is some(notice) { return Run { text: notice, style: palette.danger } }
   keys = match app.page {
-    :briefing => "Enter start work  q quit"
-    :on_duty => "arrows walk  Space tap  l listen  t phone  w wait  s shelter  c clock off"
+    :briefing => "Enter start work  Tab timetable  ? help  q quit"
+    :on_duty => "←→↓ walk  Space tap  l listen  t phone  w wait  s shelter  Tab times  ? help"
     :payslip => "Enter go home  q quit"
     :end_of_week => "q quit"
   }
@@ -121,6 +139,12 @@ fn draw_shift(edit page: Frame, current: Week, drift: Int) {
     panels.draw_shelters(edit inset, current.shift)
   })
 
+  draw_inset(
+    edit page,
+    (panel_width + 2, panel_row),
+    (panel_width, panels.height),
+    (edit inset) => { panels.draw_approaching(edit inset, current.shift) },
+  )
   draw_journal(edit page, current.shift)
 }
 

@@ -49,11 +49,11 @@ test "ghosts show where an overdue tram might be, and not where it is" {
 
 test "each alcove is marked, and the panel counts down her time to spare" {
   trams = [tram(:eastbound, 16)]
-  expect screen_after(right.repeat(8), trams).contains("← alcove   2 steps  safe, 7 to spare")
+  expect screen_after(right.repeat(8), trams).contains("← alcove    2 steps  safe, 7 to spare")
 
   screen = screen_after(right.repeat(8) + "w".repeat(7), trams)
-  expect screen.contains("← alcove   2 steps  safe, go NOW")
-  expect screen.contains("→ alcove   4 steps  safe, go NOW")
+  expect screen.contains("← alcove    2 steps  safe, go NOW")
+  expect screen.contains("→ alcove    4 steps  safe, go NOW")
   expect screen.lines()[1].starts_with(" Depot   ✓     ✓")
 
   too_late = screen_after(right.repeat(8) + "w".repeat(8), trams)
@@ -140,6 +140,21 @@ test "the week ends after Friday, with her pay and the seed" {
   screen = screen_after("cy\r" + "\rcy\r".repeat(4))
   expect screen.contains("THE END OF THE WEEK") and screen.contains("--seed 1.")
   expect screen.contains("Friday     0 found, 0 stopped") and screen.contains("ticket office")
+}
+
+test "the panel lists the trams that may yet pass her, soonest first" {
+  trams = [tram(:westbound, 0), tram(:eastbound, 16)]
+  lines = screen_after(right.repeat(6), trams).lines()
+  expect lines[13].contains("No. 2  › Summit   6:18   in 12 min")
+  expect lines[14].contains("No. 1  ‹ Depot    6:28   in 22 min")
+  expect not screen_after(right.repeat(6) + "w".repeat(13), trams).contains("No. 2  ›")
+}
+
+test "the timetable and the help open with no time passing, and any key closes them" {
+  expect screen_after("\t", [tram(:westbound, 16)])
+    .contains("No. 1   6:16 Summit  6:24 Chapel  6:32 Junction  6:40 Mill    6:46 Depot")
+  expect screen_after("?").lines()[21].trim() == "ticks don't count on that, but you can."
+  expect screen_after(each("?w", "\t\t", "\t" + right)).contains("Monday 6:00")
 }
 
 test "a window that's too small says so" {
