@@ -145,13 +145,13 @@ fn account(label: Str, crowns: Int) -> Run {
   prose("  {label.pad_end(30)}{"{crowns}".pad_start(6)}")
 }
 
-// A perfect week pays 260 crowns.
+// A perfect week pays 286 crowns.
 table verdict(crowns: Int) -> Str {
-  260..     => "Flawless. The company puts your name on the keystone."
-  230..=259 => "You're made Chief Inspector, with a new hammer."
-  180..=229 => "A sound week's work. The drivers have started to wave."
-  100..=179 => "The viaduct is still standing, and so are you."
-  0..=99    => "The company wonders whether you'd prefer the ticket office."
+  286..     => "Flawless. The company puts your name on the keystone."
+  270..=285 => "You're made Chief Inspector, with a new hammer."
+  240..=269 => "A sound week's work. The drivers have started to wave."
+  180..=239 => "The viaduct is still standing, and so are you."
+  0..=179   => "The company wonders whether you'd prefer the ticket office."
   else      => "You owe the company money. The drivers have a name for you."
 }
 

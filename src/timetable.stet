@@ -218,10 +218,12 @@ pub type TripCount = Int where 1 <= it <= start_count
 pub fn plan_trips(edit rng: Rng, each_way: TripCount, slow_sections: [Section]) -> List<Trip> {
   var trips = List<Trip>()
   for heading in Heading.all {
+    // The lines take turns, so that neither branch is ever quiet for long.
+    first_line = rng.below(2)
     for index in 0..each_way {
       // Each trip starts in its own share of the shift, which spreads them out.
       slot = rng.between(index * start_count / each_way, (index + 1) * start_count / each_way - 1)
-      line = if rng.chance(0.5) { Line.high } else { Line.low }
+      line = Line.all[(first_line + index) % 2]
       trip = Trip { line, heading, start: shift_start + slot * minutes_between_starts }
       trips.push(with_slow_orders(trip, slow_sections))
     }

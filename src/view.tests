@@ -128,7 +128,7 @@ test "she can clock off early from a platform, once she has confirmed it" {
   expect screen_after(right + "cy").contains("only clock off from a platform")
 
   payslip = screen_after(right.repeat(7) + " " + right.repeat(11) + "cy")
-  expect payslip.contains("Crowns for the day                23") and payslip.contains("like silk")
+  expect payslip.contains("Crowns for the day                34") and payslip.contains("like silk")
 }
 
 test "the next day's briefing and picture show the slow orders" {

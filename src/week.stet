@@ -8,17 +8,17 @@ import ./viaduct { Place, Section, Stop }
 
 pub table Day | title: Str | start: Stop | visibility: Int | trips_each_way: TripCount
     | worst_delay: Delay | new_loose_stones: Size {
-  monday    | "Monday"    | :depot  | 5 | 5 | 6  | 6
+  monday    | "Monday"    | :depot  | 5 | 6 | 6  | 6
   tuesday   | "Tuesday"   | :quarry | 4 | 6 | 9  | 6
   wednesday | "Wednesday" | :summit | 3 | 7 | 12 | 7
-  thursday  | "Thursday"  | :depot  | 3 | 8 | 14 | 7
-  friday    | "Friday"    | :quarry | 2 | 9 | 16 | 8
+  thursday  | "Thursday"  | :depot  | 3 | 7 | 14 | 7
+  friday    | "Friday"    | :quarry | 2 | 8 | 16 | 8
 }
 
 // Pay is in crowns.
-pub const wage_per_fast_section = 3
-pub const bounty_per_stone = 5
-pub const fine_per_stop = 15
+pub const wage_per_fast_section = 5
+pub const bounty_per_stone = 4
+pub const fine_per_stop = 12
 
 pub data Payslip {
   day: Day,

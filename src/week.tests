@@ -18,12 +18,12 @@ fn minutes_to_run(trip: Trip) -> Int {
 }
 
 test "she's paid for fast sections and for stones, and fined for stopping a tram" {
-  expect Week.new(1).total_pay() == 18
-  expect poor_monday().total_pay() == 18 + 5 - 15
+  expect Week.new(1).total_pay() == 30
+  expect poor_monday().total_pay() == 30 + 4 - 12
 }
 
 test "fines can take a day's pay below nothing" {
-  expect Payslip { day: :monday, fast_sections: 6, stones_found: 0, forced_stops: 2 }.total() == -12
+  expect Payslip { day: :monday, fast_sections: 6, stones_found: 0, forced_stops: 3 }.total() == -6
 }
 
 test "a missed stone is still loose tomorrow, and its section earns nothing" {
@@ -31,7 +31,7 @@ test "a missed stone is still loose tomorrow, and its section earns nothing" {
   expect tuesday.slow_sections == [:junction_kiln]
   expect tuesday.shift.masonry.loose.has(Place.on(:low, 40))
     and tuesday.shift.masonry.loose.size == 7
-  expect tuesday.payslip().wage() == 15 and tuesday.total_pay() == 8 + 15
+  expect tuesday.payslip().wage() == 25 and tuesday.total_pay() == 22 + 25
 }
 
 test "a missed stone slows the trams that cross it tomorrow, and no others" {
