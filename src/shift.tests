@@ -1,5 +1,7 @@
+import random { Rng }
 import ./helpers { repeat, shift_from_depot, tram }
 import ./timetable { shift_start }
+import ./week { Day, Week }
 
 fn events(today: Shift) -> List<Event> { today.journal.map(entry => entry.event) }
 
@@ -87,4 +89,91 @@ test "a call in the last minute doesn't run past the end of the shift" {
   repeat(edit today, :wait, 239)
   today.act(:telephone)
   expect today.now() == shift_end
+}
+
+// The tests below wander through real days, and check the brief's rules from its own words. They
+// use plain step counts, and none of the helpers that the claims rely on.
+
+fn real_shift(seed: u32, day: Day) -> Shift {
+  var current = Week.new(seed)
+  while current.day != day {
+    current = current.next_day() else panic("there's a day after this")
+  }
+
+  current.shift
+}
+
+// Takes a few steps in one direction, or does something else. It often gets in a tram's way.
+fn wander(edit rng: Rng) -> List<Action> {
+  others: List<Action> = [:wait, :tap, :listen, :telephone, :take_shelter]
+  if rng.chance(0.5) { return [others[rng.below(others.size)]] }
+  List.filled(rng.between(1, 9), Action.walk(Direction.all[rng.below(4)]))
+}
+
+// Names the section at a step, as in "low 3", or returns none at a stop.
+fn section_name(is_low: Bool, step: Int) -> Text? {
+  if step % 18 == 0 { return none }
+  "{if is_low and step > 36 { "low" } else { "high" }} {step / 18}"
+}
+
+fn occupied_sections(today: Shift) -> List<Text> {
+  today.railway.trams.filter_map(moving => {
+    step = if moving.trip.heading == :eastbound { moving.progress } else { 72 - moving.progress }
+    section_name(moving.trip.line == :low, step)
+  })
+}
+
+test "trams keep to the rules and signals tell the truth, whatever she does" (seed: u32, day: Day) {
+  var today = real_shift(seed, day), rng = random.new(seed)
+  while not today.is_over() {
+    for action in wander(edit rng) {
+      today.act(action) catch _ { break }
+
+      occupied = occupied_sections(today)
+      expect Set.of(occupied).size == occupied.size
+      for moving in today.railway.trams {
+        stops_left = (moving.progress + 17) / 18
+        expect stops_left == 0 or today.now() > moving.trip.start + 8 * (stops_left - 1)
+      }
+
+      for signal in today.signals() {
+        name = section_name(signal.post.line == :low, signal.post.step)
+        expect (signal.aspect == :occupied) == occupied.any(other => other == name)
+      }
+    }
+  }
+
+  expect today.forced_stops == events(today).count(event => event is :tram_forced_to_stop(_))
+}
+
+// Waits for all of the spare time, and then walks to the shelter with the arrow keys.
+fn cut_it_fine(take morning: Shift, way: Way, spare: Size) -> Shift {
+  var today = morning
+  repeat(edit today, :wait, spare)
+  if today.place == Stop.junction.place() and way.end().line == :low { today.act(:walk(:down)) }
+  repeat(
+    edit today,
+    :walk(if way.to < way.from { :west } else { :east }),
+    (way.to - today.place.step).abs(),
+  )
+  today
+}
+
+test "she can use up her spare time and still reach any ticked shelter unharmed" (
+  seed: u32,
+  day: Day,
+) {
+  var today = real_shift(seed, day), rng = random.new(seed)
+  while not today.is_over() {
+    for action in wander(edit rng) {
+      today.act(action) catch _ { break }
+    }
+
+    chosen = rng.choice(today.shelters().filter(found => found.is_safe())) else continue
+    spare = chosen.spare else panic("it's safe")
+    if today.now() + spare + chosen.way.steps() > shift_end { continue }
+
+    later = cut_it_fine(today, chosen.way, spare)
+    expect later.place == chosen.way.end() and later.forced_stops == today.forced_stops
+  }
 }

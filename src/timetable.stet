@@ -75,6 +75,8 @@ pub fn Trip.departure(self, progress: Progress) -> Minute {
 // Returns the printed time for leaving a stop, or for passing any other place. It doesn't allow for
 // slow orders.
 pub fn Trip.due_at(self, progress: Progress) -> Minute {
+  claim if is_at_stop(progress) and progress < last_step { result == @departure(progress) }
+
   if progress == last_step {
     return @departure(last_step - 1) + section_length / full_speed
   }
@@ -96,6 +98,10 @@ pub fn Trip.run(self, progress: Progress) -> Progress {
 
 // Like `run`, but the tram stops a step short of anyone who's on the track at `obstacle`.
 pub fn Trip.run_up_to(self, progress: Progress, obstacle: Place?) -> Progress {
+  claim every passed: Progress {
+    if progress < passed <= result { @place_at(passed) != obstacle }
+  }
+
   unhindered = @run(progress)
   place = obstacle else return unhindered
   blocked = @progress_to(place) else return unhindered

@@ -157,6 +157,17 @@ test "the timetable and the help open with no time passing, and any key closes t
   expect screen_after(each("?w", "\t\t", "\t" + right)).contains("Monday 6:00")
 }
 
+test "any keys at all leave a screen that can be drawn" (seed: u32, choices: List<u8>) {
+  var state = App.new(seed), session = ui.Session.new((80, 24))
+  _ = render(edit session, edit state)
+  for choice in choices {
+    // A leaflet takes any key, and so lists none.
+    events = session.active_events() + [:key(:enter, :plain)]
+    session.send_event(events[choice % events.size])
+    expect not render(edit session, edit state).is_blank()
+  }
+}
+
 test "a window that's too small says so" {
   expect screen_after("", size: each((79, 24), (80, 23))).contains("Enlarge the window")
 }
