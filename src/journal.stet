@@ -7,10 +7,13 @@ import ./senses { Sound }
 import ./shift { Entry, Event, Shift }
 import ./timetable { Trip, clock_time, next_stop }
 import ./viaduct { section_length }
+import ./week { fine_per_stop }
 
-// Returns the lines from before her latest action, which are faint, and then the lines from it.
-pub fn lines(today: Shift) -> (List<Run>, List<Run>) {
-  older = today.journal[..today.first_new_entry].flat_map(entry => entry_lines(entry, today))
+// Returns at least `rows` lines from before her latest action, if there are that many, and then the
+// lines from it. The older ones are faint.
+pub fn lines(today: Shift, rows: Size) -> (List<Run>, List<Run>) {
+  older = today.journal[..today.first_new_entry].last_items(rows)
+    .flat_map(entry => entry_lines(entry, today))
   newest = today.journal[today.first_new_entry..].flat_map(entry => entry_lines(entry, today))
   (older.map(line => Run { ..line, style: palette.faint }), newest)
 }
@@ -30,8 +33,12 @@ pub fn tram_name(index: Size) -> Text { "No. {index + 1}" }
 fn describe(event: Event, today: Shift) -> List<Run> {
   match event {
     :tram_passed(index) => [Run { text: "{tram_name(index)} rattles past, its windows streaming." }]
+    :tram_left_platform(index) => {
+      destination = today.trip(index).destination()
+      [Run { text: "{tram_name(index)} rings its bell, and pulls out for {destination.title}." }]
+    }
     :tram_forced_to_stop(index) => {
-      text = "Brakes shriek. {tram_name(index)} has to stop for you. Get to shelter!"
+      text = "Brakes shriek. {tram_name(index)} has to stop, and you're fined {fine_per_stop}. Get to shelter!"
       [Run { text, style: palette.danger }]
     }
     :tapped(tap) => [describe_tap(tap)]

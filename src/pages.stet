@@ -101,7 +101,7 @@ pub fn help() -> List<Run> {
     prose("Tab    Read the timetable (no time).     c  Clock off early.     q  Quit."),
     gap,
     heading("THE PICTURE"),
-    prose("@      You.        ■■►  A tram.        › ‹  A tram might be here."),
+    prose("@      You.        ■3►  Tram No. 3.    › ‹  A tram might be here."),
     prose("∩ ⌂    An alcove and a platform, where trams can pass you."),
     prose("✓ ×    You're sure to reach this alcove first, or you're not."),
     prose("○ ●    A signal: the section that it stands in is clear, or has a tram."),

@@ -123,9 +123,9 @@ fn draw_trams(edit frame: Frame, shift: Shift) {
     }
   }
 
-  for tram in shift.reckoning.trams {
+  for index, tram in shift.reckoning.trams {
     if tram.certain() is some(progress) and is_out_of_shed(progress) {
-      draw_tram(edit frame, tram.trip, progress)
+      draw_tram(edit frame, index, tram.trip, progress)
     }
   }
 }
@@ -134,12 +134,16 @@ pub fn heading_mark(heading: Heading) -> Str {
   if heading == :eastbound { "›" } else { "‹" }
 }
 
-// A tram's nose is at its place, and its body trails behind.
-fn draw_tram(edit frame: Frame, trip: Trip, progress: Progress) {
-  for body in max(progress - 2, 0)..progress {
-    put(edit frame, trip.place_at(body), :track, "■", palette.tram)
+// A tram's nose is at its place, and its body trails behind with its number on it.
+fn draw_tram(edit frame: Frame, index: Size, trip: Trip, progress: Progress) {
+  number = "{index + 1}"
+  padding = if number.size == 1 { "■" } else { "" }
+  cells = match trip.heading {
+    :eastbound => "{padding}{number}►".char_list().reversed()
+    :westbound => "◄{number}{padding}".char_list()
   }
 
-  nose = if trip.heading == :eastbound { "►" } else { "◄" }
-  put(edit frame, trip.place_at(progress), :track, nose, palette.tram)
+  for behind, cell in cells.first_items(progress + 1) {
+    put(edit frame, trip.place_at(progress - behind), :track, "{cell}", palette.tram)
+  }
 }

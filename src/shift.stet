@@ -22,6 +22,7 @@ pub table Refusal   | message: Str {
 // Trams are named by their positions in the timetable.
 pub type Event =
   | tram_passed(Size)
+  | tram_left_platform(Size)
   | tram_forced_to_stop(Size)
   | tapped(Tap)
   | listened(west: Sound, east: Sound)
@@ -193,7 +194,7 @@ fn what_happened(before: [Tram], after: [Tram], place: Place) -> List<Event> {
   for i, tram in after {
     if tram.brakes == :just_applied { events.push(:tram_forced_to_stop(i)) }
     if tram.trip.progress_to(place) is some(here) and before[i].progress <= here < tram.progress {
-      events.push(:tram_passed(i))
+      events.push(if place.is_stop() { :tram_left_platform(i) } else { :tram_passed(i) })
     }
   }
 

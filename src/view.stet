@@ -79,6 +79,7 @@ fn draw_centered(edit screen: Frame, app: App, drift: Int) {
   if screen.columns < width or screen.rows < min_height {
     screen.put(0, 0, "Enlarge the window", palette.plain)
     screen.put(0, 1, "to {width} by {min_height}.", palette.plain)
+    if app.question is some(question) { screen.put(0, 2, question.prompt, palette.warning) }
     return
   }
 
@@ -170,7 +171,7 @@ fn draw_header(edit page: Frame, current: Week) {
 // Shows as many of the latest lines as there's room for. A long call covers the panels until her
 // next action.
 fn draw_journal(edit page: Frame, today: Shift) {
-  (older, newest) = journal.lines(today)
+  (older, newest) = journal.lines(today, page.rows - journal_row)
   end = page.rows - 1
   top = max(min(journal_row, end - newest.size), panel_row)
   page.put(1, top - 1, "─".repeat(width - 2), palette.fog)

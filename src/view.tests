@@ -37,7 +37,17 @@ test "the arrows walk her along the viaduct, and down to the low line" {
 
 test "a tram that she stops is drawn behind her, and goes in the journal" {
   screen = screen_after(right.repeat(8) + "w".repeat(11), [tram(:eastbound, 16)])
-  expect screen.contains("■■►@") and screen.contains("6:19  Brakes shriek. No. 1 has to stop")
+  expect screen.contains("■1►@") and screen.contains("6:19  Brakes shriek. No. 1 has to stop")
+}
+
+test "a tram's number reads from left to right, whichever way it's going" {
+  later = List.filled(11, tram(:eastbound, 200))
+  expect screen_after("w", later + [tram(:eastbound, 0)]).contains("@12►")
+  expect screen_after("w".repeat(27), later + [tram(:westbound, 0)]).contains("◄12")
+}
+
+test "a tram that leaves her platform says where it's going" {
+  expect screen_after("w", [tram(:eastbound, 0)]).contains("pulls out for Summit.")
 }
 
 test "ghosts show where an overdue tram might be, and not where it is" {
@@ -170,6 +180,7 @@ test "any keys at all leave a screen that can be drawn" (seed: u32, choices: Lis
 
 test "a window that's too small says so" {
   expect screen_after("", size: each((79, 24), (80, 23))).contains("Enlarge the window")
+  expect screen_after("q", size: (40, 10)).contains("Quit?")
 }
 
 test "a screen of any size can be drawn" (columns: u8, rows: u8) {
