@@ -2,6 +2,7 @@
 import extra/tui { Frame }
 import ./journal { tram_name }
 import ./palette
+import ./reckoning { Whereabouts }
 import ./scene { heading_mark }
 import ./shelter { Shelter, Way }
 import ./shift { Shift }
@@ -53,7 +54,8 @@ pub fn draw_approaching(edit frame: Frame, today: Shift) {
   frame.put(0, 0, "TO PASS HERE       due   earliest", palette.heading)
   for row, approach in approaches(today).first_items(height - 1) {
     trip = today.trip(approach.index)
-    name = "{tram_name(approach.index).pad_end(7)}{heading_mark(trip.heading)} {trip.destination().title}"
+    number = tram_name(approach.index).pad_end(7)
+    name = "{number}{heading_mark(trip.heading)} {trip.destination().title}"
     due_style = if approach.due < today.now() { palette.warning } else { palette.plain }
     minutes = approach.earliest - today.now()
     frame.put(0, 1 + row, name.pad_end(17), palette.plain)
@@ -66,15 +68,12 @@ fn approaches(today: Shift) -> List<Approach> {
   var found = List<Approach>()
   for index, tram in today.reckoning.trams {
     here = tram.trip.progress_to(today.place) else continue
-    earliest = tram.earliest_at(today.place, today.now()) else continue
 
-    // A tram that has finished here has nothing more to do with her.
-    if tram.certain() == last_step { continue }
-    found.push(Approach {
-      index,
-      due: tram.trip.due_at(here),
-      earliest: max(earliest, tram.trip.start),
-    })
+    // At the end of a line, a tram doesn't count as here once it's in its shed, or before it's due.
+    unfinished = Whereabouts { ..tram, possible: tram.possible.filter(at => at < last_step) }
+    arrival = unfinished.earliest_at(today.place, today.now()) else continue
+    earliest = max(arrival, tram.trip.start)
+    found.push(Approach { index, due: tram.trip.due_at(here), earliest })
   }
 
   found.sorted_by(approach => approach.earliest)

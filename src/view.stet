@@ -123,11 +123,8 @@ fn status_line(app: App) -> Run {
 
 // Draws each run as a paragraph.
 fn draw_text(edit page: Frame, paragraphs: [Run]) {
-  for row, line in paragraphs.flat_map(
-    paragraph => tui.wrap([paragraph], width - 2 * text_margin)
-  ) {
-    page.put_row(text_margin, 1 + row, line)
-  }
+  lines = paragraphs.flat_map(paragraph => tui.wrap([paragraph], width - 2 * text_margin))
+  for row, line in lines { page.put_row(text_margin, 1 + row, line) }
 }
 
 fn draw_shift(edit page: Frame, current: Week, drift: Int) {
@@ -136,16 +133,15 @@ fn draw_shift(edit page: Frame, current: Week, drift: Int) {
     scene.draw(edit inset, current.shift, current.slow_sections, drift)
   })
 
-  draw_inset(edit page, (1, panel_row), (panel_width, panels.height), (edit inset) => {
+  panel_size = (panel_width, panels.height)
+  draw_inset(edit page, (1, panel_row), panel_size, (edit inset) => {
     panels.draw_shelters(edit inset, current.shift)
   })
 
-  draw_inset(
-    edit page,
-    (panel_width + 2, panel_row),
-    (panel_width, panels.height),
-    (edit inset) => { panels.draw_approaching(edit inset, current.shift) },
-  )
+  draw_inset(edit page, (panel_width + 2, panel_row), panel_size, (edit inset) => {
+    panels.draw_approaching(edit inset, current.shift)
+  })
+
   draw_journal(edit page, current.shift)
 }
 

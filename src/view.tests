@@ -160,6 +160,12 @@ test "the panel lists the trams that may yet pass her, soonest first" {
   expect not screen_after(right.repeat(6) + "w".repeat(13), trams).contains("No. 2  ›")
 }
 
+test "at the end of a line, a tram in its shed isn't listed as here" {
+  screen = screen_after("w".repeat(30), [tram(:westbound, 0), tram(:eastbound, 48)])
+  expect screen.lines()[13].contains("No. 2  › Summit   6:48   in 18 min")
+  expect not screen.contains("No. 1")
+}
+
 test "the timetable and the help open with no time passing, and any key closes them" {
   expect screen_after("\t", [tram(:westbound, 16)])
     .contains("No. 1   6:16 Summit  6:24 Chapel  6:32 Junction  6:40 Mill    6:46 Depot")
