@@ -36,3 +36,16 @@ test "it says so if there's no terminal" {
   Terminal.attached = false
   expect main() == 1 and Log.lines.any(line => line.contains("can't use the terminal"))
 }
+
+test "a seed chooses the week, and is shown at its end" {
+  run_as_written()
+  Env.arguments = ["--seed", "4242"]
+  Stdin.after(1s, "\rcy\r".repeat(5))
+  Stdin.after(2s, "q")
+  expect main() == 0 and Stdout.out.contains("4242")
+}
+
+test "a seed that's out of range is refused" {
+  Env.arguments = ["--seed", each("-1", "4294967296", "fog")]
+  expect main() == 2
+}

@@ -1,6 +1,6 @@
 // Types into the built program, PROGRAM, on a terminal of its own, and checks what it draws.
 //
-// Keep this to starting, a key or two and quitting. Test whole screens with a ui.Session.
+// It plays every minute of a week, standing on the track so that the trams pile up behind her.
 import exec
 import net
 import settings
@@ -25,16 +25,22 @@ fn main() {
     input_permit: exec.any_input(),
   }
 
-  // To pass arguments, write "{program} ARG" in place of `program`.
   :started(child) = exec.start(program, options) else panic("it didn't start")
   terminal = Exec.stream(child, :input) else panic("it has no terminal")
   var screen = tui.Pane.new(80, 24, 0)
-  wait_for(terminal, edit screen, "THE VIADUCT INSPECTOR")
-  terminal.add("\r".bytes)
-  wait_for(terminal, edit screen, "Junction")
-  terminal.add("\x1b[C".bytes)
-  wait_for(terminal, edit screen, "\n    @")
-  terminal.add("qy".bytes)
+  for day in ["Monday", "Tuesday", "Wednesday", "Thursday", "Friday"] {
+    wait_for(terminal, edit screen, "THE VIADUCT INSPECTOR: {day}")
+
+    // She starts at one end or the other, and a step off the end is refused.
+    terminal.add("\r\x1b[C\x1b[C\x1b[D{"l ".repeat(120)}".bytes)
+    wait_for(terminal, edit screen, "the shift is over")
+    terminal.add("\r".bytes)
+    wait_for(terminal, edit screen, "PAYSLIP: {day}")
+    terminal.add("\r".bytes)
+  }
+
+  wait_for(terminal, edit screen, "THE END OF THE WEEK")
+  terminal.add("q".bytes)
 
   // Read to the end, since it can't end while the terminal's buffer is full.
   while tasks.limit_waits(10s, () => terminal.next()) is not none {}
