@@ -38,7 +38,8 @@ fn describe(event: Event, today: Shift) -> List<Run> {
       [Run { text: "{tram_name(index)} rings its bell, and pulls out for {destination.title}." }]
     }
     :tram_forced_to_stop(index) => {
-      text = "Brakes shriek. {tram_name(index)} has to stop, and you're fined {fine_per_stop}. Get to shelter!"
+      fine = "you're fined {fine_per_stop}"
+      text = "Brakes shriek. {tram_name(index)} has to stop, and {fine}. Get to shelter!"
       [Run { text, style: palette.danger }]
     }
     :tapped(tap) => [describe_tap(tap)]

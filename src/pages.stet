@@ -6,7 +6,7 @@ import ./masonry
 import ./palette
 import ./senses
 import ./shift { Shift }
-import ./timetable { Heading, clock_time, shift_end, shift_start }
+import ./timetable { Heading, clock_time, full_speed, shift_end, shift_start, slow_speed }
 import ./viaduct { Section, last_step, section_length }
 import ./week { Day, Week, bounty_per_stone, fine_per_stop, wage_per_fast_section }
 
@@ -25,28 +25,32 @@ table weather(day: Day) -> Str {
   :friday    => "You can hardly see your own hammer, and every tram they own is out."
 }
 
+const introduction: Text = """
+  Walk the viaduct and tap for loose stones. Each step and each tap takes a
+  minute, in which a tram can cover three steps. There's no room for both of
+  you, except in an alcove (∩) or on a platform (⌂).
+
+  A tick over an alcove means that you're sure to get there first. When you
+  can't be sure, read the signals, listen to the rails or phone the depot.
+  """
+
+const terms_of_pay: Text = """
+  Each loose stone that you find earns {bounty_per_stone} crowns.
+  Each section that trams can take at full speed earns {wage_per_fast_section} a day.
+  Each tram that has to stop for you costs {fine_per_stop}.
+  """
+
 pub fn briefing(current: Week) -> List<Run> {
   day = current.day
   var lines: List<Run> = [heading("THE VIADUCT INSPECTOR: {day.title}"), gap]
   if day == :monday {
-    lines += [
-      prose(
-        "Walk the viaduct and tap for loose stones. Each step and each tap takes a minute, in which a tram can cover three steps. There's no room for both of you, except in an alcove (∩) or on a platform (⌂). A tick over an alcove means that you're sure to get there first. When you can't be sure, read the signals, listen to the rails or telephone the depot."
-      ),
-      gap,
-      prose(
-        "You get {bounty_per_stone} crowns for each loose stone, and {wage_per_fast_section} a day for each section that trams can take at full speed. Stopping a tram costs you {fine_per_stop}."
-      ),
-      gap,
-    ]
+    lines += [prose(introduction), gap, prose(terms_of_pay), gap]
   }
 
-  lines.push(prose("{weather(day)} You can see {day.visibility} steps."))
-  lines.push(
-    prose(
-      "You start from {day.start.title} at {clock_time(shift_start)}, and have until {clock_time(shift_end)}."
-    )
-  )
+  hours = "{clock_time(shift_start)} to {clock_time(shift_end)}"
+  lines.push(prose(weather(day)))
+  lines.push(prose("You can see {day.visibility} steps."))
+  lines.push(prose("You start at {day.start.title}, and work from {hours}."))
   if current.slow_sections.is_empty() { return lines }
   lines
     + [gap, prose("The stones that you missed are still loose. Trams must go slowly here:")]
@@ -62,20 +66,16 @@ fn slow_orders(sections: [Section]) -> List<Run> {
 
 // The printed timetable has a row for each tram, with its stops in the order that it calls at them.
 pub fn printed_timetable(today: Shift) -> List<Run> {
-  var lines: List<Run> = [
-    heading(
-      "TIMETABLE  It's now {clock_time(today.now())}. A tram may leave late, but never early."
-    ),
-  ]
+  title = "TIMETABLE  It's now {clock_time(today.now())}. A tram may leave late, but never early."
+  var lines: List<Run> = [heading(title)]
   for direction in Heading.all {
     lines.push(gap)
     for index, tram in today.reckoning.trams {
       if tram.trip.heading != direction { continue }
       var row = tram_name(index).pad_end(6)
       for progress in 0..=last_step by section_length {
-        row.add(
-          "{clock_time(tram.trip.due_at(progress)).pad_start(6)} {tram.trip.last_stop(progress).title.pad_end(6)}"
-        )
+        time = clock_time(tram.trip.due_at(progress))
+        row.add("{time.pad_start(6)} {tram.trip.last_stop(progress).title.pad_end(6)}")
       }
 
       is_past = tram.trip.due_at(last_step) < today.now()
@@ -86,32 +86,33 @@ pub fn printed_timetable(today: Shift) -> List<Run> {
   lines
 }
 
+const key_help: Text = """
+  ← →    Walk. At the Junction, ↓ leads to the low line.
+  Space  Tap. This sounds {masonry.tap_reach} stones each way, and finds one underfoot.
+  l      Listen to the rails, for trams within {senses.earshot} steps.
+  t      Telephone the depot from a platform ({depot.call_minutes} minutes). It knows where
+         every tram is, and how long it will be held there.
+  w      Wait.
+  s      Walk all the way to the nearest safe shelter.
+  Tab    Read the timetable (no time).     c  Clock off early.     q  Quit.
+  """
+
+const picture_help: Text = """
+  @      You.        ■3►  Tram No. 3.    › ‹  A tram might be here.
+  ∩ ⌂    An alcove and a platform, where trams can pass you.
+  ✓ ×    You're sure to reach this alcove first, or you're not.
+  ○ ●    A signal: the section that it stands in is clear, or has a tram.
+  ░ █    A stone that's untested, and one that rang true.
+  ? X    A stone that may be loose, and one that you've chalked.
+
+  Trams cover {full_speed} steps a minute, or {slow_speed} under a slow order. A section only takes
+  one at a time, so a late tram holds up the one that it should meet. The
+  ticks don't count on that, but you can.
+  """
+
 pub fn help() -> List<Run> {
-  [
-    heading("KEYS  Each takes a minute, unless it says otherwise."),
-    prose("← →    Walk. At the Junction, ↓ leads to the low line."),
-    prose("Space  Tap. This sounds {masonry.tap_reach} stones each way, and finds one underfoot."),
-    prose("l      Listen to the rails, for trams within {senses.earshot} steps."),
-    prose(
-      "t      Telephone the depot from a platform ({depot.call_minutes} minutes). It knows where"
-    ),
-    prose("       every tram is, and how long each will be held."),
-    prose("w      Wait."),
-    prose("s      Walk all the way to the nearest safe shelter."),
-    prose("Tab    Read the timetable (no time).     c  Clock off early.     q  Quit."),
-    gap,
-    heading("THE PICTURE"),
-    prose("@      You.        ■3►  Tram No. 3.    › ‹  A tram might be here."),
-    prose("∩ ⌂    An alcove and a platform, where trams can pass you."),
-    prose("✓ ×    You're sure to reach this alcove first, or you're not."),
-    prose("○ ●    A signal: the section that it stands in is clear, or has a tram."),
-    prose("░ █    A stone that's untested, and one that rang true."),
-    prose("? X    A stone that may be loose, and one that you've chalked."),
-    gap,
-    prose(
-      "Trams cover {timetable.full_speed} steps a minute, or {timetable.slow_speed} under a slow order. A section only takes one at a time, so a late tram holds up the one that it should meet. The ticks don't count on that, but you can."
-    ),
-  ]
+  keys = [heading("KEYS  Each takes a minute, unless it says otherwise."), prose(key_help)]
+  keys + [gap, heading("THE PICTURE"), prose(picture_help)]
 }
 
 pub fn payslip(current: Week) -> List<Run> {
@@ -137,7 +138,7 @@ pub fn payslip(current: Week) -> List<Run> {
   }
 
   stones = missed.size.with_noun("loose stone", "loose stones")
-  lines.push(prose("The night tram jolts over {stones} that you missed. Slow orders go up:"))
+  lines.push(prose("The night tram jolts over {stones} that you missed. Slow orders:"))
   lines + slow_orders(week.sections_with(missed))
 }
 
