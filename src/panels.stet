@@ -69,11 +69,15 @@ fn approaches(today: Shift) -> List<Approach> {
   for index, tram in today.reckoning.trams {
     here = tram.trip.progress_to(today.place) else continue
 
-    // At the end of a line, a tram doesn't count as here once it's in its shed, or before it's due.
+    // At the end of a line, a tram doesn't count as here once it's in its shed.
     unfinished = Whereabouts { ..tram, possible: tram.possible.filter(at => at < last_step) }
     arrival = unfinished.earliest_at(today.place, today.now()) else continue
-    earliest = max(arrival, tram.trip.start)
-    found.push(Approach { index, due: tram.trip.due_at(here), earliest })
+    due = tram.trip.due_at(here)
+
+    // A tram passes a platform when it leaves, which may be well after it arrives.
+    is_call = today.place.is_stop() and here < last_step
+    earliest = if is_call { max(arrival, max(due, tram.held_until)) } else { arrival }
+    found.push(Approach { index, due, earliest })
   }
 
   found.sorted_by(approach => approach.earliest)

@@ -166,6 +166,13 @@ test "at the end of a line, a tram in its shed isn't listed as here" {
   expect not screen.contains("No. 1")
 }
 
+test "on a platform, the list says when a tram could leave, allowing for news of a delay" {
+  trams = [tram(:eastbound, 16, [10, 0, 0, 0])]
+  expect screen_after("ww", trams).contains("No. 1  › Summit   6:16   in 14 min")
+  expect screen_after("t", trams).contains("No. 1  › Summit   6:16   in 24 min")
+  expect screen_after(right.repeat(18), trams).contains("No. 1  › Summit   6:24   in 6 min")
+}
+
 test "the timetable and the help open with no time passing, and any key closes them" {
   expect screen_after("\t", [tram(:westbound, 16)])
     .contains("No. 1   6:16 Summit  6:24 Chapel  6:32 Junction  6:40 Mill    6:46 Depot")
