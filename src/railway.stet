@@ -106,7 +106,6 @@ pub fn Railway.advance(edit self, obstacle: Place?) {
 
   // Trams move in the timetable's order, so the earlier of two that want a section gets it.
   for i in 0..@trams.size {
-    invariant @trams.size == before.size
     invariant every j in 0..i { is_legal_move(before[j], @trams[j], @now, obstacle) }
     invariant every j in 0..i { entered_only_if_empty(before, j, @trams[j]) }
     invariant every j in i..@trams.size { @trams[j] == before[j] }
@@ -117,7 +116,6 @@ pub fn Railway.advance(edit self, obstacle: Place?) {
     }
 
     invariant every tram in @trams { has_kept_to_timetable(tram, @now + 1) }
-    invariant every tram in @trams { is_at_stop(tram.progress) or tram.held_until <= @now + 1 }
 
     if may_move(@trams[i], before, @trams, @now) {
       @trams[i].drive(@now, obstacle)

@@ -41,6 +41,8 @@ pub fn Whereabouts.earliest_at(self, place: Place, now: ShiftTime) -> Int? {
   }
 
   target = try @trip.progress_to(place)
+
+  // The real tram may be held for longer than she knows, which can only make it later.
   prove every tram: Tram {
     if @allows(tram) {
       @trip.soonest(tram.progress, now, @held_until, target)
@@ -51,13 +53,7 @@ pub fn Whereabouts.earliest_at(self, place: Place, now: ShiftTime) -> Int? {
   }
 
   var earliest: Int? = none
-  for i, progress in @possible {
-    invariant every seen in @possible[..i] {
-      if seen <= target {
-        earliest is some(time) and time <= @trip.soonest(seen, now, @held_until, target)
-      }
-    }
-
+  for progress in @possible {
     if progress <= target {
       arrival = @trip.earliest_arrival(progress, now, @held_until, target)
       earliest = min(earliest else arrival, arrival)

@@ -47,11 +47,13 @@ pub proof fn stays_clear(way: Way, before: [Tram], after: [Tram], now: Int, obst
   claim way.rest().is_clear(after, now + 1, now + 1)
 
   rest = way.rest()
-  prove way.is_clear_at(rest.from, before, now, now)
+
+  // She beats every tram to the step that she's now on, so none has to brake for her.
   prove every i in 0..after.size { after[i].brakes == :off } by {
     if obstacle is some(place) { beaten_tram_runs_free(before[i], after[i], now, place) }
   }
 
+  // And none has gained on her at the steps that are left.
   prove every step: Step {
     every i in 0..after.size {
       if rest.passes(step) and not Place.on(way.line, step).is_stop() {
@@ -59,7 +61,6 @@ pub proof fn stays_clear(way: Way, before: [Tram], after: [Tram], now: Int, obst
       }
     }
   } by {
-    prove way.is_clear_at(step, before, now, now)
     stays_beaten(
       before[i],
       after[i],

@@ -176,6 +176,9 @@ fn Shift.pass_minute(edit self) {
   obstacle = obstacle_at(@place)
   @reckoning.advance(@railway.now, obstacle)
   @railway.advance(obstacle)
+
+  // Her reckoning has allowed for every move that the trams could have made.
+  prove @reckoning.allows(@railway.trams)
   @reckoning.learn(senses.look(@railway, @place, @visibility))
   @reckoning.learn(@signals().map(signal => signal.clue()))
 

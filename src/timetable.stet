@@ -203,18 +203,6 @@ pub proof fn running_never_gains(
 
   if to == from {
     delay_never_helps(trip, from, now, now + 1, held_until, held_until, target)
-  } else {
-    end = min(next_stop(from), target)
-    speed = trip.speed(from)
-    delay_never_helps(
-      trip,
-      end,
-      now + (end - from).ceil_div(speed),
-      now + 1 + (end - to).ceil_div(speed),
-      held_until,
-      held_until,
-      target,
-    )
   }
 }
 
