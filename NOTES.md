@@ -6,7 +6,10 @@
   delays that the depot has told her of, but not for one tram having to wait for another. So an
   alcove without a mark may still be in reach, and the player is free to chance it.
 - **Is beating the tram to the alcove enough?** No: a tram that's already past the alcove could meet
-  her on the way. She has to beat it to every step of the way as well, and a tie isn't safe.
+  her on the way. She has to beat it to every step of the way as well, and a tie isn't safe. So a
+  tram that's moving away from her along that way also withholds the mark until it's clear.
+- **How long is a game, and is it saved?** The brief speaks only of "the next day". It's five days,
+  in one sitting, and nothing is saved.
 
 ## Rules that must always hold
 1. No tram leaves a stop before the time in the timetable.
@@ -16,3 +19,20 @@
    straight there, I never stop a tram.
 5. A tram never runs me down. It stops, and that costs me pay.
 6. A stone that rang true is never loose, and a loose one that I miss slows tomorrow's trams.
+
+## Other rules
+- Standing at an alcove or a stop is being in shelter. She can tap and listen from there.
+- In each minute she acts first, and then the trams move. A key that's refused takes no time.
+- Trams are only delayed at stops. A stop has room for any number of them, and of two that want a
+  section, the one with the lower number gets it.
+- A tram is in a shed before and after its trip, where it can't be seen or heard.
+- A tram that meets her stops a step short, and follows her until she's in shelter. That's one fine,
+  but stepping out in front of it again is another. Keeping one from leaving a stop counts too.
+- She can't walk through a tram.
+- Fines can take her pay below nothing.
+- Under a slow order trams cover two steps a minute, however many stones are loose there. The
+  printed times don't change. A missed stone stays loose until she finds it.
+- A signal's lamp shows three steps further than she can see.
+- The depot mentions a tram from 16 minutes before its start until it finishes. If a call is too long
+  for the screen, its first lines are cut off, and those trams are just shown in the picture.
+- A shift ends at 10:00 wherever she is, even partway through a call or a walk to shelter.
