@@ -9,23 +9,32 @@ import ./timetable { Trip, clock_time, next_stop }
 import ./viaduct { section_length }
 import ./week { fine_per_stop }
 
+const time_width = 7
+
 // Returns at least `rows` lines from before her latest action, if there are that many, and then the
-// lines from it. The older ones are faint.
-pub fn lines(today: Shift, rows: Size) -> (List<Run>, List<Run>) {
+// lines from it. The older ones are faint. A line that's wider than `columns` goes on below.
+pub fn lines(today: Shift, columns: Size, rows: Size) -> (List<Run>, List<Run>) {
   older = today.journal[..today.first_new_entry].last_items(rows)
-    .flat_map(entry => entry_lines(entry, today))
-  newest = today.journal[today.first_new_entry..].flat_map(entry => entry_lines(entry, today))
+    .flat_map(entry => entry_lines(entry, today, columns))
+  newest =
+    today.journal[today.first_new_entry..].flat_map(entry => entry_lines(entry, today, columns))
   (older.map(line => Run { ..line, style: palette.faint }), newest)
 }
 
-fn entry_lines(entry: Entry, today: Shift) -> List<Run> {
-  var runs = describe(entry.event, today)
+fn entry_lines(entry: Entry, today: Shift, columns: Size) -> List<Run> {
+  var runs = describe(entry.event, today).flat_map(line => wrapped(line, columns - time_width))
   for row, edit line in runs {
-    time = if row == 0 { clock_time(entry.time) } else { "" }
-    line.text = "{time.pad_start(5)}  {line.text}"
+    time = if row == 0 { "{clock_time(entry.time)}  " } else { "" }
+    line.text = time.pad_start(time_width) + line.text
   }
 
   runs
+}
+
+fn wrapped(line: Run, columns: Size) -> List<Run> {
+  tui.wrap([line], columns).map(row => {
+    Run { ..line, text: row.map(run => run.text).join("").trim_end() }
+  })
 }
 
 pub fn tram_name(index: Size) -> Text { "No. {index + 1}" }

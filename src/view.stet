@@ -167,7 +167,7 @@ fn draw_header(edit page: Frame, current: Week) {
 // Shows as many of the latest lines as there's room for. A long call covers the panels until her
 // next action.
 fn draw_journal(edit page: Frame, today: Shift) {
-  (older, newest) = journal.lines(today, page.rows - journal_row)
+  (older, newest) = journal.lines(today, width - 1, page.rows - journal_row)
   end = page.rows - 1
   top = max(min(journal_row, end - newest.size), panel_row)
   page.put(1, top - 1, "─".repeat(width - 2), palette.fog)

@@ -85,6 +85,22 @@ test "listening tells her which side a tram is on, and roughly how far" {
     .contains("6:26  West: still.  East: humming, 7 to 12 steps off.")
 }
 
+test "when the rails whisper on both sides, the journal keeps every word" {
+  trams = [tram(:eastbound, 18), tram(:westbound, 0, [0, 0, 9, 0])]
+  lines = screen_after(right.repeat(18) + "l", trams).lines()
+  expect lines[18]
+    == "  6:19  West: whispering, 13 to 18 steps off.  East: whispering, 13 to 18 steps"
+  expect lines[19] == "        off."
+}
+
+test "the depot's longest report keeps every word" {
+  later = List.filled(10, tram(:eastbound, 200))
+  trams = later + [tram(:eastbound, 0), tram(:westbound, 0, [0, 6, 0, 0])]
+  lines = screen_after("w".repeat(14) + "t", trams, (80, 30)).lines()
+  expect lines[20] == "          No. 11 for Summit is at Junction, waiting for No. 12 to clear the"
+  expect lines[21] == "        line."
+}
+
 test "the depot's report is put into words" {
   trams = [
     tram(:eastbound, 0, [0, 6, 0, 0]),
