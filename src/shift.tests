@@ -1,5 +1,7 @@
 import random { Rng }
 import ./helpers { repeat, shift_from_depot, tram }
+import ./model { spot_of }
+import ./outing { Outing }
 import ./timetable { shift_start }
 import ./week { Day, Week }
 
@@ -176,4 +178,17 @@ test "she can use up her spare time and still reach any ticked shelter unharmed"
     later = cut_it_fine(today, chosen.way, spare)
     expect later.place == chosen.way.end() and later.forced_stops == today.forced_stops
   }
+}
+
+test "the clock, the trams and her fines agree with a plain model all day" (seed: u32, day: Day) {
+  var out = Outing.new(seed, day)
+  while not out.model.is_over() {
+    _ = out.go_on()
+    expect (Int(out.shift.now()), spot_of(out.shift.place)) == (out.model.now, out.model.inspector)
+    expect out.shift.railway.trams.map(moving => spot_of(moving.place()))
+      == out.model.trams.map(moving => moving.spot())
+    expect out.shift.forced_stops == out.model.fines
+  }
+
+  expect out.shift.is_over()
 }

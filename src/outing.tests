@@ -1,0 +1,55 @@
+// Whole days, played in the game and in the model at once, by an inspector who roams all three arms
+// of the viaduct and often gets in a tram's way.
+import random { Rng }
+import ./masonry { all_stones }
+import ./model { Model, direction_to, is_platform, is_shelter, spot_of }
+import ./railway { Tram }
+import ./shift { Action, Shift }
+import ./timetable { plan_trips }
+import ./viaduct { Direction, Stop }
+import ./week { Day }
+
+pub data Outing { shift: Shift, model: Model, rng: Rng, goal: Stop, plan: List<Action> = [] }
+
+pub fn Outing.new(seed: u32, day: Day) -> Outing {
+  var rng = random.new(seed)
+  missed = rng.sample(all_stones(), Int(day))
+  trips = plan_trips(edit rng, day.trips_each_way, week.sections_with(missed))
+  trams = trips.map(trip => Tram.running_late(trip, day.worst_delay, edit rng))
+  shift = Shift.new(trams, missed, day.start, day.visibility)
+  Outing { shift, model: Model.new(trams, day.start.place(), missed), rng, goal: :junction }
+}
+
+// Takes her next action in both, and returns it, or none if the game refused it.
+pub fn Outing.go_on(edit self) -> Action? {
+  while @plan.is_empty() { @plan = @choose() }
+  action = @plan.remove(0)
+  @model.act(action)
+  @shift.act(action) catch refusal {
+    // She has to back away from a tram that she has met head on.
+    away: Direction = if action == :walk(:west) { :east } else { :west }
+    @plan = if refusal == :tram_in_the_way { List.filled(9, Action.walk(away)) } else { [] }
+    return none
+  }
+
+  if action == :take_shelter { @model.walk_to(spot_of(@shift.place)) }
+  if action is :walk(_) and is_shelter(@model.inspector) { @plan.clear() }
+  action
+}
+
+fn Outing.choose(edit self) -> List<Action> {
+  here = @model.inspector
+  if is_platform(here) and @rng.chance(0.3) { return [:telephone] }
+  if @rng.chance(0.5) {
+    stray = Action.walk(Direction.all[@rng.below(Direction.all.size)])
+    others: List<Action> = [:wait, :tap, :listen, :telephone, :take_shelter, stray]
+    return [others[@rng.below(others.size)]]
+  }
+
+  direction = direction_to(here, spot_of(@goal.place())) else {
+    @goal = Stop.all[@rng.below(Stop.all.size)]
+    return []
+  }
+
+  List.filled(@rng.between(1, 9), Action.walk(direction))
+}
