@@ -1,8 +1,11 @@
-// Small railways, for the tests of several modules.
+// Small railways, and a screen with no terminal, for the tests of several modules.
+import extra/term_ui as ui
+import ./app { App }
 import ./railway { Delay, Railway, Tram }
 import ./shift { Action, Shift }
 import ./timetable { Heading, Trip, shift_start }
 import ./viaduct { Place }
+import ./view
 
 // Returns a tram on the high line that's due to start `start` minutes into the shift.
 pub fn tram(heading: Heading, start: Int, delays: [Delay; 4] = [0; 4]) -> Tram {
@@ -21,4 +24,15 @@ pub fn shift_from_depot(trams: [Tram], loose: [Place] = []) -> Shift {
 
 pub fn repeat(edit today: Shift, action: Action, times: Int) {
   for _ in 0..times { today.act(action) }
+}
+
+pub fn render(edit session: ui.Session, edit state: App) -> Text {
+  session.render((edit provider) => with ui.View = edit provider { view.show(edit state) }).text()
+}
+
+pub fn on_duty(today: Shift) -> App {
+  var state = App.new(1)
+  state.week.shift = today
+  state.go_on()
+  state
 }

@@ -1,5 +1,5 @@
 // A Session runs the view with no terminal.
-import ./helpers { shift_from_depot, tram }
+import ./helpers { on_duty, render, shift_from_depot, tram }
 import ./railway { Tram }
 import ./viaduct { Place }
 
@@ -7,15 +7,9 @@ const right = "\x1b[C"
 const down = "\x1b[B"
 const loose_stone = Place.on(:high, 7)
 
-fn render(edit session: ui.Session, edit state: App) -> Text {
-  session.render((edit provider) => with ui.View = edit provider { show(edit state) }).text()
-}
-
 // Returns the text on the screen after these keys are typed, in a shift that has just these trams.
 fn screen_after(keys: Str, trams: [Tram] = [], size: (Int, Int) = (80, 24)) -> Text {
-  var state = App.new(1), session = ui.Session.new(size)
-  state.week.shift = shift_from_depot(trams, [loose_stone])
-  state.go_on()
+  var state = on_duty(shift_from_depot(trams, [loose_stone])), session = ui.Session.new(size)
   session.send_keys(keys)
   render(edit session, edit state)
 }
