@@ -2,10 +2,13 @@
 // it says with where the model's trams are.
 import extra/term_ui as ui
 import ./helpers { on_duty, render }
-import ./model { Model, is_alcove, is_platform, low, spot_of, steps_between }
+import ./model {
+  Model, ModelTram, direction_to, is_alcove, is_platform, is_shelter, low, next_to, spot_of,
+  steps_between, stop_name,
+}
 import ./outing { Outing }
 import ./shift { Action, Shift }
-import ./viaduct { all_places }
+import ./viaduct { Direction, all_places }
 import ./week { Day }
 
 // It's tall enough for the longest call.
@@ -30,8 +33,8 @@ type Layer = marks | fittings | track | deck
 
 type Picture { rows: List<List<Char>> }
 
-fn Picture.of(today: Shift) -> Picture {
-  Picture { rows: screen_of(today).lines().map(line => line.pad_end(80).char_list()) }
+fn Picture.of(today: Shift, keys: Str = "") -> Picture {
+  Picture { rows: screen_of(today, keys).lines().map(line => line.pad_end(80).char_list()) }
 }
 
 fn Picture.at(self, spot: Int, layer: Layer) -> Char {
@@ -120,4 +123,187 @@ test "she beats every tram to an alcove that's ticked, and any other near her is
       expect arrivals_at(later, spot) == arrivals_at(out.model, spot)
     }
   })
+}
+
+table Arrow | glyph: Char | key: Str | direction: Direction {
+  left      | '←'         | "\x1b[D" | :west
+  right     | '→'         | "\x1b[C" | :east
+  down      | '↓'         | "\x1b[B" | :down
+}
+
+// Returns the words in each row of a panel, below its heading.
+fn Picture.panel(self, from: Size, to: Size) -> List<List<Text>> {
+  rows = @rows[13..17].map(row => row[from..to].map(cell => "{cell}").join(""))
+  rows.filter(row => not row.is_blank()).map(row => row.words().map(word => "{word}"))
+}
+
+fn number(word: Str) -> Int { word.to_int() else panic("{word} isn't a number") }
+
+// A row of the shelter panel, such as "← alcove    2 steps  safe, 7 to spare".
+data Advice { arrow: Arrow, name: Text, steps: Int, spare: Int? }
+
+fn read_advice(words: [Text]) -> Advice {
+  arrow = Arrow.all.first_where(shown => words[0] == "{shown.glyph}") else panic("it has no arrow")
+  spare: Int? = match words[4..] {
+    ["not", "sure", "of", "it"] => none
+    ["safe,", "go", "NOW"] => 0
+    ["safe,", minutes, "to", "spare"] => number(minutes)
+    else => panic("it has no verdict")
+  }
+
+  Advice { arrow, name: words[1], steps: number(words[2]), spare }
+}
+
+// Returns the arrows that take her all the way. The low line runs east from the foot of its ramp.
+fn Advice.arrows(self) -> List<Arrow> {
+  [@arrow] + List.filled(@steps - 1, if @arrow == :down { Arrow.right } else { @arrow })
+}
+
+test "the panel leads to the nearest shelter each way, and a safe one keeps for its spare time" {
+  after_each_action(each(Day.all), (out, _) => {
+    rows = Picture.of(out.shift).panel(0, 40).map(words => read_advice(words))
+    for arrow in Arrow.all {
+      has_track = next_to(out.model.inspector, arrow.direction) is not none
+      expect rows.count(advice => advice.arrow == arrow) == if has_track { 1 } else { 0 }
+    }
+
+    for advice in rows {
+      var end = out.model.inspector
+      for taken, arrow in advice.arrows() {
+        expect taken == 0 or not is_shelter(end)
+        end = next_to(end, arrow.direction) else panic("it leads off the viaduct")
+      }
+
+      expect is_shelter(end) and advice.name == (stop_name(end) else "alcove")
+      expect out.shift.shelters()
+        .any(found => spot_of(found.way.end()) == end and found.spare == advice.spare)
+
+      spare = advice.spare else continue
+      var later = hurried(out.model)
+      for _ in 0..spare { later.pass_minute() }
+      later.walk_to(end)
+      expect later.inspector == end and later.fines == out.model.fines
+    }
+  })
+}
+
+test "at the Junction, each arrow in the panel is the key that leads to its shelter" {
+  today = Shift.new([], [], :junction, 3)
+  rows = Picture.of(today).panel(0, 40).map(words => read_advice(words))
+  expect rows.map(advice => advice.arrow) == [:left, :right, :down]
+  for row, alcove in [28, 44, low + 46] {
+    keys = rows[row].arrows().map(arrow => arrow.key).join("")
+    expect Picture.of(today, keys).at(alcove, :track) == '@'
+  }
+}
+
+test "no tram passes her sooner than the list says, or without being on it" {
+  after_each_action(each(Day.all), (out, _) => {
+    rows = Picture.of(out.shift).panel(40, 80)
+    here = out.model.inspector
+
+    // With her out of their way, the trams come as soon as they can.
+    var later = Model { ..hurried(out.model), inspector: 0 }
+    for minutes in 0..20 {
+      for index, tram in later.trams {
+        was = out.model.trams[index]
+        has_passed =
+          List.filled_by(tram.steps - was.steps, on => was.spot_after(was.steps + on)).has(here)
+        if not has_passed { continue }
+
+        // The list has room for four, and any other comes no sooner than the last of those.
+        row = rows.first_where(words => words[1] == "{index + 1}") else rows.get(3)
+        expect row is some(words) and (words[5] == "now" or number(words[6]) <= minutes)
+      }
+
+      later.pass_minute()
+    }
+  })
+}
+
+fn clock(minute: Int) -> Text { "{minute / 60}:{minute % 60 / 10}{minute % 10}" }
+
+fn stop_on(tram: ModelTram, stops_passed: Int) -> Str {
+  stop_name(tram.spot_after(18 * stops_passed)) else panic("there's a stop every 18 steps")
+}
+
+// Returns the journal's words, from the last place where it says `start`.
+fn journal_from(today: Shift, start: Str) -> Text {
+  words = screen_of(today).lines()[18..screen_size.1 - 1].join(" ").words().list().join(" ")
+  start + (words.split_text(start).last() else "")
+}
+
+fn expected_news(truth: Model, tram: ModelTram) -> Text? {
+  if tram.steps == 72 or tram.plan.trip.start > truth.now + 16 { return none }
+  (stops_passed, beyond) = (tram.steps / 18, tram.steps % 18)
+  stop = stop_on(tram, stops_passed)
+  if beyond > 0 {
+    return "{beyond.with_noun("step")} out of {stop}, towards {stop_on(tram, stops_passed + 1)}"
+  }
+
+  if tram.ready_at > truth.now {
+    late = tram.ready_at - tram.printed_time(stops_passed)
+    timekeeping = if late == 0 { "on time" } else { "{late} late" }
+    return "at {stop} until {clock(tram.ready_at)}, {timekeeping}"
+  }
+
+  match truth.occupant(tram.spot_after(tram.steps + 1)) {
+    some(other) => "at {stop}, waiting for No. {other + 1} to clear the line"
+    none => "at {stop}, and ready to leave"
+  }
+}
+
+test "a call tells her the truth, word for word, about each tram that's out or due" {
+  after_each_action(each(Day.all), (out, action) => {
+    if action != :telephone { return }
+    var news = ""
+    for index, tram in out.model.trams {
+      told = expected_news(out.model, tram) else continue
+      news.add(" No. {index + 1} for {stop_on(tram, 4)} is {told}.")
+    }
+
+    start = "{clock(out.model.now)} Depot here."
+    expect journal_from(out.shift, start)
+      == if news.is_empty() {
+        "{start} Nothing's out, and nothing's due just yet."
+      } else {
+        "{start} This is all that's out or due:{news}"
+      }
+  })
+}
+
+fn expected_sound(truth: Model, is_east: Bool) -> Str {
+  spots = truth.trams.filter(tram => tram.is_out()).map(tram => tram.spot())
+  that_way =
+    spots.filter(spot => (direction_to(truth.inspector, spot) is some(:east | :down)) == is_east)
+  match that_way.map(spot => steps_between(truth.inspector, spot)).min() {
+    some(0..=6) => "ringing, 0 to 6 steps off"
+    some(7..=12) => "humming, 7 to 12 steps off"
+    some(13..=18) => "whispering, 13 to 18 steps off"
+    else => "still"
+  }
+}
+
+test "the rails tell her how far off the nearest tram is on each side" {
+  after_each_action(each(Day.all), (out, action) => {
+    if action != :listen { return }
+    (west, east) = (expected_sound(out.model, false), expected_sound(out.model, true))
+    time = clock(out.model.now)
+    expect journal_from(out.shift, time)
+      == if west == "still" and east == "still" {
+        "{time} The rails are still. There's no tram within 18 steps."
+      } else {
+        "{time} West: {west}. East: {east}."
+      }
+  })
+}
+
+test "the printed timetable has the times that the trams are held to" (seed: u32, day: Day) {
+  out = Outing.new(seed, day)
+  rows = screen_of(out.shift, "\t").lines().map(line => line.words().list().join(" "))
+  for index, tram in out.model.trams {
+    calls = List.filled_by(4, stop => "{clock(tram.printed_time(stop))} {stop_on(tram, stop)}")
+    arrival = "{clock(tram.printed_time(3) + 6)} {stop_on(tram, 4)}"
+    expect rows.has("No. {index + 1} {calls.join(" ")} {arrival}")
+  }
 }
