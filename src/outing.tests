@@ -53,3 +53,13 @@ fn Outing.choose(edit self) -> List<Action> {
 
   List.filled(@rng.between(1, 9), Action.walk(direction))
 }
+
+// Plays this day three times, with the same three seeds in every run.
+pub fn after_each_action(day: Day, inspect: fn(Outing, Action)) {
+  for round in 0..3 {
+    var out = Outing.new(u32(5 * round + Int(day)), day)
+    while not out.model.is_over() {
+      if out.go_on() is some(action) { inspect(out, action) }
+    }
+  }
+}

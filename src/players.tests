@@ -1,5 +1,8 @@
 // Whole weeks, played by simple players who know only what the screen shows. These keep the game
 // balanced: care has to pay, and so do the rails and the telephone.
+import extra/term_ui as ui
+import ./app { App }
+import ./helpers { render }
 import ./masonry { all_stones, tap_reach }
 import ./shift { Action, Shift }
 import ./viaduct { Direction, Place, Stop, junction_step }
@@ -112,4 +115,23 @@ test "an attentive player can sound the whole viaduct on a Monday" {
   var current = Week.new(1)
   play_shift(:attentive, edit current.shift, current.day.start)
   expect current.shift.masonry.tested_count() == 102 and current.shift.masonry.loose.is_empty()
+}
+
+test "the header has room for all of a reckless player's debt" {
+  var state = App { ..App.new(6), page: :on_duty }, session = ui.Session.new((80, 24))
+  loop {
+    // A Tuesday of pacing the track and tapping nothing makes each of Wednesday's numbers long.
+    if state.week.day == :tuesday {
+      for turn in 0..240 {
+        state.act(:walk(if turn % 16 < 8 { :west } else { :east }))
+      }
+    } else {
+      play_shift(:reckless, edit state.week.shift, state.week.day.start)
+    }
+
+    while not state.week.shift.is_over() { state.act(:wait) }
+    header = render(edit session, edit state).lines()[0]
+    expect header.words().last() == "{state.week.total_pay()}"
+    state.week = state.week.next_day() else break
+  }
 }

@@ -6,8 +6,8 @@ import ./model {
   Model, ModelTram, direction_to, is_alcove, is_platform, is_shelter, low, next_to, spot_of,
   steps_between, stop_name,
 }
-import ./outing { Outing }
-import ./shift { Action, Shift }
+import ./outing { Outing, after_each_action }
+import ./shift { Shift }
 import ./viaduct { Direction, all_places }
 import ./week { Day }
 
@@ -18,15 +18,6 @@ fn screen_of(today: Shift, keys: Str = "") -> Text {
   var state = on_duty(today), session = ui.Session.new(screen_size)
   session.send_keys(keys)
   render(edit session, edit state)
-}
-
-fn after_each_action(day: Day, inspect: fn(Outing, Action)) {
-  for round in 0..3 {
-    var out = Outing.new(u32(5 * round + Int(day)), day)
-    while not out.model.is_over() {
-      if out.go_on() is some(action) { inspect(out, action) }
-    }
-  }
 }
 
 type Layer = marks | fittings | track | deck

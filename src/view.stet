@@ -9,12 +9,13 @@ import ./palette
 import ./panels
 import ./scene
 import ./shift { Shift }
-import ./timetable { clock_time, shift_end }
-import ./week { Week }
+import ./timetable { ShiftTime, clock_time, shift_end }
+import ./week { Payslip, Week }
 
 const width = 80
 const min_height = 24
 const text_margin = 2
+const header_gap = 3
 const panel_row = 1 + scene.height + 1
 const panel_width = 39
 const journal_row = panel_row + panels.height + 1
@@ -79,11 +80,21 @@ fn draw_centered(edit screen: Frame, app: App, drift: Int) {
   if screen.columns < width or screen.rows < min_height {
     screen.put(0, 0, "Enlarge the window", palette.plain)
     screen.put(0, 1, "to {width} by {min_height}.", palette.plain)
-    if app.question is some(question) { screen.put(0, 2, question.prompt, palette.warning) }
+    if app.question is not none {
+      for row, line in tui.wrap([status_line(app)], screen.columns) {
+        screen.put_row(0, 2 + row, line)
+      }
+    }
+
     return
   }
 
   var page = Frame.new((width, screen.rows))
+  draw_page(edit page, app, drift)
+  screen.put_frame((screen.columns - width) / 2, 0, page)
+}
+
+fn draw_page(edit page: Frame, app: App, drift: Int) {
   match (app.leaflet, app.page) {
     (some(:timetable), _) => draw_text(edit page, pages.printed_timetable(app.week.shift))
     (some(:help), _) => draw_text(edit page, pages.help())
@@ -94,7 +105,6 @@ fn draw_centered(edit screen: Frame, app: App, drift: Int) {
   }
 
   page.put_row(1, page.rows - 1, [status_line(app)])
-  screen.put_frame((screen.columns - width) / 2, 0, page)
 }
 
 fn status_line(app: App) -> Run {
@@ -128,7 +138,8 @@ fn draw_text(edit page: Frame, paragraphs: [Run]) {
 }
 
 fn draw_shift(edit page: Frame, current: Week, drift: Int) {
-  draw_header(edit page, current)
+  sounded = current.shift.masonry.tested_count()
+  page.put_row(1, 0, header(current.payslip(), current.shift.now(), sounded, current.total_pay()))
   draw_inset(edit page, (0, 1), (width, scene.height), (edit inset) => {
     scene.draw(edit inset, current.shift, current.slow_sections, drift)
   })
@@ -151,17 +162,24 @@ fn draw_inset(edit page: Frame, corner: (Size, Size), size: (Int, Int), draw: fn
   page.put_frame(corner.0, corner.1, inset)
 }
 
-fn draw_header(edit page: Frame, current: Week) {
-  today = current.shift
-  page.put(1, 0, "{current.day.title} {clock_time(today.now())}", palette.heading)
-  page.append(" until {clock_time(shift_end)}", palette.faint)
-  page.append("   Sounded {today.masonry.tested_count()}/{all_stones().size}", palette.plain)
-  page.append("   Found {today.masonry.chalked.size}", palette.plain)
-  page.append(
-    "   Stopped {today.forced_stops}",
-    if today.forced_stops > 0 { palette.danger } else { palette.plain },
-  )
-  page.append("   Pay {current.total_pay()}", palette.plain)
+fn header(slip: Payslip, now: ShiftTime, sounded: Size, pay: Int) -> List<Run> {
+  clock = [
+    Run { text: "{slip.day.title} {clock_time(now)}", style: palette.heading },
+    Run { text: " until {clock_time(shift_end)}", style: palette.faint },
+  ]
+
+  stopped_style = if slip.forced_stops > 0 { palette.danger } else { palette.plain }
+  counts = [
+    Run { text: "Sounded {sounded}/{all_stones().size}" },
+    Run { text: "Found {slip.stones_found}" },
+    Run { text: "Stopped {slip.forced_stops}", style: stopped_style },
+    Run { text: "Pay {pay}" },
+  ]
+
+  // The counts close up when they're long, or a debt would lose its last digits.
+  room = width - 1 - tui.row_width(clock) - tui.row_width(counts)
+  gap = " ".repeat(min(header_gap, room / counts.size))
+  clock + counts.map(count => Run { ..count, text: gap + count.text })
 }
 
 // Shows as many of the latest lines as there's room for. A long call covers the panels until her
