@@ -2,8 +2,8 @@
 import extra/tui { Frame, Style }
 import ./masonry { Mark }
 import ./palette
-import ./senses { signal_posts }
-import ./shelter { Shelter }
+import ./senses { is_lamp_in_sight, signal_posts }
+import ./shelter { Shelter, Way }
 import ./shift { Shift }
 import ./timetable { Heading, Progress, Trip, is_out_of_shed }
 import ./viaduct { Place, Section, Stop, all_places, junction_step }
@@ -17,12 +17,36 @@ const arch = ["█", "▛", "▘", " ", "▝", "▜"]
 type Layer = names | fittings | track | deck | arches
 
 fn put(edit frame: Frame, place: Place, layer: Layer, text: Str, style: Style, shift_by: Int = 0) {
+  // Each place has a cell of its own in each layer, with the low line's five rows below the high's.
+  claim Frame.put.calls.size == 1
+  claim before Frame.put(_, column, row, drawn, _) {
+    drawn == text
+      and column - shift_by - left_margin == place.step
+      and row / 5 == Int(place.line)
+      and row % 5 == Int(layer)
+  }
+
   top = if place.line == :high { 0 } else { Layer.all.size }
   frame.put(left_margin + place.step + shift_by, top + Int(layer), text, style)
 }
 
 // `drift` counts how far the fog has blown, and only affects the picture.
 pub fn draw(edit frame: Frame, shift: Shift, slow_sections: [Section], drift: Int) {
+  // A lamp is drawn as occupied just when a tram really is in the section where it's drawn.
+  claim before put(_, place, layer, text, _, shift_by) {
+    if is_lamp(layer, text) {
+      shift_by == 0 and (text == "●") == has_tram_in_section(shift, place)
+    }
+  }
+
+  // A tick is only drawn over an alcove that she'd reach ahead of every real tram.
+  claim before put(_, place, layer, text, _, shift_by) {
+    if layer == :names and text == "✓" { shift_by == 0 and is_alcove_in_reach(shift, place) }
+  }
+
+  claim draw_signals(shift: shift) called
+  claim never uses Frame.put except [put, draw_valley]
+
   draw_valley(edit frame, drift)
   for place in all_places() { draw_stonework(edit frame, shift, place) }
   for stop in Stop.all {
@@ -36,8 +60,29 @@ pub fn draw(edit frame: Frame, shift: Shift, slow_sections: [Section], drift: In
   put(edit frame, shift.place, :track, "@", palette.inspector)
 }
 
+spec fn is_lamp(layer: Layer, text: Str) -> Bool {
+  layer == :fittings and (text == "○" or text == "●")
+}
+
+spec fn has_tram_in_section(shift: Shift, post: Place) -> Bool {
+  any tram in shift.truth().trams { tram.section() == post.section() }
+}
+
+spec fn is_alcove_in_reach(shift: Shift, alcove: Place) -> Bool {
+  alcove.is_alcove() and any way: Way {
+    way.start() == shift.place
+      and way.end() == alcove
+      and way.is_clear(shift.truth().trams, shift.now(), shift.now())
+  }
+}
+
 // The piers go down into banks of fog, each of which drifts at its own speed.
 fn draw_valley(edit frame: Frame, drift: Int) {
+  // It keeps below the high line and west of the low one, so it can't be mistaken for either.
+  claim before Frame.put(_, column, row, _, _) {
+    row >= 5 and column <= left_margin + junction_step
+  }
+
   for depth, pier in ["█", "▓", "▒", "░", " "] {
     row = Layer.all.size + depth
     for column in 0..left_margin + junction_step - 1 {
@@ -88,18 +133,30 @@ fn draw_slow_order(edit frame: Frame, section: Section) {
 
 // Where she can't see a signal's lamp, there's just its post.
 fn draw_signals(edit frame: Frame, shift: Shift) {
+  // No lamp that she can see is left out.
+  claim every post: Place {
+    if is_lamp_in_sight(post, shift.place, shift.visibility) { has_drawn_lamp(post) }
+  }
+
   for section in Section.all {
     for post in signal_posts(section) {
       put(edit frame, post, :fittings, "╷", palette.fogged_stone)
     }
   }
 
-  for signal in shift.signals() {
+  signals = shift.signals()
+  for done, signal in signals {
+    invariant every i in 0..done { has_drawn_lamp(signals[i].post) }
+
     match signal.aspect {
       :clear => put(edit frame, signal.post, :fittings, "○", palette.safe)
       :occupied => put(edit frame, signal.post, :fittings, "●", palette.danger)
     }
   }
+}
+
+spec fn has_drawn_lamp(post: Place) -> Bool {
+  any put(_, place, layer, text, _, _) returned _ { place == post and is_lamp(layer, text) }
 }
 
 // Colors a shelter, and puts a tick or a cross over an alcove.

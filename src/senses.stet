@@ -1,7 +1,7 @@
 // What the inspector can see and hear of the trams, and the clues that it gives her.
 import ./railway { Railway }
 import ./timetable { Minute, Progress, Trip, is_out_of_shed }
-import ./viaduct { Place, Section, junction_step }
+import ./viaduct { Place, Section, junction_step, section_length }
 
 pub type Side = west | east
 
@@ -66,8 +66,17 @@ pub type Aspect = clear | occupied
 
 pub data Signal { post: Place, section: Section, aspect: Aspect }
 
+spec fn is_next_to_stop(place: Place) -> Bool {
+  place.step % section_length == 1 or place.step % section_length == section_length - 1
+}
+
 // Each section has a signal just inside each of its ends.
 pub fn signal_posts(section: Section) -> [Place; 2] {
+  claim every post: Place {
+    (post == result[0] or post == result[1])
+      == (post.section() == section and is_next_to_stop(post))
+  }
+
   line = section.east.line
   [Place.on(line, section.west.step + 1), Place.on(line, section.east.step - 1)]
 }
@@ -77,12 +86,30 @@ pub spec fn Signal.is_true(self, railway: Railway) -> Bool {
   @post.section() == @section and (@aspect == :occupied) == has_tram
 }
 
+pub spec fn is_lamp_in_sight(post: Place, place: Place, visibility: Int) -> Bool {
+  is_next_to_stop(post) and place.distance(post) <= visibility + lamp_reach
+}
+
 // Returns the signals whose lamps she can see.
 pub fn read_signals(railway: Railway, place: Place, visibility: Int) -> List<Signal> {
   claim every signal in result { signal.is_true(railway) }
+  claim every signal in result { is_lamp_in_sight(signal.post, place, visibility) }
+  claim every post: Place {
+    if is_lamp_in_sight(post, place, visibility) {
+      any signal in result { signal.post == post }
+    }
+  }
 
   var signals = List<Signal>()
-  for section in Section.all {
+  for done, section in Section.all {
+    invariant every post: Place {
+      if is_lamp_in_sight(post, place, visibility)
+          and post.section() is some(its)
+          and Int(its) < done {
+        any signal in signals { signal.post == post }
+      }
+    }
+
     aspect: Aspect = if railway.occupant(section) is none { :clear } else { :occupied }
     for post in signal_posts(section) {
       if place.distance(post) <= visibility + lamp_reach {

@@ -56,6 +56,9 @@ pub fn Shift.new(trams: [Tram], loose: [Place], start: Stop, visibility: Int) ->
   }
 }
 
+// Where the trams really are. Only claims can ask, so the screen can't give it away.
+pub spec fn Shift.truth(self) -> Railway { @railway }
+
 pub fn Shift.now(self) -> ShiftTime { @railway.now }
 
 pub fn Shift.is_over(self) -> Bool { @now() == shift_end }
