@@ -90,6 +90,13 @@ fn describe_sound(sound: Sound) -> Text {
 }
 
 fn describe_call(reports: [Report], today: Shift) -> List<Run> {
+  // Each report that's worth mentioning gets a line, under its own tram's number.
+  claim every i in 0..reports.size {
+    if describe_report(reports[i], today.trip(i)) is some(news) {
+      any line in result { line.text == "  No. {i + 1} {news}." }
+    }
+  }
+
   var said = List<Run>()
   for i, report in reports {
     news = describe_report(report, today.trip(i)) else continue
@@ -107,6 +114,26 @@ fn describe_call(reports: [Report], today: Shift) -> List<Run> {
 
 // Returns none for a tram that isn't worth mentioning.
 fn describe_report(report: Report, trip: Trip) -> Text? {
+  claim (result is none) == (report.status is :not_due | :finished)
+
+  // The stop that it names, or the steps from the end that the tram came in by, are its real place.
+  spec place = trip.place_at(report.progress)
+  spec opening = "for {trip.destination().title} is"
+  claim if result is some(text) and report.status != :running and place.stop() is some(at) {
+    text.starts_with("{opening} at {at.title}")
+  }
+
+  claim if report.status == :running and place.section() is some(section) {
+    (from, to) = if trip.heading == :eastbound {
+      (section.west, section.east)
+    } else {
+      (section.east, section.west)
+    }
+
+    result
+      == "{opening} {from.place().distance(place).with_noun("step")} out of {from.title}, towards {to.title}"
+  }
+
   stop = trip.last_stop(report.progress).title
   bound = "for {trip.destination().title}"
   match report.status {

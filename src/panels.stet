@@ -1,5 +1,5 @@
 // The panels below the picture, which sum up what the inspector knows.
-import extra/tui { Frame }
+import extra/tui { Frame, Run }
 import ./journal { tram_name }
 import ./palette
 import ./reckoning { Whereabouts }
@@ -7,12 +7,19 @@ import ./scene { heading_mark }
 import ./shelter { Shelter, Way }
 import ./shift { Shift }
 import ./timetable { clock_time }
-import ./viaduct { Place, last_step }
+import ./viaduct { Direction, Place, junction_step, last_step }
 
 pub const height = 5
 
 // Shows where she's standing, and the nearest shelter in each direction.
 pub fn draw_shelters(edit frame: Frame, today: Shift) {
+  // A row only offers her time to spare if she'd still beat every real tram after using it.
+  claim before Frame.put_row(_, _, _, runs) {
+    any shelter_row(shelter) returned row {
+      runs == row[..] and shelter.is_true(today.place, today.truth())
+    }
+  }
+
   frame.put(0, 0, "SHELTER  ", palette.heading)
   frame.append(footing(today.place), palette.plain)
 
@@ -21,12 +28,21 @@ pub fn draw_shelters(edit frame: Frame, today: Shift) {
     key = arrow(shelter.way)
     if shown.has(key) { continue }
     shown.push(key)
-
-    name = shelter.way.end().stop()?.title else "alcove"
-    steps = shelter.way.steps().with_noun("step ", "steps")
-    frame.put(0, shown.size, "{key} {name.pad_end(9)}{steps.pad_start(8)}  ", palette.plain)
-    append_verdict(edit frame, shelter)
+    frame.put_row(0, shown.size, shelter_row(shelter))
   }
+}
+
+fn shelter_row(shelter: Shelter) -> [Run; 2] {
+  claim result[0].text.starts_with(arrow(shelter.way))
+  claim match shelter.spare {
+    none => result[1].text == "not sure of it"
+    some(spare) => result[1].text == "safe, go NOW" or result[1].text == "safe, {spare} to spare"
+  }
+
+  way = shelter.way
+  name = way.end().stop()?.title else "alcove"
+  steps = way.steps().with_noun("step ", "steps")
+  [Run { text: "{arrow(way)} {name.pad_end(9)}{steps.pad_start(8)}  " }, verdict(shelter)]
 }
 
 fn footing(place: Place) -> Text {
@@ -36,14 +52,30 @@ fn footing(place: Place) -> Text {
 
 // Returns the key that starts her along a way.
 fn arrow(way: Way) -> Str {
-  if way.to < way.from { "←" } else if way.line != way.start().line { "↓" } else { "→" }
+  claim if way.steps() > 0 {
+    meaning_of(result) is some(direction)
+      and way.start().neighbor(direction) is some(next)
+      and next.distance(way.end()) == way.steps() - 1
+  }
+
+  if way.to < way.from { return "←" }
+  if way.line == :low and way.from == junction_step { "↓" } else { "→" }
 }
 
-fn append_verdict(edit frame: Frame, shelter: Shelter) {
+spec fn meaning_of(shown: Str) -> Direction? {
+  match shown {
+    "←" => :west
+    "→" => :east
+    "↓" => :down
+    else => none
+  }
+}
+
+fn verdict(shelter: Shelter) -> Run {
   match shelter.spare {
-    none => frame.append("not sure of it", palette.danger)
-    some(0) => frame.append("safe, go NOW", palette.warning)
-    some(spare) => frame.append("safe, {spare} to spare", palette.safe)
+    none => Run { text: "not sure of it", style: palette.danger }
+    some(0) => Run { text: "safe, go NOW", style: palette.warning }
+    some(spare) => Run { text: "safe, {spare} to spare", style: palette.safe }
   }
 }
 

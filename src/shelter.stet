@@ -1,5 +1,5 @@
 // Which alcoves and platforms the inspector is sure to reach ahead of every tram.
-import ./railway { Tram, are_legal_moves, beaten_tram_runs_free, stays_beaten }
+import ./railway { Railway, Tram, are_legal_moves, beaten_tram_runs_free, stays_beaten }
 import ./reckoning { Reckoning }
 import ./timetable { ShiftTime, shift_end }
 import ./viaduct { Line, Place, Section, Step }
@@ -78,6 +78,13 @@ pub data Shelter {
 }
 
 pub fn Shelter.is_safe(self) -> Bool { @spare is not none }
+
+// Whether it leads from `place` to a shelter, and the way would be clear after any spare time.
+pub spec fn Shelter.is_true(self, place: Place, truth: Railway) -> Bool {
+  @way.start() == place
+    and @way.end().is_shelter()
+    and if @spare is some(spare) { @way.is_clear(truth.trams, truth.now, truth.now + spare) }
+}
 
 // Returns the other shelters in her section, or in each section that ends at her platform. The
 // nearest come first.

@@ -63,7 +63,11 @@ pub fn Shift.now(self) -> ShiftTime { @railway.now }
 
 pub fn Shift.is_over(self) -> Bool { @now() == shift_end }
 
-pub fn Shift.trip(self, index: Size) -> Trip { @reckoning.trams[index].trip }
+pub fn Shift.trip(self, index: Size) -> Trip {
+  claim result == @railway.trams[index].trip
+
+  @reckoning.trams[index].trip
+}
 
 // Returns the signals that she can see.
 pub fn Shift.signals(self) -> List<Signal> {
@@ -75,13 +79,7 @@ pub fn Shift.signals(self) -> List<Signal> {
 // Returns the shelters around her, nearest first.
 pub fn Shift.shelters(self) -> List<Shelter> {
   // Each is marked safe only if she'd beat every real tram to each step of the way.
-  claim every found in result {
-    found.way.start() == @place
-      and found.way.end().is_shelter()
-      and if found.spare is some(spare) {
-        found.way.is_clear(@railway.trams, @now(), @now() + spare)
-      }
-  }
+  claim every found in result { found.is_true(@place, @railway) }
 
   shelter.survey(@place, @reckoning, @now())
 }

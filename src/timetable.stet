@@ -62,6 +62,8 @@ pub fn Trip.progress_to(self, place: Place) -> Progress? {
 
 // Returns the stop that a tram is at, or the last one that it left.
 pub fn Trip.last_stop(self, progress: Progress) -> Stop {
+  claim result.place() == @place_at(progress / section_length * section_length)
+
   @place_at(progress - progress % section_length).stop() else panic("every section ends at a stop")
 }
 
