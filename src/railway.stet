@@ -102,12 +102,16 @@ pub fn Railway.advance(edit self, obstacle: Place?) {
   // A tram doesn't even enter a section in the minute that another is leaving it.
   claim every i in 0..@trams.size { entered_only_if_empty(old @trams, i, @trams[i]) }
 
+  // Nor does one stand or brake without a reason.
+  claim every i in 0..@trams.size { ran_if_free(old @trams, @trams, i, old @now, obstacle) }
+
   before = copy @trams
 
   // Trams move in the timetable's order, so the earlier of two that want a section gets it.
   for i in 0..@trams.size {
     invariant every j in 0..i { is_legal_move(before[j], @trams[j], @now, obstacle) }
     invariant every j in 0..i { entered_only_if_empty(before, j, @trams[j]) }
+    invariant every j in 0..i { ran_if_free(before, @trams, j, @now, obstacle) }
     invariant every j in i..@trams.size { @trams[j] == before[j] }
     invariant every j in 0..@trams.size {
       every k in 0..@trams.size {
@@ -140,6 +144,43 @@ pub spec fn is_legal_move(before: Tram, after: Tram, now: Int, obstacle: Place?)
 pub spec fn are_legal_moves(before: [Tram], after: [Tram], now: Int, obstacle: Place?) -> Bool {
   after.size == before.size
     and every i in 0..after.size { is_legal_move(before[i], after[i], now, obstacle) }
+}
+
+// Whether nothing but the inspector could hold a tram in this minute. At a stop, its time has to
+// have come, and the section ahead has to be empty, and not be taken by a tram with a lower number.
+pub spec fn is_free_to_go(before: [Tram], after: [Tram], i: Int, now: Int) -> Bool {
+  require 0 <= i < before.size, after.size == before.size
+
+  tram = before[i]
+  ahead = tram.section_ahead() else return false
+  if not is_at_stop(tram.progress) { return true }
+  now >= max(tram.trip.departure(tram.progress), tram.held_until)
+    and every other in before { other.section() != ahead }
+    and every j in 0..i { after[j].section() != ahead }
+}
+
+// Whether a minute's running would take a tram as far as someone who's at `obstacle`.
+pub spec fn Tram.would_hit(self, obstacle: Place?) -> Bool {
+  obstacle is some(place)
+    and @trip.progress_to(place) is some(there)
+    and @progress < there <= @trip.run(@progress)
+}
+
+// A tram that's free to go runs at its speed, or else stops a step short of her. Any other stands.
+pub spec fn ran_if_free(before: [Tram], after: [Tram], i: Int, now: Int, obstacle: Place?) -> Bool {
+  require 0 <= i < before.size, after.size == before.size
+
+  (was, tram) = (before[i], after[i])
+  if not is_free_to_go(before, after, i, now) {
+    tram == Tram { ..was, brakes: :off }
+  } else if was.would_hit(obstacle) {
+    tram.progress < last_step
+      and tram.trip.place_at(tram.progress + 1) == obstacle
+      and tram.held_until == was.held_until
+      and tram.brakes == if was.brakes == :off { :just_applied } else { :still_on }
+  } else {
+    tram.progress == was.trip.run(was.progress) and tram.brakes == :off
+  }
 }
 
 // A tram can't gain on its earliest arrival, however it moves.
