@@ -25,6 +25,9 @@ pub data App {
 pub fn App.new(seed: u32) -> App { App { seed, week: Week.new(seed) } }
 
 pub fn App.act(edit self, action: Action) {
+  // Nothing that she does today changes today's speeds, not even finding the stone.
+  claim if (old @week).keeps_slow_orders() { @week.keeps_slow_orders() }
+
   @notice = none
   @week.shift.act(action) catch refusal { @notice = refusal.message }
 }

@@ -26,6 +26,8 @@ pub fn Tram.new(trip: Trip, delays: [Delay; legs_per_trip]) -> Tram {
 
 // Returns a tram that's delayed at some of its stops, by up to `worst` minutes.
 pub fn Tram.running_late(trip: Trip, worst: Delay, edit rng: Rng) -> Tram {
+  claim result.trip == trip
+
   var delays: [Delay; legs_per_trip] = [0; legs_per_trip]
   for edit delay in delays {
     if rng.chance(0.4) { delay = rng.between(0, worst) }
@@ -38,11 +40,7 @@ pub fn Tram.place(self) -> Place { @trip.place_at(@progress) }
 
 pub fn Tram.section(self) -> Section? { @place().section() }
 
-// Returns the section that it's in or will enter next, or none if its trip is over.
-pub fn Tram.section_ahead(self) -> Section? {
-  if @progress == last_step { return none }
-  @trip.place_at(if is_at_stop(@progress) { @progress + 1 } else { @progress }).section()
-}
+pub fn Tram.section_ahead(self) -> Section? { @trip.section_ahead(@progress) }
 
 // Whether a tram can't be at `place` by `time`, because it's too far off or isn't going there.
 pub spec fn Tram.is_beaten_to(self, place: Place, now: Int, time: Int) -> Bool {

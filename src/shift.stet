@@ -46,6 +46,8 @@ pub type Shift {
   claim @reckoning.allows(@railway.trams)
 
 pub fn Shift.new(trams: [Tram], loose: [Place], start: Stop, visibility: Int) -> Shift {
+  claim result.truth().trams == trams
+
   reckoning = Reckoning.new(trams.map(tram => tram.trip))
   Shift {
     railway: Railway.new(trams),
@@ -86,6 +88,8 @@ pub fn Shift.shelters(self) -> List<Shelter> {
 
 // An action that's refused takes no time.
 pub fn Shift.act(edit self, action: Action) {
+  claim have_same_trips(old @railway.trams, @railway.trams)
+
   if @is_over() { fail Refusal.shift_over }
   entry_count = @journal.size
   match action {
@@ -98,6 +102,10 @@ pub fn Shift.act(edit self, action: Action) {
   }
 
   @first_new_entry = entry_count
+}
+
+pub spec fn have_same_trips(before: [Tram], after: [Tram]) -> Bool {
+  after.size == before.size and every i in 0..after.size { after[i].trip == before[i].trip }
 }
 
 fn Shift.tap(edit self) {
@@ -147,6 +155,7 @@ fn Shift.follow(edit self, way: Way) {
   // Nothing blocks her, and no tram has to stop for her.
   claim succeeds and (@place == way.end() or @is_over())
   claim @forced_stops == old @forced_stops
+  claim have_same_trips(old @railway.trams, @railway.trams)
 
   var left = way
   while left.from != left.to and not @is_over() {

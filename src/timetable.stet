@@ -60,6 +60,12 @@ pub fn Trip.progress_to(self, place: Place) -> Progress? {
   if @heading == :eastbound { place.step } else { last_step - place.step }
 }
 
+// Returns the section that a tram is in or will enter next, or none if its trip is over.
+pub fn Trip.section_ahead(self, progress: Progress) -> Section? {
+  if progress == last_step { return none }
+  @place_at(if is_at_stop(progress) { progress + 1 } else { progress }).section()
+}
+
 // Returns the stop that a tram is at, or the last one that it left.
 pub fn Trip.last_stop(self, progress: Progress) -> Stop {
   claim result.place() == @place_at(progress / section_length * section_length)
@@ -96,6 +102,18 @@ pub fn Trip.speed(self, progress: Progress) -> Int {
 pub fn Trip.run(self, progress: Progress) -> Progress {
   if progress == last_step { return progress }
   min(progress + @speed(progress), next_stop(progress))
+}
+
+// Whether a tram covers two steps a minute in these sections and three elsewhere, up to each stop.
+pub spec fn Trip.is_slow_just_in(self, slow_sections: [Section]) -> Bool {
+  opaque
+
+  every progress: Progress {
+    if @section_ahead(progress) is some(section) {
+      steps = if slow_sections.has(section) { 2 } else { 3 }
+      @run(progress) == min(progress + steps, next_stop(progress))
+    }
+  }
 }
 
 // Like `run`, but the tram stops a step short of anyone who's on the track at `obstacle`.
@@ -212,6 +230,9 @@ pub type TripCount = Int where 1 <= it <= start_count
 
 // Returns `each_way` trips in each direction, in order of their starts.
 pub fn plan_trips(edit rng: Rng, each_way: TripCount, slow_sections: [Section]) -> List<Trip> {
+  claim result.size == 2 * each_way
+  claim every trip in result { trip.is_slow_just_in(slow_sections) }
+
   var trips = List<Trip>()
   for heading in Heading.all {
     // The lines take turns, so that neither branch is ever quiet for long.
@@ -229,6 +250,8 @@ pub fn plan_trips(edit rng: Rng, each_way: TripCount, slow_sections: [Section]) 
 }
 
 fn with_slow_orders(trip: Trip, slow_sections: [Section]) -> Trip {
+  claim result.is_slow_just_in(slow_sections)
+
   var slowed = trip
   for leg in 0..legs_per_trip {
     section = trip.place_at(leg * section_length + 1).section()

@@ -44,11 +44,23 @@ pub type Week {
   pub shift: Shift,
 }
 
-pub fn Week.new(seed: u32) -> Week { start_day(random.new(seed), :monday, [], []) }
+// Whether all of the day's trams are there, and go slowly under its slow orders and nowhere else.
+pub spec fn Week.keeps_slow_orders(self) -> Bool {
+  trams = @shift.truth().trams
+  trams.size == 2 * @day.trips_each_way
+    and every tram in trams { tram.trip.is_slow_just_in(@slow_sections) }
+}
+
+pub fn Week.new(seed: u32) -> Week {
+  claim result.slow_sections.is_empty() and result.keeps_slow_orders()
+
+  start_day(random.new(seed), :monday, [], [])
+}
 
 // `missed` has the loose stones that yesterday left unfound. They're still there to be found.
 fn start_day(take source: Rng, day: Day, missed: [Place], earlier_payslips: [Payslip]) -> Week {
   claim result.slow_sections == sections_with(missed)
+  claim result.keeps_slow_orders()
   claim every stone in missed { result.shift.masonry.loose.has(stone) }
 
   var rng = source
@@ -93,6 +105,8 @@ pub fn Week.next_day(self) -> Week? {
         == any stone in @shift.masonry.loose { stone.section() == section }
     }
   }
+
+  claim if result is some(tomorrow) { tomorrow.keeps_slow_orders() }
 
   day = try Day.all.get(Int(@day) + 1)
   start_day(@rng, day, @shift.masonry.loose, @payslips())
