@@ -74,7 +74,7 @@ spec fn has_kept_to_timetable(tram: Tram, now: Int) -> Bool {
 }
 
 pub fn Railway.new(trams: [Tram]) -> Railway {
-  require trams.all(tram => tram.progress == 0)
+  require trams.all(tram => tram.progress == 0 and tram.brakes == :off)
 
   claim result.trams == trams
 

@@ -1,5 +1,6 @@
 // One day's work on the viaduct. Nothing moves until the inspector does something.
 import ./depot { Report }
+import ./fines { Tally, brakes_count_fines, is_fair_step }
 import ./masonry { Masonry, Tap }
 import ./railway { Railway, Tram }
 import ./reckoning { Reckoning }
@@ -39,11 +40,14 @@ pub type Shift {
   pub readonly forced_stops: Size = 0,
   pub readonly journal: List<Entry> = [],
   pub readonly first_new_entry: Size = 0,  // where her latest action's entries begin
+  tally: ProofOnly<Tally> = proof_only(Tally { stopped: [], fines: 0 }),
 }
   // No tram ever runs her down.
   claim @place.is_shelter() or every tram in @railway.trams { tram.place() != @place }
   // She never rules out the place where a tram really is.
   claim @reckoning.allows(@railway.trams)
+  // She's fined once for each tram that has to stop, as NOTES.md counts it, and at no other time.
+  claim @forced_stops == @tally.fines and @tally.matches(@railway, @place)
 
 pub fn Shift.new(trams: [Tram], loose: [Place], start: Stop, visibility: Int) -> Shift {
   claim result.truth().trams == trams
@@ -90,11 +94,14 @@ pub fn Shift.shelters(self) -> List<Shelter> {
 pub fn Shift.act(edit self, action: Action) {
   claim have_same_trips(old @railway.trams, @railway.trams)
 
+  // No minute is left out of the tally of fines.
+  claim never uses Railway.advance except [Shift.pass_minute]
+
   if @is_over() { fail Refusal.shift_over }
   entry_count = @journal.size
   match action {
     :walk(direction) => @step_to(@place.neighbor(direction) else fail Refusal.no_track)
-    :wait => @pass_minute()
+    :wait => @pass_minute(@place)
     :take_shelter => @take_shelter()
     :tap => @tap()
     :listen => @listen()
@@ -109,12 +116,12 @@ pub spec fn have_same_trips(before: [Tram], after: [Tram]) -> Bool {
 }
 
 fn Shift.tap(edit self) {
-  @pass_minute()
+  @pass_minute(@place)
   @record(:tapped(@masonry.tap(@place)))
 }
 
 fn Shift.listen(edit self) {
-  @pass_minute()
+  @pass_minute(@place)
   west = senses.listen(@railway, @place, :west)
   east = senses.listen(@railway, @place, :east)
   @reckoning.learn(west.clues(@place))
@@ -130,7 +137,7 @@ fn Shift.telephone(edit self) {
 
   if not @place.is_stop() { fail Refusal.no_telephone }
   for _ in 0..depot.call_minutes {
-    if not @is_over() { @pass_minute() }
+    if not @is_over() { @pass_minute(@place) }
   }
 
   reports = depot.report(@railway)
@@ -173,15 +180,22 @@ fn Shift.follow(edit self, way: Way) {
 }
 
 fn Shift.step_to(edit self, next: Place) {
+  proved require @place.distance(next) == 1
+
   if not next.is_shelter() and @railway.trams.any(tram => tram.place() == next) {
     fail Refusal.tram_in_the_way
   }
 
-  @place = next
-  @pass_minute()
+  @pass_minute(next)
 }
 
-fn Shift.pass_minute(edit self) {
+// She spends a minute at `next`, which is where she is or a step away.
+fn Shift.pass_minute(edit self, next: Place) {
+  proved require is_fair_step(@place, next, @railway)
+
+  claim @tally == (old @tally).after_minute(old @railway, @railway, next)
+
+  @place = next
   before = copy @railway.trams
   obstacle = obstacle_at(@place)
   @reckoning.advance(@railway.now, obstacle)
@@ -189,10 +203,13 @@ fn Shift.pass_minute(edit self) {
 
   // Her reckoning has allowed for every move that the trams could have made.
   prove @reckoning.allows(@railway.trams)
-  @reckoning.learn(senses.look(@railway, @place, @visibility))
-  @reckoning.learn(@signals().map(signal => signal.clue()))
 
   @forced_stops += @railway.trams.count(tram => tram.brakes == :just_applied)
+  proof brakes_count_fines(@tally, old @railway, @railway, old @place, next)
+  @tally = proof_only(@tally.after_minute(old @railway, @railway, next))
+
+  @reckoning.learn(senses.look(@railway, @place, @visibility))
+  @reckoning.learn(@signals().map(signal => signal.clue()))
   for event in what_happened(before, @railway.trams, @place) { @record(event) }
 }
 

@@ -30,6 +30,41 @@ test "on open track she stops a tram, which counts once however long it follows 
   expect events(today) == [:tram_forced_to_stop(0), :tram_passed(0)] and today.forced_stops == 1
 }
 
+test "stepping out in front of the same tram again is another fine" {
+  var today = shift_from_depot([tram(:eastbound, 16)])
+  repeat(edit today, :walk(:east), 17)
+  repeat(edit today, :wait, 10)
+  today.act(:walk(:east))
+  expect today.forced_stops == 1
+  today.act(:walk(:east))
+  expect today.forced_stops == 2
+}
+
+test "keeping a tram at its stop is a fine, but only once it could have left" {
+  var today = shift_from_depot([tram(:eastbound, 16, [4, 0, 0, 0])])
+  today.act(:walk(:east))
+  repeat(edit today, :wait, 19)
+  expect today.forced_stops == 0
+  repeat(edit today, :wait, each(1, 30))
+  expect today.forced_stops == 1
+}
+
+test "a tram that she keeps at a stop is still one fine after another takes its section" {
+  var today = shift_from_depot([tram(:eastbound, 16), tram(:westbound, 0)])
+  today.act(:walk(:east))
+  repeat(edit today, :wait, 60)
+  expect events(today) == [:tram_forced_to_stop(0), :tram_forced_to_stop(1)]
+  expect today.forced_stops == 2
+}
+
+test "she pays for each tram that she keeps at a clear signal, and for none at a red one" {
+  (steps, expected) = each((1, 2), (2, 1))
+  var today = shift_from_depot([tram(:eastbound, 16), tram(:eastbound, 32)])
+  repeat(edit today, :walk(:east), steps)
+  repeat(edit today, :wait, 60)
+  expect today.forced_stops == expected
+}
+
 test "she can take shelter at the last safe moment, but no later" {
   var today = shift_from_depot([tram(:eastbound, 16)])
   expect today.act(:take_shelter) fails :already_sheltered
