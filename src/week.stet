@@ -82,6 +82,8 @@ pub fn sections_with(stones: [Place]) -> List<Section> {
 
 // Returns today's pay so far.
 pub fn Week.payslip(self) -> Payslip {
+  claim result.forced_stops == @shift.forced_stops
+
   Payslip {
     day: @day,
     fast_sections: Section.all.count(section => not @slow_sections.has(section)),
@@ -92,7 +94,13 @@ pub fn Week.payslip(self) -> Payslip {
 
 pub fn Week.payslips(self) -> List<Payslip> { @earlier_payslips + [@payslip()] }
 
-pub fn Week.total_pay(self) -> Int { @payslips().sum(payslip => payslip.total()) }
+pub fn Week.total_pay(self) -> Int {
+  // Each of today's fines takes 12 crowns off what she has earned, however little that is.
+  spec earlier = @earlier_payslips.sum(payslip => payslip.total())
+  claim result == earlier + @payslip().wage() + @payslip().bounty() - 12 * @shift.forced_stops
+
+  @payslips().sum(payslip => payslip.total())
+}
 
 // Returns the week as it is tomorrow morning, or none after Friday.
 pub fn Week.next_day(self) -> Week? {
@@ -107,6 +115,12 @@ pub fn Week.next_day(self) -> Week? {
   }
 
   claim if result is some(tomorrow) { tomorrow.keeps_slow_orders() }
+
+  // Today's fines are neither forgiven nor charged again.
+  claim if result is some(tomorrow) {
+    tomorrow.earlier_payslips == @earlier_payslips + [@payslip()]
+      and tomorrow.shift.forced_stops == 0
+  }
 
   day = try Day.all.get(Int(@day) + 1)
   start_day(@rng, day, @shift.masonry.loose, @payslips())
