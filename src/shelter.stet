@@ -72,6 +72,45 @@ pub proof fn stays_clear(way: Way, before: [Tram], after: [Tram], now: Int, obst
   }
 }
 
+// Someone who waits at the start of a way, with time to spare, stops no tram, and it stays clear.
+pub proof fn waiting_is_safe(
+  way: Way,
+  set_off: Int,
+  before: [Tram],
+  after: [Tram],
+  now: Int,
+  obstacle: Place?,
+) {
+  require now < set_off and way.is_clear(before, now, set_off)
+  require are_legal_moves(before, after, now, obstacle)
+  require obstacle is none or (obstacle == way.start() and not way.start().is_stop())
+
+  claim every tram in after { tram.brakes == :off }
+  claim way.is_clear(after, now + 1, set_off)
+
+  prove way.is_clear_at(way.from, before, now, set_off)
+  prove every i in 0..after.size { after[i].brakes == :off } by {
+    if obstacle is some(place) { beaten_tram_runs_free(before[i], after[i], now, place) }
+  }
+
+  prove every step: Step {
+    every i in 0..after.size {
+      if way.passes(step) and not Place.on(way.line, step).is_stop() {
+        after[i].is_beaten_to(Place.on(way.line, step), now + 1, set_off + (step - way.from).abs())
+      }
+    }
+  } by {
+    stays_beaten(
+      before[i],
+      after[i],
+      now,
+      obstacle,
+      Place.on(way.line, step),
+      set_off + (step - way.from).abs(),
+    )
+  }
+}
+
 pub data Shelter {
   way: Way,
   spare: Size?,  // how long she can wait before she sets off, or none if it isn't safe

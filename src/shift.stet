@@ -5,7 +5,7 @@ import ./masonry { Masonry, Tap }
 import ./railway { Railway, Tram }
 import ./reckoning { Reckoning }
 import ./senses { Signal, Sound }
-import ./shelter { Shelter, Way, stays_clear }
+import ./shelter { Shelter, Way, stays_clear, waiting_is_safe }
 import ./timetable { ShiftTime, Trip, shift_end }
 import ./viaduct { Direction, Place, Stop }
 
@@ -97,11 +97,14 @@ pub fn Shift.act(edit self, action: Action) {
   // No minute is left out of the tally of fines.
   claim never uses Railway.advance except [Shift.pass_minute]
 
+  // She can spend her spare time where she is, and stop no tram.
+  claim if action is :wait | :tap | :listen { keeps_spare_time(old self, self) }
+
   if @is_over() { fail Refusal.shift_over }
   entry_count = @journal.size
   match action {
     :walk(direction) => @step_to(@place.neighbor(direction) else fail Refusal.no_track)
-    :wait => @pass_minute(@place)
+    :wait => @stand()
     :take_shelter => @take_shelter()
     :tap => @tap()
     :listen => @listen()
@@ -115,13 +118,51 @@ pub spec fn have_same_trips(before: [Tram], after: [Tram]) -> Bool {
   after.size == before.size and every i in 0..after.size { after[i].trip == before[i].trip }
 }
 
-fn Shift.tap(edit self) {
+// Whether each way that she didn't yet have to set off on is still clear, and has cost her no fine.
+pub spec fn keeps_spare_time(before: Shift, after: Shift) -> Bool {
+  every way: Way {
+    every set_off: Int {
+      if before.can_wait(way, set_off) {
+        way.is_clear(after.railway.trams, after.now(), set_off)
+          and after.forced_stops == before.forced_stops
+      }
+    }
+  }
+}
+
+spec fn Shift.can_wait(self, way: Way, set_off: Int) -> Bool {
+  way.start() == @place and @now() < set_off and way.is_clear(@railway.trams, @now(), set_off)
+}
+
+fn Shift.stand(edit self) {
+  claim keeps_spare_time(old self, self)
+
   @pass_minute(@place)
+  prove every way: Way {
+    every set_off: Int {
+      if (old self).can_wait(way, set_off) {
+        way.is_clear(@railway.trams, @now(), set_off) and @forced_stops == old @forced_stops
+      }
+    }
+  } by {
+    waiting_is_safe(
+      way,
+      set_off,
+      old @railway.trams,
+      @railway.trams,
+      old @now(),
+      obstacle_at(@place),
+    )
+  }
+}
+
+fn Shift.tap(edit self) {
+  @stand()
   @record(:tapped(@masonry.tap(@place)))
 }
 
 fn Shift.listen(edit self) {
-  @pass_minute(@place)
+  @stand()
   west = senses.listen(@railway, @place, :west)
   east = senses.listen(@railway, @place, :east)
   @reckoning.learn(west.clues(@place))
@@ -137,7 +178,7 @@ fn Shift.telephone(edit self) {
 
   if not @place.is_stop() { fail Refusal.no_telephone }
   for _ in 0..depot.call_minutes {
-    if not @is_over() { @pass_minute(@place) }
+    if not @is_over() { @stand() }
   }
 
   reports = depot.report(@railway)
