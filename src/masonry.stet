@@ -44,6 +44,9 @@ pub fn Masonry.tap(edit self, place: Place) -> Tap {
     @loose.has(stone) == ((old @loose).has(stone) and stone != place)
   }
 
+  // So she's paid for each just once.
+  claim @chalked == if result.found { old @chalked + [place] } else { old @chalked }
+
   found = @loose.has(place)
   if found {
     @loose.retain(stone => stone != place)

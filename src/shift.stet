@@ -92,10 +92,17 @@ pub fn Shift.shelters(self) -> List<Shelter> {
 
 // An action that's refused takes no time.
 pub fn Shift.act(edit self, action: Action) {
+  claim if fails { identical(self, old self) }
   claim have_same_trips(old @railway.trams, @railway.trams)
 
   // No minute is left out of the tally of fines.
   claim never uses Railway.advance except [Shift.pass_minute]
+
+  // A loose stone stays loose until she taps it, and no other comes loose during a shift.
+  claim every stone: Place {
+    is_tapped = succeeds and action == :tap and stone == @place
+    @masonry.loose.has(stone) == ((old @masonry.loose).has(stone) and not is_tapped)
+  }
 
   // She can spend her spare time where she is, and stop no tram.
   claim if action is :wait | :tap | :listen { keeps_spare_time(old self, self) }
