@@ -55,6 +55,11 @@ test "ghosts show where an overdue tram might be, and not where it is" {
   }
 }
 
+test "an eastbound tram's ghosts point east" {
+  screen = screen_after("w".repeat(12), [tram(:eastbound, 0)])
+  expect screen.lines()[3].contains("  ›  ›  ›  ›  ›")
+}
+
 test "each alcove is marked, and the panel counts down her time to spare" {
   trams = [tram(:eastbound, 16)]
   expect screen_after(right.repeat(8), trams).contains("← alcove    2 steps  safe, 7 to spare")
@@ -158,6 +163,24 @@ test "she can clock off early from a platform, once she has confirmed it" {
 test "the next day's briefing and picture show the slow orders" {
   expect screen_after("cy\r").contains("Depot to Mill")
   expect screen_after("cy\r\r").lines()[5].starts_with("   █▛▘ ▝▜█slow █")
+}
+
+test "each slow order's board hangs under its own section" {
+  section = each(Section.all)
+  lines = drawn_lines((edit frame) => scene.draw(edit frame, shift_from_depot([]), [section], 0))
+  corners = [(10, 4), (28, 4), (46, 4), (64, 4), (46, 9), (64, 9)]
+  expect position_of(lines.join("\n"), 's') == corners[Int(section)]
+}
+
+test "two trams that stop in the same minute are two fines, wherever they're shown" {
+  trams = [tram(:eastbound, 0, [16, 0, 0, 0]), tram(:eastbound, 16)]
+  keys = right + "w".repeat(239)
+  screen = screen_after(keys, trams)
+  expect screen.lines()[0].ends_with("Stopped 2   Pay 6")
+    and screen.count("6:17  Brakes shriek") == 2
+  expect screen_after(keys + "\r", trams).contains("2 trams forced to stop           -24")
+  expect screen_after(keys + "\r\r" + "\rcy\r".repeat(4), trams)
+    .contains("Monday     0 found, 2 stopped      6")
 }
 
 test "the week ends after Friday, with her pay and the seed" {

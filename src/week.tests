@@ -1,4 +1,5 @@
 import ./helpers { repeat, shift_from_depot, tram }
+import ./model { Model }
 import ./railway { Railway }
 import ./timetable { Trip }
 
@@ -42,6 +43,24 @@ test "a missed stone slows the trams that cross it tomorrow, and no others" {
   expect trips.any(trip => trip.line == :low) and trips.any(trip => trip.line == :high)
   for trip in trips {
     expect minutes_to_run(trip) == if trip.line == :low { 25 } else { 22 }
+  }
+}
+
+test "if she never taps, the slow orders build up on each day's trams" (seed: u32) {
+  var today = Week.new(seed)
+  while today.next_day() is some(tomorrow) {
+    for known in tomorrow.shift.reckoning.trams {
+      trams = [Tram.new(Trip { ..known.trip, start: timetable.shift_start }, [0; 4])]
+      var truth = Railway.new(trams)
+      var plain = Model.new(trams, Stop.depot.place(), today.shift.masonry.loose)
+      while plain.trams[0].steps < 72 {
+        truth.advance(none)
+        plain.pass_minute()
+        expect truth.trams[0].progress == plain.trams[0].steps
+      }
+    }
+
+    today = tomorrow
   }
 }
 
