@@ -78,6 +78,7 @@ spec fn is_next_minute(before: Railway, after: Railway, obstacle: Place?) -> Boo
     }
 }
 
+// In any minute, the trams whose brakes go on are just those that the tally fines her for.
 pub proof fn brakes_count_fines(
   tally: Tally,
   before: Railway,
@@ -119,10 +120,6 @@ proof fn is_held_up_once_stopped(before: Railway, after: Railway, i: Int, place:
   require has_to_stop(before, after, i, place)
 
   claim is_held_up(after.trams[i], after, place)
-
-  prove every other in before.trams {
-    if other.section() == place.section() { is_facing(other, place) }
-  }
 
   none_gets_past(before, after, place)
 }

@@ -44,6 +44,7 @@ pub fn draw(edit frame: Frame, shift: Shift, slow_sections: [Section], drift: In
     if layer == :names and text == "✓" { shift_by == 0 and is_alcove_in_reach(shift, place) }
   }
 
+  // The lamps aren't skipped, and nothing is drawn by a route that those rules don't cover.
   claim draw_signals(shift: shift) called
   claim never uses Frame.put except [put, draw_valley]
 

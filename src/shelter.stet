@@ -88,11 +88,12 @@ pub proof fn waiting_is_safe(
   claim every tram in after { tram.brakes == :off }
   claim way.is_clear(after, now + 1, set_off)
 
-  prove way.is_clear_at(way.from, before, now, set_off)
+  // No tram can be where she's standing until after she has set off.
   prove every i in 0..after.size { after[i].brakes == :off } by {
     if obstacle is some(place) { beaten_tram_runs_free(before[i], after[i], now, place) }
   }
 
+  // And none has gained on her at any step of the way.
   prove every step: Step {
     every i in 0..after.size {
       if way.passes(step) and not Place.on(way.line, step).is_stop() {

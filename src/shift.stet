@@ -141,6 +141,7 @@ spec fn Shift.can_wait(self, way: Way, set_off: Int) -> Bool {
   way.start() == @place and @now() < set_off and way.is_clear(@railway.trams, @now(), set_off)
 }
 
+// Passes a minute where she is.
 fn Shift.stand(edit self) {
   claim keeps_spare_time(old self, self)
 
@@ -215,6 +216,8 @@ fn Shift.follow(edit self, way: Way) {
   var left = way
   while left.from != left.to and not @is_over() {
     invariant left.start() == @place and left.end() == way.end()
+
+    // What's left of the way stays clear, and so no step of it costs her anything.
     invariant left.is_clear(@railway.trams, @now(), @now())
     invariant @forced_stops == old @forced_stops
 
@@ -253,6 +256,8 @@ fn Shift.pass_minute(edit self, next: Place) {
   prove @reckoning.allows(@railway.trams)
 
   @forced_stops += @railway.trams.count(tram => tram.brakes == :just_applied)
+
+  // Counting brakes comes to the same as counting by the rule.
   proof brakes_count_fines(@tally, old @railway, @railway, old @place, next)
   @tally = proof_only(@tally.after_minute(old @railway, @railway, next))
 

@@ -114,6 +114,7 @@ pub fn Week.next_day(self) -> Week? {
     }
   }
 
+  // And those orders set the speed of tomorrow's trams.
   claim if result is some(tomorrow) { tomorrow.keeps_slow_orders() }
 
   // Today's fines are neither forgiven nor charged again.
