@@ -8,6 +8,9 @@
 - **Is beating the tram to the alcove enough?** No: a tram that's already past the alcove could meet
   her on the way. She has to beat it to every step of the way as well, and a tie isn't safe. So a
   tram that's moving away from her along that way also withholds the mark until it's clear.
+- **Is keeping two trams at one stop two fines?** Yes, if she stands on the first step out, since the
+  signal stays clear for both. Any further out, the first takes the section and the second waits at
+  a red signal, which costs her nothing.
 - **How long is a game, and is it saved?** The brief speaks only of "the next day". It's five days,
   in one sitting, and nothing is saved.
 
@@ -17,7 +20,7 @@
 3. A signal or the depot never tells me anything false about the trams.
 4. An alcove is marked safe only if my steps beat the earliest that a tram could come. If I go
    straight there, I never stop a tram.
-5. A tram never runs me down. It stops, and that costs me pay.
+5. A tram never runs me down. It stops, and that costs me one fine. Nothing else does.
 6. A stone that rang true is never loose, and a loose one that I miss slows tomorrow's trams.
 
 ## Other rules
@@ -31,8 +34,11 @@
 - She can't walk through a tram.
 - Fines can take her pay below nothing.
 - Under a slow order trams cover two steps a minute, however many stones are loose there. The
-  printed times don't change. A missed stone stays loose until she finds it.
+  printed times don't change. A missed stone stays loose until she finds it, and its slow order lasts
+  for the rest of that day.
 - A signal's lamp shows three steps further than she can see.
 - The depot mentions a tram from 16 minutes before its start until it finishes. If a call is too long
-  for the screen, its first lines are cut off, and those trams are just shown in the picture.
+  for the screen, its first lines are cut off, and those trams are just shown in the picture, if
+  they've left their sheds.
+- A line of the journal that's too wide for the screen goes on below.
 - A shift ends at 10:00 wherever she is, even partway through a call or a walk to shelter.
