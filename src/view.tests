@@ -60,6 +60,12 @@ test "an eastbound tram's ghosts point east" {
   expect screen.lines()[3].contains("  ›  ›  ›  ›  ›")
 }
 
+test "where trams might be going either way, the ghost points both ways" {
+  // No. 1 is really at step 45, heading east. For all that she knows, No. 2 could be there instead.
+  screen = screen_after("w".repeat(19), [tram(:eastbound, 0), tram(:westbound, 0)])
+  expect screen.lines()[3].char_list()[3 + 45] == '◊'
+}
+
 test "each alcove is marked, and the panel counts down her time to spare" {
   trams = [tram(:eastbound, 16)]
   expect screen_after(right.repeat(8), trams).contains("← alcove    2 steps  safe, 7 to spare")
