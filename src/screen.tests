@@ -71,6 +71,16 @@ test "a tram is only drawn where there is one, and track that looks empty is emp
   })
 }
 
+test "no ghost points against a tram that's really there" {
+  after_each_action(each(Day.all), (out, _) => {
+    picture = Picture.of(out.shift)
+    for tram in out.model.trams.filter(tram => tram.is_out()) {
+      against = if tram.plan.trip.heading == :eastbound { '‹' } else { '›' }
+      expect picture.at(tram.spot(), :track) != against
+    }
+  })
+}
+
 test "a tram in sight has its own number on it, unless another is drawn over it" {
   day = each(Day.all)
   after_each_action(day, (out, _) => {
