@@ -98,7 +98,7 @@ const key_help: Text = """
   """
 
 const picture_help: Text = """
-  @      You.        ■3►  Tram No. 3.    › ‹  A tram might be here.
+  @      You.   ■3►  Tram No. 3.   › ‹  A tram might be here (◊ either way).
   ∩ ⌂    An alcove and a platform, where trams can pass you.
   ✓ ×    You're sure to reach this alcove first, or you're not.
   ○ ●    A signal: the section that it stands in is clear, or has a tram.

@@ -57,6 +57,7 @@ pub fn draw(edit frame: Frame, shift: Shift, slow_sections: [Section], drift: In
   for section in slow_sections { draw_slow_order(edit frame, section) }
   draw_signals(edit frame, shift)
   for shelter in shift.shelters() { draw_mark(edit frame, shelter) }
+  draw_ghosts(edit frame, shift)
   draw_trams(edit frame, shift)
   put(edit frame, shift.place, :track, "@", palette.inspector)
 }
@@ -172,15 +173,22 @@ fn draw_shelter(edit frame: Frame, place: Place, style: Style) {
   put(edit frame, place, :fittings, if place.is_stop() { "⌂" } else { "∩" }, style)
 }
 
-// Draws the trams that she's sure of, over a ghost at each place where another might be.
-fn draw_trams(edit frame: Frame, shift: Shift) {
+// Draws a ghost at each place where a tram might be, pointing each way that it might be going.
+fn draw_ghosts(edit frame: Frame, shift: Shift) {
+  var ghosts = Map<Place, Str>()
   for tram in shift.reckoning.trams {
-    ghost = heading_mark(tram.trip.heading)
+    mark = heading_mark(tram.trip.heading)
     for progress in tram.possible.filter(is_out_of_shed) {
-      put(edit frame, tram.trip.place_at(progress), :track, ghost, palette.ghost)
+      edit ghost = ghosts.get_or_insert(tram.trip.place_at(progress), mark)
+      if ghost != mark { ghost = "◊" }
     }
   }
 
+  for place, ghost in ghosts { put(edit frame, place, :track, ghost, palette.ghost) }
+}
+
+// Draws the trams that she's sure of.
+fn draw_trams(edit frame: Frame, shift: Shift) {
   for index, tram in shift.reckoning.trams {
     if tram.certain() is some(progress) and is_out_of_shed(progress) {
       draw_tram(edit frame, index, tram.trip, progress)

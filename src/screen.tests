@@ -62,7 +62,7 @@ test "a tram is only drawn where there is one, and track that looks empty is emp
       expect (cell == '@') == (spot == out.model.inspector)
       match cell {
         ' ' => expect here.is_empty()
-        '›' | '‹' => expect steps_between(out.model.inspector, spot) > day.visibility
+        '›' | '‹' | '◊' => expect steps_between(out.model.inspector, spot) > day.visibility
         '►' => expect here.any(tram => tram.plan.trip.heading == :eastbound)
         '◄' => expect here.any(tram => tram.plan.trip.heading == :westbound)
         else => {}
