@@ -44,6 +44,12 @@ test "a tram's number reads from left to right, whichever way it's going" {
   expect screen_after("w".repeat(27), later + [tram(:westbound, 0)]).contains("◄12")
 }
 
+test "a tram that has met her head on isn't hidden by one at the stop behind it" {
+  trams = [tram(:westbound, 0), tram(:eastbound, 0, [0, 30, 0, 0])]
+  screen = screen_after("w" + right.repeat(16) + "w".repeat(8), trams)
+  expect screen.lines()[3].trim() == "@◄►■"
+}
+
 test "a tram that leaves her platform says where it's going" {
   expect screen_after("w", [tram(:eastbound, 0)]).contains("pulls out for Summit.")
 }
