@@ -81,6 +81,18 @@ test "no ghost points against a tram that's really there" {
   })
 }
 
+test "each tram that she's sure of shows a nose at its place, unless she's sheltering there" {
+  after_each_action(each(Day.all), (out, _) => {
+    picture = Picture.of(out.shift)
+    for index, tram in out.model.trams {
+      is_known = out.shift.reckoning.trams[index].certain() is not none
+      if is_known and tram.is_out() and tram.spot() != out.model.inspector {
+        expect picture.at(tram.spot(), :track) is '►' | '◄'
+      }
+    }
+  })
+}
+
 test "a tram in sight has its own number on it, unless another is drawn over it" {
   day = each(Day.all)
   after_each_action(day, (out, _) => {
