@@ -189,11 +189,17 @@ fn draw_ghosts(edit frame: Frame, shift: Shift) {
 
 // Draws the trams that she's sure of.
 fn draw_trams(edit frame: Frame, shift: Shift) {
+  var noses = List<(Place, Str)>()
   for index, tram in shift.reckoning.trams {
     if tram.certain() is some(progress) and is_out_of_shed(progress) {
-      draw_tram(edit frame, index, tram.trip, progress)
+      draw_body(edit frame, index, tram.trip, progress)
+      nose = if tram.trip.heading == :eastbound { "►" } else { "◄" }
+      noses.push((tram.trip.place_at(progress), nose))
     }
   }
+
+  // These come last, or the body of a tram at a stop would hide one that has just left it.
+  for (place, nose) in noses { put(edit frame, place, :track, nose, palette.tram) }
 }
 
 pub fn heading_mark(heading: Heading) -> Str {
@@ -201,15 +207,15 @@ pub fn heading_mark(heading: Heading) -> Str {
 }
 
 // A tram's nose is at its place, and its body trails behind with its number on it.
-fn draw_tram(edit frame: Frame, index: Size, trip: Trip, progress: Progress) {
+fn draw_body(edit frame: Frame, index: Size, trip: Trip, progress: Progress) {
   number = "{index + 1}"
   padding = if number.size == 1 { "■" } else { "" }
   cells = match trip.heading {
-    :eastbound => "{padding}{number}►".char_list().reversed()
-    :westbound => "◄{number}{padding}".char_list()
+    :eastbound => "{padding}{number}".char_list().reversed()
+    :westbound => "{number}{padding}".char_list()
   }
 
-  for behind, cell in cells.first_items(progress + 1) {
-    put(edit frame, trip.place_at(progress - behind), :track, "{cell}", palette.tram)
+  for behind, cell in cells.first_items(progress) {
+    put(edit frame, trip.place_at(progress - 1 - behind), :track, "{cell}", palette.tram)
   }
 }
