@@ -42,3 +42,11 @@ test "a tap at the junction carries into all three sections" {
   expect masonry.tap(high(36)).hollow_at == 2
   expect masonry.tested_count() == 3 and masonry.mark(Place.on(:low, 38)) == :suspect
 }
+
+test "finding a stone leaves the question mark on one that gave another echo" {
+  var masonry = Masonry.new([high(4), high(7)])
+  for step in [5, 6] { _ = masonry.tap(high(step)) }
+  expect marks(masonry) == "...?==?....."
+  _ = masonry.tap(high(7))
+  expect marks(masonry) == "...?==X==..."
+}
