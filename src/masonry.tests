@@ -1,3 +1,5 @@
+import random
+
 fn high(step: Int) -> Place { Place.on(:high, step) }
 
 // Returns the marks on steps 1 to 12 of the high line.
@@ -49,4 +51,30 @@ test "finding a stone leaves the question mark on one that gave another echo" {
   expect marks(masonry) == "...?==?....."
   _ = masonry.tap(high(7))
   expect marks(masonry) == "...?==X==..."
+}
+
+test "an echo leaves question marks until she finds a stone that could have made it" (seed: u32) {
+  // A small stretch, which has the junction in it, keeps the echoes close together.
+  nearby = all_places().filter(place => place.distance(high(36)) <= 6)
+  stones = nearby.filter(place => not place.is_stop())
+  var rng = random.new(seed)
+  var masonry = Masonry.new(rng.sample(stones, 5)), taps = List<(Place, Tap)>()
+  for _ in 0..20 {
+    place = nearby[rng.below(nearby.size)]
+    taps.push((place, masonry.tap(place)))
+
+    var suspects = Set<Place>()
+    for turn, (from, tap) in taps {
+      is_explained =
+        taps[turn + 1..].any(((at, later)) => later.found and at.distance(from) == tap.hollow_at)
+      if not is_explained {
+        suspects.extend(stones.filter(stone => stone.distance(from) == tap.hollow_at))
+      }
+    }
+
+    for stone in stones {
+      if masonry.mark(stone) is :sound | :chalked { continue }
+      expect (masonry.mark(stone) == :suspect) == suspects.has(stone)
+    }
+  }
 }
