@@ -6,11 +6,16 @@ pub const tap_reach = 2
 
 pub type Mark = untested | suspect | sound | chalked
 
+// A tap at `from` found something hollow, this many steps away.
+data Echo { from: Place, steps: Int }
+
+fn Echo.may_be_from(self, stone: Place) -> Bool { stone.distance(@from) == @steps }
+
 pub type Masonry {
   pub readonly loose: List<Place>,  // the loose stones that she hasn't found
   pub readonly chalked: List<Place> = [],
   sound: List<Place> = [],
-  suspects: List<Place> = [],
+  echoes: List<Echo> = [],  // those that no stone found since could have made
 }
   // A stone that rang true isn't loose.
   claim every stone in @sound { not @loose.has(stone) }
@@ -29,7 +34,7 @@ pub fn Masonry.mark(self, stone: Place) -> Mark {
 
   if @chalked.has(stone) { return :chalked }
   if @sound.has(stone) { return :sound }
-  if @suspects.has(stone) { :suspect } else { :untested }
+  if @echoes.any(echo => echo.may_be_from(stone)) { :suspect } else { :untested }
 }
 
 // Returns how many stones she has settled, one way or the other.
@@ -51,16 +56,14 @@ pub fn Masonry.tap(edit self, place: Place) -> Tap {
   if found {
     @loose.retain(stone => stone != place)
     @chalked.push(place)
-
-    // This stone explains any echo that made its neighbors suspect.
-    @suspects.retain(stone => stone.distance(place) > 2 * tap_reach)
+    @echoes.retain(echo => not echo.may_be_from(place))
   }
 
   hollow_at = @loose.map(stone => stone.distance(place)).filter(steps => steps <= tap_reach).min()
+  if hollow_at is some(steps) { @echoes.push_unique(Echo { from: place, steps }) }
   clear_within = hollow_at else (tap_reach + 1)
   for stone in all_stones() {
     if stone.distance(place) < clear_within { @sound.push_unique(stone) }
-    if stone.distance(place) == hollow_at { @suspects.push_unique(stone) }
   }
 
   Tap { found, hollow_at }
