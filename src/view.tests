@@ -215,6 +215,16 @@ test "at the end of a line, a tram in its shed isn't listed as here" {
   expect not screen.contains("No. 1")
 }
 
+test "a tram that has pulled out into thick fog isn't listed as still to pass her" {
+  // The red signal doesn't settle it, since that might be the overdue No. 1.
+  trams = [tram(:eastbound, 0, [60, 0, 0, 0]), tram(:westbound, 32)]
+  var state = on_duty(Shift.new(trams, [], :summit, 2)), session = ui.Session.new((80, 24))
+  session.send_keys("w".repeat(33))
+  screen = render(edit session, edit state)
+  expect screen.contains("6:33  No. 2 rings its bell, and pulls out")
+  expect not screen.contains("No. 2  ‹ Depot")
+}
+
 test "on a platform, the list says when a tram could leave, allowing for news of a delay" {
   trams = [tram(:eastbound, 16, [10, 0, 0, 0])]
   expect screen_after("ww", trams).contains("No. 1  › Summit   6:16   in 14 min")
