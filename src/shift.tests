@@ -183,6 +183,29 @@ test "trams keep to the rules and signals tell the truth, whatever she does" (se
   expect today.forced_stops == events(today).count(event => event is :tram_forced_to_stop(_))
 }
 
+test "she's sure of the place of any tram that the journal has just named" (
+  seed: u32,
+  start: Stop,
+) {
+  // Friday has the thickest fog, and with no slow orders its trams are soonest lost in it.
+  var rng = random.new(seed)
+  trips = timetable.plan_trips(edit rng, Day.friday.trips_each_way, [])
+  trams = trips.map(trip => Tram.running_late(trip, Day.friday.worst_delay, edit rng))
+  var today = Shift.new(trams, [], start, Day.friday.visibility)
+  while not today.is_over() {
+    for action in wander(edit rng) {
+      today.act(action) catch _ { break }
+
+      for entry in today.journal[today.first_new_entry..] {
+        if entry.time == today.now()
+            and entry.event is :tram_passed(i) | :tram_left_platform(i) | :tram_forced_to_stop(i) {
+          expect today.reckoning.trams[i].certain() == today.railway.trams[i].progress
+        }
+      }
+    }
+  }
+}
+
 // Waits for all of the spare time, and then walks to the shelter with the arrow keys.
 fn cut_it_fine(take morning: Shift, way: Way, spare: Size) -> Shift {
   var today = morning
