@@ -261,9 +261,17 @@ fn Shift.pass_minute(edit self, next: Place) {
   proof brakes_count_fines(@tally, old @railway, @railway, old @place, next)
   @tally = proof_only(@tally.after_minute(old @railway, @railway, next))
 
+  for event in what_happened(before, @railway.trams, @place) {
+    // She knows where this tram is even if it's in its shed, or already lost in the fog.
+    if event is :tram_passed(i) | :tram_left_platform(i) | :tram_forced_to_stop(i) {
+      @reckoning.learn([:tram_at(i, @railway.trams[i].progress)])
+    }
+
+    @record(event)
+  }
+
   @reckoning.learn(senses.look(@railway, @place, @visibility))
   @reckoning.learn(@signals().map(signal => signal.clue()))
-  for event in what_happened(before, @railway.trams, @place) { @record(event) }
 }
 
 fn Shift.record(edit self, take event: Event) { @journal.push(Entry { time: @railway.now, event }) }
