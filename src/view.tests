@@ -142,6 +142,12 @@ test "a long call covers the panels until her next action" {
   expect screen_after("tw", trams).contains("SHELTER")
 }
 
+test "a call about all of Friday's trams is shown in full on the smallest screen" {
+  screen = screen_after("t", List.filled(16, tram(:eastbound, 16)))
+  expect screen.count("for Summit is at Depot until 6:16, on time.") == 16
+  expect screen.contains("Monday 6:02") and screen.contains("Depot here")
+}
+
 test "tapping marks the deck, and leads her to a loose stone" {
   hollow = screen_after(right.repeat(5) + " ")
   expect hollow.contains("█░░?███?░") and hollow.contains("Something's hollow, 2 steps away.")
