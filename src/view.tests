@@ -1,4 +1,5 @@
 // A Session runs the view with no terminal.
+import random
 import ./helpers { on_duty, render, shift_from_depot, tram }
 import ./app { Leaflet, Page }
 import ./outing { after_each_action }
@@ -297,6 +298,24 @@ test "the picture, the panels and the journal fit their places all day" {
     told = newest.map(line => line.text).join(" ")
     expect shown.words().list().last_items(told.words().count()) == told.words().list()
   })
+}
+
+test "every call is shown in full on the smallest screen, however late the trams run" {
+  day = each(Day.all)
+  var rng = random.new(u32(each(0..3)))
+  trams = timetable.plan_trips(edit rng, day.trips_each_way, Section.all)
+    .map(trip => { Tram.new(trip, [rng.between(30, 60); 4]) })
+
+  var today = shift_from_depot(trams)
+  while not today.is_over() {
+    today.act(:telephone)
+    var page = Frame.new((width, min_height))
+    draw_journal(edit page, today)
+    (_, newest) = journal.lines(today, 1000, 0)
+    told =
+      newest.map(line => line.text).join(" ").cut_text("Depot here.").1 else panic("she called")
+    expect page.text().words().list().last_items(told.words().count()) == told.words().list()
+  }
 }
 
 test "the panels fit with the longest names, and the whole shift to spare" {
