@@ -37,8 +37,7 @@
   printed times don't change. A missed stone stays loose until she finds it, and its slow order lasts
   for the rest of that day.
 - A signal's lamp shows three steps further than she can see.
-- The depot mentions a tram from 16 minutes before its start until it finishes. If a call is too long
-  for the screen, its first lines are cut off, and those trams are just shown in the picture, if
-  they've left their sheds.
+- The depot mentions a tram from 16 minutes before its start until it finishes. A long call covers the
+  panels, and then as much of the picture as it needs, until her next action.
 - A line of the journal that's too wide for the screen goes on below.
 - A shift ends at 10:00 wherever she is, even partway through a call or a walk to shelter.

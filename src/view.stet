@@ -19,6 +19,7 @@ const header_gap = 3
 const panel_row = 1 + scene.height + 1
 const panel_width = 39
 const journal_row = panel_row + panels.height + 1
+const highest_journal_row = 2  // below the header and a rule
 const fog_beat = 500ms
 
 // This runs again after every key or timer, so the state only changes inside a handler.
@@ -182,12 +183,12 @@ fn header(slip: Payslip, now: ShiftTime, sounded: Size, pay: Int) -> List<Run> {
   clock + counts.map(count => Run { ..count, text: gap + count.text })
 }
 
-// Shows as many of the latest lines as there's room for. A long call covers the panels until her
-// next action.
+// Shows as many of the latest lines as there's room for. A long call covers the panels, and then
+// the picture, until her next action.
 fn draw_journal(edit page: Frame, today: Shift) {
   (older, newest) = journal.lines(today, width - 1, page.rows - journal_row)
   end = page.rows - 1
-  top = max(min(journal_row, end - newest.size), panel_row)
+  top = max(min(journal_row, end - newest.size), highest_journal_row)
   page.put(1, top - 1, "─".repeat(width - 2), palette.fog)
   draw_inset(edit page, (0, top), (width, end - top), (edit inset) => {
     for row, line in (older + newest).last_items(inset.rows) {
