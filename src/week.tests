@@ -70,3 +70,15 @@ test "a week has five days, and no stone comes loose twice over" (seed: u32) {
   expect week.payslips().map(payslip => payslip.day) == Day.all
   expect Set.of(week.shift.masonry.loose).size == 34 and week.shift.masonry.loose.size == 34
 }
+
+// Returns tomorrow, as it would be if today had ended with just these stones unfound.
+fn after_missing(today: Week, missed: [Place]) -> Week? {
+  Week { ..today, shift: shift_from_depot([], missed) }.next_day()
+}
+
+test "a stone that she misses on Monday doesn't move Tuesday's" {
+  missed = Place.on(:high, 5)
+  tidy = after_missing(Week.new(1), []) else panic("Tuesday follows Monday")
+  careless = after_missing(Week.new(1), [missed]) else panic("Tuesday follows Monday")
+  expect careless.shift.masonry.loose == [missed] + tidy.shift.masonry.loose
+}
