@@ -82,3 +82,22 @@ test "a stone that she misses on Monday doesn't move Tuesday's" {
   careless = after_missing(Week.new(1), [missed]) else panic("Tuesday follows Monday")
   expect careless.shift.masonry.loose == [missed] + tidy.shift.masonry.loose
 }
+
+// Returns all that was drawn for the day's trams. Their speeds depend on her work.
+fn traffic(today: Week) -> List<Trip> {
+  today.shift.reckoning.trams.map(known => Trip { ..known.trip, is_slow: [false; 4] })
+}
+
+test "a seed gives the same trams and loosens the same stones, whatever she misses" (seed: u32) {
+  var tidy = Week.new(seed), careless = Week.new(seed), luck = random.new(seed)
+  while after_missing(tidy, []) is some(tomorrow) {
+    missed = careless.shift.masonry.loose.filter(_ => luck.chance(0.7))
+    tidy = tomorrow
+    careless = after_missing(careless, missed) else panic("the weeks are as long as each other")
+
+    loose = Set.of(careless.shift.masonry.loose)
+    expect loose.has_all(Set.of(missed + tidy.shift.masonry.loose))
+    expect loose.size == missed.size + tidy.day.new_loose_stones
+    expect traffic(careless) == traffic(tidy)
+  }
+}
