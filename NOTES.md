@@ -36,6 +36,8 @@
 - Under a slow order trams cover two steps a minute, however many stones are loose there. The
   printed times don't change. A missed stone stays loose until she finds it, and its slow order lasts
   for the rest of that day.
+- A seed gives the same timetables, delays and loose stones however she plays. If a stone that's to
+  come loose is loose already, another does instead.
 - A signal's lamp shows three steps further than she can see.
 - The depot mentions a tram from 16 minutes before its start until it finishes. A long call covers the
   panels, and then as much of the picture as it needs, until her next action.

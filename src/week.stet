@@ -67,9 +67,18 @@ fn start_day(take source: Rng, day: Day, missed: [Place], earlier_payslips: [Pay
   slow_sections = sections_with(missed)
   trips = plan_trips(edit rng, day.trips_each_way, slow_sections)
   trams = trips.map(trip => Tram.running_late(trip, day.worst_delay, edit rng))
-  loosened = rng.sample(all_stones().filter(stone => not missed.has(stone)), day.new_loose_stones)
+  loosened = loosen_stones(edit rng, day.new_loose_stones, missed)
   shift = Shift.new(trams, missed + loosened, day.start, day.visibility)
   Week { rng, day, slow_sections, earlier_payslips, shift }
+}
+
+// Returns `count` stones that weren't loose yet. The draw from `rng` ignores `missed`, so that a
+// seed gives the same week however she plays, and a copy of it replaces any that are loose already.
+fn loosen_stones(edit rng: Rng, count: Size, missed: [Place]) -> List<Place> {
+  drawn = rng.sample(all_stones(), count).filter(stone => not missed.has(stone))
+  others = all_stones().filter(stone => not missed.has(stone) and not drawn.has(stone))
+  var spare_rng = copy rng
+  drawn + spare_rng.sample(others, count - drawn.size)
 }
 
 pub fn sections_with(stones: [Place]) -> List<Section> {
