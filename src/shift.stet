@@ -107,6 +107,13 @@ pub fn Shift.act(edit self, action: Action) {
   // She can spend her spare time where she is, and stop no tram.
   claim if action is :wait | :tap | :listen { keeps_spare_time(old self, self) }
 
+  // Nor does she stop one, or find one in her way, if she then walks to shelter a step at a time.
+  claim if action is :walk(direction)
+      and not (old self).is_over()
+      and (old @place).neighbor(direction) is some(next) {
+    keeps_ways_clear(old self, self, next)
+  }
+
   if @is_over() { fail Refusal.shift_over }
   entry_count = @journal.size
   match action {
@@ -139,6 +146,20 @@ pub spec fn keeps_spare_time(before: Shift, after: Shift) -> Bool {
 
 spec fn Shift.can_wait(self, way: Way, set_off: Int) -> Bool {
   way.start() == @place and @now() < set_off and way.is_clear(@railway.trams, @now(), set_off)
+}
+
+// Whether, for each clear way that began with a step to `next`, she has taken that step without a
+// fine, and the rest is still clear.
+pub spec fn keeps_ways_clear(before: Shift, after: Shift, next: Place) -> Bool {
+  every way: Way {
+    if way.from != way.to and before.can_set_off(way) and way.rest().start() == next {
+      after.can_set_off(way.rest()) and after.forced_stops == before.forced_stops
+    }
+  }
+}
+
+spec fn Shift.can_set_off(self, way: Way) -> Bool {
+  way.start() == @place and way.is_clear(@railway.trams, @now(), @now())
 }
 
 // Passes a minute where she is.
@@ -206,7 +227,7 @@ fn Shift.take_shelter(edit self) {
 
 // Walks the whole of a way, by the same steps that the player could take one at a time.
 fn Shift.follow(edit self, way: Way) {
-  proved require way.start() == @place and way.is_clear(@railway.trams, @now(), @now())
+  proved require @can_set_off(way)
 
   // Nothing blocks her, and no tram has to stop for her.
   claim succeeds and (@place == way.end() or @is_over())
@@ -233,11 +254,27 @@ fn Shift.follow(edit self, way: Way) {
 fn Shift.step_to(edit self, next: Place) {
   proved require @place.distance(next) == 1
 
+  claim keeps_ways_clear(old self, self, next)
+
+  // No tram is on the first step of a clear way.
+  prove every way: Way {
+    if way.from != way.to and @can_set_off(way) {
+      way.is_clear_at(way.rest().from, @railway.trams, @now(), @now())
+    }
+  }
+
   if not next.is_shelter() and @railway.trams.any(tram => tram.place() == next) {
     fail Refusal.tram_in_the_way
   }
 
   @pass_minute(next)
+  prove every way: Way {
+    if way.from != way.to and (old self).can_set_off(way) and way.rest().start() == next {
+      @can_set_off(way.rest()) and @forced_stops == old @forced_stops
+    }
+  } by {
+    stays_clear(way, old @railway.trams, @railway.trams, old @now(), obstacle_at(next))
+  }
 }
 
 // She spends a minute at `next`, which is where she is or a step away.
