@@ -1,4 +1,5 @@
-// The colors. None of them carries a meaning that a shape or a word doesn't carry too.
+// The colors. The game can be played without them, but only its color says that a platform beyond
+// the nearest shelter is safe.
 import extra/tui { Style }
 
 pub const plain = Style {}

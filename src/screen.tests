@@ -1,12 +1,15 @@
 // These tests read the screen as a player would, after every action of whole days, and compare what
 // it says with where the model's trams are.
 import extra/term_ui as ui
+import extra/tui
 import ./helpers { on_duty, render }
 import ./model {
   Model, ModelTram, direction_to, is_alcove, is_platform, is_shelter, low, next_to, spot_of,
   steps_between, stop_name,
 }
 import ./outing { Outing, after_each_action }
+import ./palette
+import ./scene
 import ./shift { Shift }
 import ./viaduct { Direction, all_places }
 import ./week { Day }
@@ -158,6 +161,23 @@ test "she beats every tram to an alcove that's ticked, and any other near her is
       later.walk_to(spot)
       expect later.inspector == spot and later.fines == out.model.fines
       expect arrivals_at(later, spot) == arrivals_at(out.model, spot)
+    }
+  })
+}
+
+// A platform has no tick, so unless it's in the panel its color is all that says it's safe.
+test "a shelter is only green if it's safe, and a lamp if it's clear" {
+  after_each_action(each(Day.all), (out, _) => {
+    var frame = tui.Frame.new((80, scene.height))
+    scene.draw(edit frame, out.shift, [], 0)
+    rows = frame.runs()
+      .map(runs => runs.flat_map(run => run.text.char_list().map(cell => (cell, run.style))))
+    safe =
+      out.shift.shelters().filter(found => found.is_safe()).map(found => spot_of(found.way.end()))
+    for spot in all_spots {
+      (cell, style) = rows[if spot < low { 1 } else { 6 }][3 + spot % low]
+      expect (style == palette.safe) == (cell == '○' or safe.has(spot))
+      expect cell != '●' or style == palette.danger
     }
   })
 }
