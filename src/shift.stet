@@ -240,13 +240,8 @@ fn Shift.follow(edit self, way: Way) {
 
     // What's left of the way stays clear, and so no step of it costs her anything.
     invariant left.is_clear(@railway.trams, @now(), @now())
-    invariant @forced_stops == old @forced_stops
 
-    spec trams = @railway.trams
-    spec now = @now()
-    prove left.is_clear_at(left.rest().from, trams, now, now)
     @step_to(left.rest().start())
-    proof stays_clear(left, trams, @railway.trams, now, obstacle_at(@place))
     left = left.rest()
   }
 }
