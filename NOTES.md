@@ -11,6 +11,13 @@
 - **Is keeping two trams at one stop two fines?** Yes, if she stands on the first step out, since the
   signal stays clear for both. Any further out, the first takes the section and the second waits at
   a red signal, which costs her nothing.
+- **Should the game say that a tram in its shed is silent?** It doesn't, and only README.md does. So
+  two steps from the Depot she can be told "There's no tram within 18 steps", and be fined a minute
+  later, though the panels do warn her. The rails' words or the help could mention the sheds.
+- **Should she be able to put a long call away?** She can't. One about six or more trams can hide
+  rows of the shelter panel, and she only gets them back by spending a minute. A key could do it free.
+- **Should keys work while the window is too small?** They do, so she can lose time or be fined
+  without seeing it. The game could ignore all but q.
 - **How long is a game, and is it saved?** The brief speaks only of "the next day". It's five days,
   in one sitting, and nothing is saved.
 
@@ -38,6 +45,11 @@
   for the rest of that day.
 - A seed gives the same timetables, delays and loose stones however she plays. If a stone that's to
   come loose is loose already, another does instead.
+- An echo marks each untested stone at its distance with `?`, until she chalks one that could have
+  made it.
+- The rails give a tram that's level with her as being to the west.
+- Where trams overlap in the picture, a nose covers a body, and either covers a ghost. So a number
+  can be partly hidden, and of several trams at one stop only the highest-numbered shows its nose.
 - A signal's lamp shows three steps further than she can see.
 - The depot mentions a tram from 16 minutes before its start until it finishes. A long call covers the
   panels, and then as much of the picture as it needs, until her next action.
