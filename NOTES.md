@@ -1,13 +1,6 @@
 # Notes
 
 ## Open questions
-- **What does "the earliest possible arrival" allow for?** It's worked out from what the inspector
-  knows, and never from where the trams really are. It allows for the timetable, slow orders and
-  delays that the depot has told her of, but not for one tram having to wait for another. So an
-  alcove without a mark may still be in reach, and the player is free to chance it.
-- **Is beating the tram to the alcove enough?** No: a tram that's already past the alcove could meet
-  her on the way. She has to beat it to every step of the way as well, and a tie isn't safe. So a
-  tram that's moving away from her along that way also withholds the mark until it's clear.
 - **Is keeping two trams at one stop two fines?** Yes, if she stands on the first step out, since the
   signal stays clear for both. Any further out, the first takes the section and the second waits at
   a red signal, which costs her nothing.
@@ -18,8 +11,6 @@
   rows of the shelter panel, and she only gets them back by spending a minute. A key could do it free.
 - **Should keys work while the window is too small?** They do, so she can lose time or be fined
   without seeing it. The game could ignore all but q.
-- **How long is a game, and is it saved?** The brief speaks only of "the next day". It's five days,
-  in one sitting, and nothing is saved.
 
 ## Rules that must always hold
 1. No tram leaves a stop before the time in the timetable.
@@ -31,6 +22,12 @@
 6. A stone that rang true is never loose, and a loose one that I miss slows tomorrow's trams.
 
 ## Other rules
+- A game is five days, in one sitting, and nothing is saved.
+- The marks come only from what she knows, and never from where the trams really are. They allow for
+  the timetable, slow orders and delays that the depot has told her of, but not for one tram having
+  to wait for another. So an alcove without a tick may still be in reach, and she's free to chance it.
+- She must beat a tram to every step of the way as well as to the alcove, and a tie isn't safe. So a
+  tram that's moving away from her along that way also withholds the tick until it's clear.
 - Standing at an alcove or a stop is being in shelter. She can tap and listen from there.
 - In each minute she acts first, and then the trams move. A key that's refused takes no time.
 - Trams are only delayed at stops. A stop has room for any number of them, and of two that want a
