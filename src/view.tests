@@ -19,6 +19,30 @@ fn screen_after(keys: Str, trams: [Tram] = [], size: (Int, Int) = (80, 24)) -> T
   render(edit session, edit state)
 }
 
+// A game that's kept open between keys.
+data Sitting { state: App, session: ui.Session }
+
+// Starts Monday's shift of `--seed 3`, at 80 by 24.
+fn Sitting.new() -> Sitting {
+  var game = Sitting { state: App.new(3), session: ui.Session.new((80, 24)) }
+  _ = game.press("\r")
+  game
+}
+
+// Returns the text on the screen after these keys.
+fn Sitting.press(edit self, keys: Str) -> Text {
+  @session.send_keys(keys)
+  render(edit @session, edit @state)
+}
+
+fn seed_3_after(keys: Str) -> Text {
+  var game = Sitting.new()
+  game.press(keys)
+}
+
+// Returns the text with its lines run together, and one space between words.
+fn unwrapped(screen: Str) -> Text { screen.words().list().join(" ") }
+
 // Returns the column and row where `char` first appears.
 fn position_of(screen: Str, char: Char) -> (Int, Int)? {
   for row, line in screen.lines() {
@@ -99,6 +123,26 @@ test "listening tells her which side a tram is on, and roughly how far" {
   expect screen_after("l", trams).contains("6:01  The rails are still.")
   expect screen_after("w".repeat(25) + "l", trams)
     .contains("6:26  West: still.  East: humming, 7 to 12 steps off.")
+}
+
+test "still rails beside a shed don't say that there's no tram" {
+  screen = unwrapped(seed_3_after(right.repeat(2) + "w".repeat(13) + "l"))
+  expect screen.contains(
+    "6:16 The rails are still. No tram is out on the line within 18 steps. You can't hear into the Depot shed."
+  )
+}
+
+test "the rails mention a shed that's 18 steps off, but not one that's 19" {
+  report = "West: humming, 7 to 12 steps off. East: still."
+  expect unwrapped(seed_3_after(right.repeat(18) + "l"))
+    .contains("6:19 {report} You can't hear into the Depot shed.")
+
+  further = unwrapped(seed_3_after(right.repeat(19) + "l"))
+  expect further.contains("6:20 {report}") and not further.contains("shed")
+}
+
+test "the help says that sheds are silent" {
+  expect screen_after("?").contains("Sheds are silent.")
 }
 
 test "when the rails whisper on both sides, the journal keeps every word" {
