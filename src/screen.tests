@@ -9,9 +9,11 @@ import ./model {
 }
 import ./outing { Outing, after_each_action }
 import ./palette
+import ./railway { Tram }
 import ./scene
-import ./shift { Shift }
-import ./viaduct { Direction, all_places }
+import ./shift { Action, Shift }
+import ./timetable { Trip, shift_end }
+import ./viaduct { Direction, Stop, all_places }
 import ./week { Day }
 
 // It's tall enough for the longest call.
@@ -341,18 +343,49 @@ fn expected_sound(truth: Model, is_east: Bool) -> Str {
   }
 }
 
-test "the rails tell her how far off the nearest tram is on each side" {
+// The model's trams only count here once they're out, so a report that gave one away would differ.
+fn expected_report(truth: Model) -> Text {
+  (west, east) = (expected_sound(truth, false), expected_sound(truth, true))
+  var report = if west == "still" and east == "still" {
+    "The rails are still. No tram is out on the line within 18 steps."
+  } else {
+    "West: {west}. East: {east}."
+  }
+
+  for (name, spot) in [("Depot", 0), ("Summit", 72), ("Quarry", low + 72)] {
+    if steps_between(truth.inspector, spot) <= 18 {
+      report.add(" You can't hear into the {name} shed.")
+    }
+  }
+
+  "{clock(truth.now)} {report}"
+}
+
+test "the rails tell her how far off the nearest tram is on each side, and name any shed in range" {
   after_each_action(each(Day.all), (out, action) => {
     if action != :listen { return }
-    (west, east) = (expected_sound(out.model, false), expected_sound(out.model, true))
-    time = clock(out.model.now)
-    expect journal_from(out.shift, time)
-      == if west == "still" and east == "still" {
-        "{time} The rails are still. There's no tram within 18 steps."
-      } else {
-        "{time} West: {west}. East: {east}."
-      }
+    expect journal_from(out.shift, clock(out.model.now)) == expected_report(out.model)
   })
+}
+
+test "wherever she listens, she's told the same whether the sheds are full or empty" {
+  start = Stop.junction
+  trams = each(List<Tram>(), [
+    Tram.new(Trip { line: :high, heading: :eastbound, start: shift_end }, [0; 4]),
+    Tram.new(Trip { line: :high, heading: :westbound, start: shift_end }, [0; 4]),
+    Tram.new(Trip { line: :low, heading: :westbound, start: shift_end }, [0; 4]),
+  ])
+
+  end = each(0, 72, low + 72)
+  var today = Shift.new(trams, [], start, 3), empty = Model.new([], start.place(), [])
+  while direction_to(empty.inspector, end) is some(direction) {
+    for action in [Action.walk(direction), Action.listen] {
+      today.act(action)
+      empty.act(action)
+    }
+
+    expect journal_from(today, clock(empty.now)) == expected_report(empty)
+  }
 }
 
 test "the printed timetable has the times that the trams are held to" (seed: u32, day: Day) {
