@@ -4,9 +4,6 @@
 - **Is keeping two trams at one stop two fines?** Yes, if she stands on the first step out, since the
   signal stays clear for both. Any further out, the first takes the section and the second waits at
   a red signal, which costs her nothing.
-- **Should the game say that a tram in its shed is silent?** It doesn't, and only README.md does. So
-  two steps from the Depot she can be told "There's no tram within 18 steps", and be fined a minute
-  later, though the panels do warn her. The rails' words or the help could mention the sheds.
 - **Should she be able to put a long call away?** She can't. One about six or more trams can hide
   rows of the shelter panel, and she only gets them back by spending a minute. A key could do it free.
 - **Should keys work while the window is too small?** They do, so she can lose time or be fined
@@ -20,6 +17,7 @@
    straight there, I never stop a tram.
 5. A tram never runs me down. It stops, and that costs me one fine. Nothing else does.
 6. A stone that rang true is never loose, and a loose one that I miss slows tomorrow's trams.
+7. What the rails tell me is true, and never gives away whether a shed has a tram in it.
 
 ## Other rules
 - A game is five days, in one sitting, and nothing is saved.
@@ -44,6 +42,8 @@
   come loose is loose already, another does instead.
 - An echo marks each untested stone at its distance with `?`, until she chalks one that could have
   made it.
+- Within 18 steps of the Depot, the Summit or the Quarry, every report from the rails ends by saying
+  that she can't hear into that shed, whether or not a tram is in it.
 - The rails give a tram that's level with her as being to the west.
 - Where trams overlap in the picture, a nose covers a body, and either covers a ghost. So a number
   can be partly hidden, and of several trams at one stop only the highest-numbered shows its nose.

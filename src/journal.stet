@@ -6,7 +6,7 @@ import ./palette
 import ./senses { Sound }
 import ./shift { Entry, Event, Shift }
 import ./timetable { Trip, clock_time, next_stop }
-import ./viaduct { section_length }
+import ./viaduct { Stop, section_length }
 import ./week { fine_per_stop }
 
 const time_width = 7
@@ -52,7 +52,7 @@ fn describe(event: Event, today: Shift) -> List<Run> {
       [Run { text, style: palette.danger }]
     }
     :tapped(tap) => [describe_tap(tap)]
-    :listened(west, east) => [describe_sounds(west, east)]
+    :listened(west, east, shed) => [describe_sounds(west, east, shed)]
     :telephoned(reports) => describe_call(reports, today)
   }
 }
@@ -76,12 +76,21 @@ fn describe_tap(tap: Tap) -> Run {
   }
 }
 
-fn describe_sounds(west: Sound, east: Sound) -> Run {
-  if west.loudness is none and east.loudness is none {
-    return Run { text: "The rails are still. There's no tram within {senses.earshot} steps." }
+fn describe_sounds(west: Sound, east: Sound, shed: Stop?) -> Run {
+  var report = if west.loudness is none and east.loudness is none {
+    Run { text: "The rails are still. No tram is out on the line within {senses.earshot} steps." }
+  } else {
+    Run {
+      text: "West: {describe_sound(west)}.  East: {describe_sound(east)}.",
+      style: palette.tram,
+    }
   }
 
-  Run { text: "West: {describe_sound(west)}.  East: {describe_sound(east)}.", style: palette.tram }
+  if shed is some(stop) {
+    report.text.add(" You can't hear into the {stop.title} shed.")
+  }
+
+  report
 }
 
 fn describe_sound(sound: Sound) -> Text {

@@ -89,7 +89,7 @@ pub fn printed_timetable(today: Shift) -> List<Run> {
 const key_help: Text = """
   ← →    Walk. At the Junction, ↓ leads to the low line.
   Space  Tap. This sounds {masonry.tap_reach} stones each way, and finds one underfoot.
-  l      Listen to the rails, for trams within {senses.earshot} steps.
+  l      Listen to the rails, for trams within {senses.earshot} steps. Sheds are silent.
   t      Telephone the depot from a platform ({depot.call_minutes} minutes). It knows where
          every tram is, and how long it will be held there.
   w      Wait.

@@ -1,7 +1,7 @@
 // What the inspector can see and hear of the trams, and the clues that it gives her.
 import ./railway { Railway }
 import ./timetable { Minute, Progress, Trip, is_out_of_shed }
-import ./viaduct { Place, Section, junction_step, section_length }
+import ./viaduct { Place, Section, Stop, junction_step, section_length }
 
 pub type Side = west | east
 
@@ -155,6 +155,20 @@ pub fn listen(railway: Railway, place: Place, side: Side) -> Sound {
   }
 
   Sound { side, loudness: none }
+}
+
+// Returns the stop whose shed is close enough to hide a tram that she'd otherwise hear.
+pub fn shed_in_earshot(place: Place) -> Stop? {
+  // No tram can be silent within 18 steps of her, except in this shed.
+  claim every trip: Trip {
+    every progress: Progress {
+      if not is_out_of_shed(progress) and place.distance(trip.place_at(progress)) <= 18 {
+        result is some(shed) and shed.place() == trip.place_at(progress)
+      }
+    }
+  }
+
+  [Stop.depot, Stop.summit, Stop.quarry].first_where(end => place.distance(end.place()) <= earshot)
 }
 
 pub fn Sound.clues(self, place: Place) -> List<Clue> {

@@ -26,7 +26,7 @@ pub type Event =
   | tram_left_platform(Size)
   | tram_forced_to_stop(Size)
   | tapped(Tap)
-  | listened(west: Sound, east: Sound)
+  | listened(west: Sound, east: Sound, shed: Stop?)
   | telephoned(List<Report>)
 
 pub data Entry { time: ShiftTime, event: Event }
@@ -196,7 +196,7 @@ fn Shift.listen(edit self) {
   east = senses.listen(@railway, @place, :east)
   @reckoning.learn(west.clues(@place))
   @reckoning.learn(east.clues(@place))
-  @record(:listened(west, east))
+  @record(:listened(west, east, senses.shed_in_earshot(@place)))
 }
 
 fn Shift.telephone(edit self) {

@@ -141,6 +141,10 @@ test "the rails mention a shed that's 18 steps off, but not one that's 19" {
   expect further.contains("6:20 {report}") and not further.contains("shed")
 }
 
+test "a report still names its shed once she has walked out of range" {
+  expect unwrapped(seed_3_after(right.repeat(18) + "l" + right)).contains("the Depot shed.")
+}
+
 test "the help says that sheds are silent" {
   expect screen_after("?").contains("Sheds are silent.")
 }
@@ -150,7 +154,7 @@ test "when the rails whisper on both sides, the journal keeps every word" {
   lines = screen_after(right.repeat(18) + "l", trams).lines()
   expect lines[18]
     == "  6:19  West: whispering, 13 to 18 steps off.  East: whispering, 13 to 18 steps"
-  expect lines[19] == "        off."
+  expect lines[19] == "        off. You can't hear into the Depot shed."
 }
 
 test "the depot's longest report keeps every word" {
