@@ -35,6 +35,11 @@ fn Sitting.press(edit self, keys: Str) -> Text {
   render(edit @session, edit @state)
 }
 
+fn Sitting.resize(edit self, size: (Int, Int)) -> Text {
+  @session.resize(size)
+  @press("")
+}
+
 fn seed_3_after(keys: Str) -> Text {
   var game = Sitting.new()
   game.press(keys)
@@ -308,6 +313,29 @@ test "any keys at all leave a screen that can be drawn" (seed: u32, choices: Lis
 test "a window that's too small says so" {
   expect screen_after("", size: each((79, 24), (80, 23))).contains("Enlarge the window")
   expect screen_after("q", size: (40, 10)).contains("Quit?")
+}
+
+test "keys don't play the game while the window is too small, or afterwards" {
+  var game = Sitting.new()
+  seen = game.press(right.repeat(2))
+  _ = game.resize((60, 20))
+  message = game.press("w".repeat(15) + "\tc\r")
+  expect game.resize((80, 24)) == seen
+  expect seen.contains("Monday 6:02") and seen.contains("Stopped 0   Pay 30")
+  expect message.contains("Press q to quit.")
+}
+
+test "in a window that's too small, she can quit from the help, or leave it open" {
+  var game = Sitting.new()
+  help = game.press("?")
+  _ = game.resize((60, 20))
+  expect game.press("xq").contains("Quit?")
+  expect not game.press("n").contains("Quit?")
+  expect game.resize((80, 24)) == help
+
+  _ = game.resize((60, 20))
+  _ = game.press("qy")
+  expect game.session.has_quit()
 }
 
 test "a screen of any size can be drawn" (columns: u8, rows: u8) {
