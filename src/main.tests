@@ -2,6 +2,7 @@
 import sockets { FakeSignals }
 import system { FakeEnv, FakeLog, FakeStdin, FakeStdout }
 import unix { FakeTerminal }
+import extra/tui
 
 with Env = FakeEnv.new(),
   Log = FakeLog.new(),
@@ -23,6 +24,36 @@ test "Ctrl-C isn't a success" {
   run_as_written()
   Stdin.after(1s, "\x03")
   expect main() == 130
+}
+
+fn resize_after(time: Duration, columns: Int, rows: Int) {
+  Terminal.after(time, columns, rows)
+  Signals.after(time, :winch)
+}
+
+// Returns what was on the screen just before the program first gave the terminal back.
+fn last_screen() -> Text {
+  var pane = tui.Pane.new(80, 24, 0)
+  _ = pane.push(Stdout.out.cut_bytes("\x1b[?1049l").0)
+  pane.frame(0).text()
+}
+
+test "keys that are typed into a small terminal are dropped, even Ctrl-Z" {
+  run_as_written()
+  Stdin.after(1s, "\r")
+  resize_after(2s, 60, 20)
+  Stdin.after(3s, "www\x1a")
+  resize_after(4s, 80, 24)
+  Stdin.after(5s, "w")
+  Stdin.after(6s, "\x03")
+  expect main() == 130 and last_screen().contains("Monday 6:01")
+}
+
+test "Ctrl-C works in a terminal that's too small from the start" {
+  run_as_written()
+  Terminal.rows = 23
+  Stdin.after(1s, "\x03")
+  expect main() == 130 and last_screen().contains("Enlarge the window")
 }
 
 test "the terminal is put back after SIGTERM" {

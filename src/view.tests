@@ -8,6 +8,7 @@ import ./week { Day }
 import ./railway { Tram }
 import ./viaduct { Place, Section, Stop }
 
+const left = "\x1b[D"
 const right = "\x1b[C"
 const down = "\x1b[B"
 const loose_stone = Place.on(:high, 7)
@@ -336,6 +337,59 @@ test "in a window that's too small, she can quit from the help, or leave it open
   _ = game.resize((60, 20))
   _ = game.press("qy")
   expect game.session.has_quit()
+}
+
+// The keys that lead to each page, with and without a leaflet, a notice or a long call on it.
+fn each_way_in() -> Text {
+  page = each(
+    "",
+    right + down,
+    right + "w".repeat(149) + left + "t",
+    "w".repeat(240),
+    "cy",
+    "cy\r",
+    "cy\r" + "\rcy\r".repeat(4),
+  )
+
+  page + each("", "?", "\t")
+}
+
+test "in a window that's too small, no key but q changes anything on any page" {
+  var game = Sitting.new()
+  seen = game.press(each_way_in())
+  printable = List.filled_by(95, i => "{Char(u8(32 + i))}").filter(key => key != "q")
+  for key in printable + ["\r", "\t", left, right, down, "\x1b[A", "\x1b"] {
+    _ = game.resize(if key < "a" { (79, 24) } else { (80, 23) })
+    _ = game.press(key)
+    expect game.resize((80, 24)) == seen and not game.session.has_quit()
+  }
+}
+
+test "in a window that's too small, q quits from any page" {
+  var game = Sitting.new()
+  _ = game.press(each_way_in())
+  _ = game.resize((60, 20))
+  asked = game.press("q")
+  if game.state.page != :end_of_week {
+    expect asked.contains("Quit?") and not game.session.has_quit()
+    _ = game.press("y")
+  }
+
+  expect game.session.has_quit()
+}
+
+test "a question is still on show when the window shrinks, and answering takes no time or pay" {
+  var game = Sitting.new()
+  _ = game.press("wc")
+  expect unwrapped(game.resize(each((60, 20), (40, 2), (200, 1))))
+    .contains(Question.clock_off.prompt)
+
+  // The y after a q is an answer to "Quit?", and mustn't clock her off.
+  (keys, page) = each(("y", Page.payslip), ("n", Page.on_duty), ("qy", Page.on_duty))
+  _ = game.press(keys)
+  expect game.state.page == page and game.state.question is none
+  expect game.session.has_quit() == (keys == "qy")
+  expect clock_time(game.state.week.shift.now()) == "6:01" and game.state.week.total_pay() == 30
 }
 
 test "a screen of any size can be drawn" (columns: u8, rows: u8) {
