@@ -6,8 +6,6 @@
   a red signal, which costs her nothing.
 - **Should she be able to put a long call away?** She can't. One about six or more trams can hide
   rows of the shelter panel, and she only gets them back by spending a minute. A key could do it free.
-- **Should keys work while the window is too small?** They do, so she can lose time or be fined
-  without seeing it. The game could ignore all but q.
 
 ## Rules that must always hold
 1. No tram leaves a stop before the time in the timetable.
@@ -18,6 +16,7 @@
 5. A tram never runs me down. It stops, and that costs me one fine. Nothing else does.
 6. A stone that rang true is never loose, and a loose one that I miss slows tomorrow's trams.
 7. What the rails tell me is true, and never gives away whether a shed has a tram in it.
+8. No time passes and no pay changes while the window is too small.
 
 ## Other rules
 - A game is five days, in one sitting, and nothing is saved.
@@ -51,4 +50,7 @@
 - The depot mentions a tram from 16 minutes before its start until it finishes. A long call covers the
   panels, and then as much of the picture as it needs, until her next action.
 - A line of the journal that's too wide for the screen goes on below.
+- While the window is too small, only q and Ctrl-C work, on any page, and a question that's on show
+  can be answered. There q puts its own question in the place of "Clock off now?". Every other key
+  is dropped, even Ctrl-Z, and none is kept for later.
 - A shift ends at 10:00 wherever she is, even partway through a call or a walk to shelter.

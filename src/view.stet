@@ -24,12 +24,18 @@ const fog_beat = 500ms
 
 // This runs again after every key or timer, so the state only changes inside a handler.
 pub fn show(edit app: App) {
-  handle_keys(edit app)
-
   // The timer's only job is to make the view run again, so that the fog moves.
   _ = ui.every("fog", fog_beat)
   drift = ui.elapsed().ms() / fog_beat.ms()
-  ui.canvas((edit screen) => draw_centered(edit screen, app, drift))
+  ui.with_size((columns, rows) => {
+    if columns < width or rows < min_height {
+      handle_keys_while_too_small(edit app)
+      ui.canvas((edit screen) => draw_too_small(edit screen, app))
+    } else {
+      handle_keys(edit app)
+      ui.canvas((edit screen) => draw_centered(edit screen, app, drift))
+    }
+  })
 }
 
 fn handle_keys(edit app: App) {
@@ -39,6 +45,22 @@ fn handle_keys(edit app: App) {
   if ui.is_pressed(:char('?')) { app.leaflet = :help }
   if ui.is_pressed(:tab) { app.leaflet = :timetable }
   if ui.is_pressed(:enter) { app.go_on() }
+  handle_quit(edit app)
+}
+
+// She can't see the game, so all that she can do is quit, or answer the question that's on show.
+fn handle_keys_while_too_small(edit app: App) {
+  // No time passes, and no pay changes.
+  claim identical(app.week, old app.week)
+
+  if app.question is some(question) { handle_answer(edit app, question) }
+  handle_quit(edit app)
+
+  // This would suspend the program if nothing took it.
+  _ = ui.is_pressed(:char('z'), mods: :ctrl)
+}
+
+fn handle_quit(edit app: App) {
   if ui.is_pressed(:char('q')) {
     if app.page == :end_of_week { ui.quit() } else { app.ask(:quit) }
   }
@@ -77,19 +99,17 @@ fn handle_answer(edit app: App, question: Question) {
   }
 }
 
-fn draw_centered(edit screen: Frame, app: App, drift: Int) {
-  if screen.columns < width or screen.rows < min_height {
-    screen.put(0, 0, "Enlarge the window", palette.plain)
-    screen.put(0, 1, "to {width} by {min_height}.", palette.plain)
-    if app.question is not none {
-      for row, line in tui.wrap([status_line(app)], screen.columns) {
-        screen.put_row(0, 2 + row, line)
-      }
-    }
-
-    return
+// A question can still be answered, so it has the first claim on the rows.
+fn draw_too_small(edit screen: Frame, app: App) {
+  advice = Run { text: "Enlarge the window to {width} by {min_height}. Press q to quit." }
+  question = if app.question is none { [] } else { tui.wrap([status_line(app)], screen.columns) }
+  room = max(screen.rows - question.size, 0)
+  for row, line in tui.wrap([advice], screen.columns).first_items(room) + question {
+    screen.put_row(0, row, line)
   }
+}
 
+fn draw_centered(edit screen: Frame, app: App, drift: Int) {
   var page = Frame.new((width, screen.rows))
   draw_page(edit page, app, drift)
   screen.put_frame((screen.columns - width) / 2, 0, page)

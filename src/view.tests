@@ -489,5 +489,7 @@ test "every question and refusal fits" {
 }
 
 test "a window that's too narrow still shows how to answer a question" {
-  expect screen_after("c", size: (40, 10)).contains("(y/n)")
+  var game = Sitting.new()
+  _ = game.press("c")
+  expect game.resize((40, 10)).contains("(y/n)")
 }
