@@ -256,6 +256,29 @@ test "two trams that stop in the same minute are two fines, wherever they're sho
     .contains("Monday     0 found, 2 stopped      6")
 }
 
+test "keeping two trams at a stop is one fine, and one from the other way is a second" {
+  var game = Sitting.new()
+  _ = game.press(right)
+  for minute in 2..=240 {
+    screen = game.press("w")
+    counts = match minute {
+      0..=16 => "Stopped 0   Pay 30"
+      17..=51 => "Stopped 1   Pay 18"
+      else => "Stopped 2   Pay 6"
+    }
+
+    expect screen.lines()[0].ends_with(counts) and not screen.contains("No. 3 has to stop")
+    expect minute != 52 or screen.contains("6:52  Brakes shriek. No. 2 has to stop")
+  }
+}
+
+test "once she has been back on the platform, keeping the next tram is a second fine" {
+  screen = seed_3_after(right + "w".repeat(16) + left + right + "w".repeat(14))
+  expect screen.contains("6:17  Brakes shriek. No. 1")
+    and screen.contains("6:33  Brakes shriek. No. 3")
+  expect screen.lines()[0].ends_with("Stopped 2   Pay 6")
+}
+
 test "the week ends after Friday, with her pay and the seed" {
   screen = screen_after("cy\r" + "\rcy\r".repeat(4))
   expect screen.contains("THE END OF THE WEEK") and screen.contains("--seed 1.")
