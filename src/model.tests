@@ -3,6 +3,7 @@
 // slip in one of those can't be in both.
 import ./railway { Tram }
 import ./shift { Action }
+import ./timetable { Heading }
 import ./viaduct { Direction, Place }
 
 // A spot is a number of steps east of the depot, plus this if it's on the low line.
@@ -57,7 +58,6 @@ pub data ModelTram {
   plan: Tram,  // Only its line, heading, start and delays are read.
   ready_at: Int,
   steps: Int = 0,
-  has_cost_her: Bool = false,  // since she was last in shelter
 }
 
 pub fn ModelTram.spot_after(self, steps: Int) -> Int {
@@ -81,6 +81,7 @@ pub data Model {
   missed: List<Int>,  // yesterday's loose stones that she didn't find
   now: Int = 6 * 60,
   fines: Int = 0,
+  paid_for: List<Heading> = [],  // since she was last in shelter
 }
 
 pub fn Model.new(trams: [Tram], start: Place, missed: [Place]) -> Model {
@@ -137,8 +138,8 @@ pub fn Model.walk_to(edit self, goal: Int) {
 pub fn Model.pass_minute(edit self) {
   earlier = copy self
   is_on_track = not is_shelter(@inspector)
+  if not is_on_track { @paid_for = [] }
   for i in 0..@trams.size {
-    if not is_on_track { @trams[i].has_cost_her = false }
     if @trams[i].steps == 72 or @now < @trams[i].ready_at { continue }
 
     ahead = @trams[i].spot_after(@trams[i].steps + 1)
@@ -149,8 +150,11 @@ pub fn Model.pass_minute(edit self) {
     edit tram = @trams[i]
     for _ in 0..speed {
       if is_on_track and tram.spot_after(tram.steps + 1) == @inspector {
-        if not tram.has_cost_her { @fines += 1 }
-        tram.has_cost_her = true
+        if not @paid_for.has(tram.plan.trip.heading) {
+          @fines += 1
+          @paid_for.push(tram.plan.trip.heading)
+        }
+
         break
       }
 

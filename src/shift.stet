@@ -1,6 +1,6 @@
 // One day's work on the viaduct. Nothing moves until the inspector does something.
 import ./depot { Report }
-import ./fines { Tally, brakes_count_fines, is_fair_step }
+import ./fines { Tally }
 import ./masonry { Masonry, Tap }
 import ./railway { Railway, Tram }
 import ./reckoning { Reckoning }
@@ -40,14 +40,15 @@ pub type Shift {
   pub readonly forced_stops: Size = 0,
   pub readonly journal: List<Entry> = [],
   pub readonly first_new_entry: Size = 0,  // where her latest action's entries begin
-  tally: ProofOnly<Tally> = proof_only(Tally { stopped: [], fines: 0 }),
+  tally: ProofOnly<Tally> = proof_only(Tally { earlier_fines: 0, stopped: [] }),
 }
   // No tram ever runs her down.
   claim @place.is_shelter() or every tram in @railway.trams { tram.place() != @place }
   // She never rules out the place where a tram really is.
   claim @reckoning.allows(@railway.trams)
-  // She's fined once for each tram that has to stop, as NOTES.md counts it, and at no other time.
-  claim @forced_stops == @tally.fines and @tally.matches(@railway, @place)
+  // Between one shelter and the next she's fined once for each direction in which a tram has to
+  // stop, and at no other time.
+  claim @forced_stops == @tally.fines()
 
 pub fn Shift.new(trams: [Tram], loose: [Place], start: Stop, visibility: Int) -> Shift {
   claim result.truth().trams == trams
@@ -274,7 +275,9 @@ fn Shift.step_to(edit self, next: Place) {
 
 // She spends a minute at `next`, which is where she is or a step away.
 fn Shift.pass_minute(edit self, next: Place) {
-  proved require is_fair_step(@place, next, @railway)
+  // She doesn't walk into a tram.
+  proved require @place.distance(next) <= 1
+  proved require next.is_shelter() or every tram in @railway.trams { tram.place() != next }
 
   claim @tally == (old @tally).after_minute(old @railway, @railway, next)
 
@@ -288,9 +291,6 @@ fn Shift.pass_minute(edit self, next: Place) {
   prove @reckoning.allows(@railway.trams)
 
   @forced_stops += @railway.trams.count(tram => tram.brakes == :just_applied)
-
-  // Counting brakes comes to the same as counting by the rule.
-  proof brakes_count_fines(@tally, old @railway, @railway, old @place, next)
   @tally = proof_only(@tally.after_minute(old @railway, @railway, next))
 
   for event in what_happened(before, @railway.trams, @place) {

@@ -1,6 +1,6 @@
 import random { Rng }
 import ./helpers { repeat, shift_from_depot, tram }
-import ./model { spot_of }
+import ./model { Model, direction_to, spot_of }
 import ./outing { Outing }
 import ./timetable { shift_start }
 import ./week { Day, Week }
@@ -57,12 +57,21 @@ test "a tram that she keeps at a stop is still one fine after another takes its 
   expect today.forced_stops == 2
 }
 
-test "she pays for each tram that she keeps at a clear signal, and for none at a red one" {
-  (steps, expected) = each((1, 2), (2, 1))
+test "she pays once for a queue of trams, whether or not the first has left its stop" {
   var today = shift_from_depot([tram(:eastbound, 16), tram(:eastbound, 32)])
-  repeat(edit today, :walk(:east), steps)
+  repeat(edit today, :walk(:east), each(1, 2))
   repeat(edit today, :wait, 60)
-  expect today.forced_stops == expected
+  expect today.forced_stops == 1 and events(today) == [:tram_forced_to_stop(0)]
+}
+
+test "it's still one fine if the tram that follows her out isn't the one that she kept" {
+  // No. 1 is ready just as she takes her second step, and gets the section ahead of No. 2.
+  var today = shift_from_depot([tram(:eastbound, 0, [20, 0, 0, 0]), tram(:eastbound, 16)])
+  today.act(:walk(:east))
+  repeat(edit today, :wait, 19)
+  repeat(edit today, :walk(:east), 3)
+  expect today.railway.trams.map(moving => moving.progress) == [3, 0]
+  expect today.forced_stops == 1 and events(today) == [:tram_forced_to_stop(1)]
 }
 
 test "she can take shelter at the last safe moment, but no later" {
@@ -249,4 +258,35 @@ test "the clock, the trams and her fines agree with a plain model all day" (seed
   }
 
   expect out.shift.is_over()
+}
+
+// Takes a step, mostly back towards a stop if she has left it, and then stands for a while.
+fn loiter(edit rng: Rng, stop: Stop, place: Place) -> List<Action> {
+  toward = direction_to(spot_of(place), spot_of(stop.place()))
+  step = if toward is some(back) and rng.chance(0.8) { back } else { Direction.all[rng.below(4)] }
+  [Action.walk(step)] + List.filled(rng.below(30), Action.wait)
+}
+
+test "loitering by a stop as trams queue, she pays and is told once for each direction" (
+  seed: u32,
+) {
+  start = each(Stop.all)
+  var rng = random.new(seed)
+  trips = timetable.plan_trips(edit rng, Day.friday.trips_each_way, [])
+  trams = trips.map(trip => Tram.running_late(trip, 60, edit rng))
+  var today = Shift.new(trams, [], start, 3), plain = Model.new(trams, start.place(), [])
+  while not today.is_over() {
+    for action in loiter(edit rng, start, today.place) {
+      if today.is_over() { break }
+      plain.act(action)
+      today.act(action) catch _ { break }
+
+      named = events(today).filter_map(event => {
+        if event is :tram_forced_to_stop(i) { today.trip(i).heading } else { none }
+      })
+
+      expect today.forced_stops == plain.fines and named.size == plain.fines
+      expect named.last_items(plain.paid_for.size) == plain.paid_for
+    }
+  }
 }

@@ -245,12 +245,18 @@ test "each slow order's board hangs under its own section" {
   expect position_of(lines.join("\n"), 's') == corners[Int(section)]
 }
 
-test "two trams that stop in the same minute are two fines, wherever they're shown" {
-  trams = [tram(:eastbound, 0, [16, 0, 0, 0]), tram(:eastbound, 16)]
+test "two trams that she keeps in the same minute are one fine, and one line in the journal" {
+  screen =
+    screen_after(right + "w".repeat(20), [tram(:eastbound, 0, [16, 0, 0, 0]), tram(:eastbound, 16)])
+  expect screen.lines()[0].ends_with("Stopped 1   Pay 18")
+  expect screen.count("Brakes shriek") == 1 and screen.contains("6:17  Brakes shriek. No. 1")
+}
+
+test "a tram from each direction makes two fines, wherever they're shown" {
+  trams = [tram(:westbound, 0), tram(:eastbound, 16)]
   keys = right + "w".repeat(239)
   screen = screen_after(keys, trams)
-  expect screen.lines()[0].ends_with("Stopped 2   Pay 6")
-    and screen.count("6:17  Brakes shriek") == 2
+  expect screen.lines()[0].ends_with("Stopped 2   Pay 6") and screen.count("Brakes shriek") == 2
   expect screen_after(keys + "\r", trams).contains("2 trams forced to stop           -24")
   expect screen_after(keys + "\r\r" + "\rcy\r".repeat(4), trams)
     .contains("Monday     0 found, 2 stopped      6")
