@@ -1,9 +1,6 @@
 # Notes
 
 ## Open questions
-- **Is keeping two trams at one stop two fines?** Yes, if she stands on the first step out, since the
-  signal stays clear for both. Any further out, the first takes the section and the second waits at
-  a red signal, which costs her nothing.
 - **Should she be able to put a long call away?** She can't. One about six or more trams can hide
   rows of the shelter panel, and she only gets them back by spending a minute. A key could do it free.
 
@@ -13,7 +10,8 @@
 3. A signal or the depot never tells me anything false about the trams.
 4. An alcove is marked safe only if my steps beat the earliest that a tram could come. If I go
    straight there, I never stop a tram.
-5. A tram never runs me down. It stops, and that costs me one fine. Nothing else does.
+5. A tram never runs me down. It stops. Between one shelter and the next, I pay exactly one fine for
+   each direction in which I've stopped or kept a tram, and no other.
 6. A stone that rang true is never loose, and a loose one that I miss slows tomorrow's trams.
 7. What the rails tell me is true, and never gives away whether a shed has a tram in it.
 8. No time passes and no pay changes while the window is too small.
@@ -30,8 +28,10 @@
 - Trams are only delayed at stops. A stop has room for any number of them, and of two that want a
   section, the one with the lower number gets it.
 - A tram is in a shed before and after its trip, where it can't be seen or heard.
-- A tram that meets her stops a step short, and follows her until she's in shelter. That's one fine,
-  but stepping out in front of it again is another. Keeping one from leaving a stop counts too.
+- A tram that meets her stops a step short, and follows her until she's in shelter. Stepping out in
+  front of it again is another fine. She only keeps a tram at a stop if it was free to leave.
+- The journal names the first tram that she stops or keeps in each direction, or the lowest-numbered
+  if several brake at once. The others get no line, don't count as stopped, and tell her nothing.
 - She can't walk through a tram.
 - Fines can take her pay below nothing.
 - Under a slow order trams cover two steps a minute, however many stones are loose there. The

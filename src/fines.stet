@@ -1,5 +1,5 @@
 // How NOTES.md counts her fines, for claims.
-import ./railway { Railway, is_free_to_go }
+import ./railway { Railway, is_free_to_go, ran_if_free }
 import ./timetable { Heading }
 import ./viaduct { Place }
 
@@ -9,10 +9,12 @@ pub spec data Tally {
 }
 
 // She pays one fine for each direction, however many of its trams she stops, and for however long.
-pub spec fn Tally.fines(self) -> Int {
-  east = if @stopped.has(:eastbound) { 1 } else { 0 }
-  west = if @stopped.has(:westbound) { 1 } else { 0 }
-  @earlier_fines + east + west
+pub spec fn Tally.fines(self) -> Int { @earlier_fines + count_directions(@stopped) }
+
+pub spec fn count_directions(headings: [Heading]) -> Int {
+  east = if headings.has(:eastbound) { 1 } else { 0 }
+  west = if headings.has(:westbound) { 1 } else { 0 }
+  east + west
 }
 
 // Returns the tally after a minute that she spends at `place`.
@@ -30,4 +32,20 @@ spec fn has_to_stop(before: Railway, after: Railway, i: Int, place: Place) -> Bo
     and after.trams.size == before.trams.size
     and is_free_to_go(before.trams, after.trams, i, before.now)
     and before.trams[i].would_hit(place)
+}
+
+// A minute on the open track adds just the directions of the trams that then have their brakes on.
+pub proof fn brakes_tell_the_tally(tally: Tally, before: Railway, after: Railway, place: Place) {
+  require after.trams.size == before.trams.size
+  require every i in 0..after.trams.size {
+    obstacle: Place? = if place.is_shelter() { none } else { place }
+    ran_if_free(before.trams, after.trams, i, before.now, obstacle)
+      and after.trams[i].trip == before.trams[i].trip
+  }
+
+  claim every heading: Heading {
+    is_braking = any tram in after.trams { tram.brakes != :off and tram.trip.heading == heading }
+    tally.after_minute(before, after, place).stopped.has(heading)
+      == (is_braking or (tally.stopped.has(heading) and not place.is_shelter()))
+  }
 }

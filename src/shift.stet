@@ -1,12 +1,12 @@
 // One day's work on the viaduct. Nothing moves until the inspector does something.
 import ./depot { Report }
-import ./fines { Tally }
+import ./fines { Tally, brakes_tell_the_tally, count_directions }
 import ./masonry { Masonry, Tap }
-import ./railway { Railway, Tram }
+import ./railway { Railway, Tram, are_legal_moves }
 import ./reckoning { Reckoning }
 import ./senses { Signal, Sound }
 import ./shelter { Shelter, Way, stays_clear, waiting_is_safe }
-import ./timetable { ShiftTime, Trip, shift_end }
+import ./timetable { Heading, ShiftTime, Trip, shift_end }
 import ./viaduct { Direction, Place, Stop }
 
 pub type Action = walk(Direction) | wait | take_shelter | tap | listen | telephone
@@ -38,6 +38,7 @@ pub type Shift {
   pub readonly visibility: Int,  // how many steps she can see
   pub readonly place: Place,
   pub readonly forced_stops: Size = 0,
+  fined_headings: List<Heading> = [],  // since she was last in shelter
   pub readonly journal: List<Entry> = [],
   pub readonly first_new_entry: Size = 0,  // where her latest action's entries begin
   tally: ProofOnly<Tally> = proof_only(Tally { earlier_fines: 0, stopped: [] }),
@@ -49,6 +50,7 @@ pub type Shift {
   // Between one shelter and the next she's fined once for each direction in which a tram has to
   // stop, and at no other time.
   claim @forced_stops == @tally.fines()
+  claim every heading: Heading { @fined_headings.has(heading) == @tally.stopped.has(heading) }
 
 pub fn Shift.new(trams: [Tram], loose: [Place], start: Stop, visibility: Int) -> Shift {
   claim result.truth().trams == trams
@@ -280,6 +282,11 @@ fn Shift.pass_minute(edit self, next: Place) {
   proved require next.is_shelter() or every tram in @railway.trams { tram.place() != next }
 
   claim @tally == (old @tally).after_minute(old @railway, @railway, next)
+  claim @place == next and @now() == old @now() + 1
+  claim are_legal_moves(old @railway.trams, @railway.trams, old @now(), obstacle_at(next))
+  claim if every tram in @railway.trams { tram.brakes == :off } {
+    @forced_stops == old @forced_stops
+  }
 
   @place = next
   before = copy @railway.trams
@@ -290,10 +297,15 @@ fn Shift.pass_minute(edit self, next: Place) {
   // Her reckoning has allowed for every move that the trams could have made.
   prove @reckoning.allows(@railway.trams)
 
-  @forced_stops += @railway.trams.count(tram => tram.brakes == :just_applied)
+  if @place.is_shelter() { @fined_headings.clear() }
+  fined = newly_stopped(@railway.trams, edit @fined_headings)
+  @forced_stops += fined.size
+
+  // Going by the brakes comes to the same as going by the rule.
+  proof brakes_tell_the_tally(@tally, old @railway, @railway, next)
   @tally = proof_only(@tally.after_minute(old @railway, @railway, next))
 
-  for event in what_happened(before, @railway.trams, @place) {
+  for event in what_happened(before, @railway.trams, @place, fined) {
     // She knows where this tram is even if it's in its shed, or already lost in the fog.
     if event is :tram_passed(i) | :tram_left_platform(i) | :tram_forced_to_stop(i) {
       @reckoning.learn([:tram_at(i, @railway.trams[i].progress)])
@@ -312,10 +324,31 @@ fn obstacle_at(place: Place) -> Place? {
   if place.is_shelter() { none } else { place }
 }
 
-fn what_happened(before: [Tram], after: [Tram], place: Place) -> List<Event> {
+// Returns the first tram that's braking in each direction that isn't in `headings`, and adds those.
+fn newly_stopped(trams: [Tram], edit headings: List<Heading>) -> List<Size> {
+  claim every heading: Heading {
+    headings.has(heading)
+      == ((old headings).has(heading)
+        or any tram in trams { tram.brakes != :off and tram.trip.heading == heading })
+  }
+
+  claim result.size == count_directions(headings) - count_directions(old headings)
+
+  var stopped = List<Size>()
+  for i, tram in trams {
+    if tram.brakes != :off and not headings.has(tram.trip.heading) {
+      headings.push(tram.trip.heading)
+      stopped.push(i)
+    }
+  }
+
+  stopped
+}
+
+fn what_happened(before: [Tram], after: [Tram], place: Place, fined: [Size]) -> List<Event> {
   var events = List<Event>()
   for i, tram in after {
-    if tram.brakes == :just_applied { events.push(:tram_forced_to_stop(i)) }
+    if fined.has(i) { events.push(:tram_forced_to_stop(i)) }
     if tram.trip.progress_to(place) is some(here) and before[i].progress <= here < tram.progress {
       events.push(if place.is_stop() { :tram_left_platform(i) } else { :tram_passed(i) })
     }
