@@ -44,7 +44,7 @@ pub proof fn brakes_tell_the_tally(tally: Tally, before: Railway, after: Railway
   }
 
   claim every heading: Heading {
-    is_braking = any tram in after.trams { tram.brakes != :off and tram.trip.heading == heading }
+    is_braking = any tram in after.trams { tram.brakes == :on and tram.trip.heading == heading }
     tally.after_minute(before, after, place).stopped.has(heading)
       == (is_braking or (tally.stopped.has(heading) and not place.is_shelter()))
   }

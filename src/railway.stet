@@ -9,8 +9,8 @@ import ./viaduct { Place, Section, last_step, section_length }
 // Minutes lost at a stop, to passengers or to the fog.
 pub type Delay = Int where 0 <= it <= 60
 
-// Whether a tram has had to stop for the inspector.
-pub type Brakes = off | just_applied | still_on
+// Whether a tram has had to stop for the inspector in the last minute.
+pub type Brakes = off | on
 
 pub data Tram {
   trip: Trip,
@@ -175,7 +175,7 @@ pub spec fn ran_if_free(before: [Tram], after: [Tram], i: Int, now: Int, obstacl
     tram.progress < last_step
       and tram.trip.place_at(tram.progress + 1) == obstacle
       and tram.held_until == was.held_until
-      and tram.brakes == if was.brakes == :off { :just_applied } else { :still_on }
+      and tram.brakes == :on
   } else {
     tram.progress == was.trip.run(was.progress) and tram.brakes == :off
   }
@@ -234,14 +234,7 @@ fn may_move(tram: Tram, before: [Tram], trams: [Tram], now: ShiftTime) -> Bool {
 fn Tram.drive(edit self, now: ShiftTime, obstacle: Place?) {
   from = @progress
   @progress = @trip.run_up_to(from, obstacle)
-  @brakes = if @progress == @trip.run(from) {
-    :off
-  } else if @brakes == :off {
-    :just_applied
-  } else {
-    :still_on
-  }
-
+  @brakes = if @progress == @trip.run(from) { :off } else { :on }
   if from < @progress < last_step and is_at_stop(@progress) {
     @held_until = max(now + 1, @trip.departure(@progress)) + @delays[@progress / section_length]
   }

@@ -38,7 +38,7 @@ test "a tram stops a step short of the inspector, and goes on when she's clear" 
     seen.push((railway.trams[0].progress, railway.trams[0].brakes))
   }
 
-  expect seen == [(3, :off), (4, :just_applied), (4, :still_on), (7, :off)]
+  expect seen == [(3, :off), (4, :on), (4, :on), (7, :off)]
 }
 
 test "a tram isn't stopped by someone on the other branch" {

@@ -329,14 +329,14 @@ fn newly_stopped(trams: [Tram], edit headings: List<Heading>) -> List<Size> {
   claim every heading: Heading {
     headings.has(heading)
       == ((old headings).has(heading)
-        or any tram in trams { tram.brakes != :off and tram.trip.heading == heading })
+        or any tram in trams { tram.brakes == :on and tram.trip.heading == heading })
   }
 
   claim result.size == count_directions(headings) - count_directions(old headings)
 
   var stopped = List<Size>()
   for i, tram in trams {
-    if tram.brakes != :off and not headings.has(tram.trip.heading) {
+    if tram.brakes == :on and not headings.has(tram.trip.heading) {
       headings.push(tram.trip.heading)
       stopped.push(i)
     }
