@@ -197,6 +197,29 @@ test "a long call covers the panels until her next action" {
   expect screen_after("tw", trams).contains("SHELTER")
 }
 
+// On Monday of seed 3, these keys hold up the line until 8:30, and then telephone the depot.
+const long_call: Text = right + "w".repeat(149) + left + "t"
+
+fn bottom_line(screen: Str) -> Text { "{screen.lines().last() else ""}".trim() }
+
+test "Enter puts a long call away and brings it back, until her next action" {
+  var game = Sitting.new()
+  call = game.press(long_call)
+  expect call.contains("8:33  Depot here.") and call.count("          No. ") == 8
+  expect not call.contains("SHELTER")
+
+  panels = game.press("\r")
+  expect panels.contains("SHELTER") and panels.contains("TO PASS HERE")
+  expect panels.contains("→ alcove    6 steps  not sure of it") and panels.contains("Monday 8:33")
+  expect bottom_line(call) == "Enter puts the call away."
+  expect bottom_line(panels) == "Enter brings the call back."
+  expect game.press("\r") == call
+
+  ordinary = game.press("\rw")
+  expect ordinary.contains("Monday 8:34") and bottom_line(ordinary).starts_with("←→↓ walk")
+  expect game.press("\r") == ordinary
+}
+
 test "a call about all of Friday's trams is shown in full on the smallest screen" {
   screen = screen_after("t", List.filled(16, tram(:eastbound, 16)))
   expect screen.count("for Summit is at Depot until 6:16, on time.") == 16
@@ -370,15 +393,8 @@ test "in a window that's too small, she can quit from the help, or leave it open
 
 // The keys that lead to each page, with and without a leaflet, a notice or a long call on it.
 fn each_way_in() -> Text {
-  page = each(
-    "",
-    right + down,
-    right + "w".repeat(149) + left + "t",
-    "w".repeat(240),
-    "cy",
-    "cy\r",
-    "cy\r" + "\rcy\r".repeat(4),
-  )
+  page =
+    each("", right + down, long_call, "w".repeat(240), "cy", "cy\r", "cy\r" + "\rcy\r".repeat(4))
 
   page + each("", "?", "\t")
 }
