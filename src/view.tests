@@ -220,6 +220,86 @@ test "Enter puts a long call away and brings it back, until her next action" {
   expect game.press("\r") == ordinary
 }
 
+test "a refused key doesn't bring a call back, and its reason leaves room for the hint" {
+  var game = Sitting.new()
+  call = game.press(long_call + down)
+  expect bottom_line(call) == "There's only fog that way. Enter puts the call away."
+
+  panels = game.press("\r" + down)
+  expect panels.contains("SHELTER")
+  expect bottom_line(panels) == "There's only fog that way. Enter brings the call back."
+}
+
+test "a call stays put away behind a leaflet, a question or a small window" {
+  var game = Sitting.new()
+  panels = game.press(long_call + "\r")
+  expect game.press(each("?\r", "\t\r", "c\rn", "q\rn")) == panels
+
+  _ = game.resize((60, 20))
+  _ = game.press("\r")
+  expect game.resize((80, 24)) == panels
+}
+
+test "Enter does nothing to a call that fits, which is then in full if the window shrinks" {
+  var game = Sitting.new()
+  call = game.press(long_call)
+  roomy = game.resize((80, 40))
+  expect game.press("\r") == roomy and game.resize((80, 24)) == call
+}
+
+test "after a long call that ends the shift, Enter goes to the payslip" {
+  trams = List.filled(9, tram(:eastbound, 240))
+  keys = "w".repeat(236) + "t\rt"
+  screen = screen_after(keys, trams)
+  expect not screen.contains("SHELTER") and bottom_line(screen).contains("the shift is over")
+  expect screen_after(keys + "\r", trams).contains("PAYSLIP")
+}
+
+// Checks the screen against one that's too tall for anything to be covered. It leaves any long call
+// put away.
+fn expect_panels_within_reach(edit game: Sitting, rows: Int) {
+  tall = game.resize((80, 60)).lines().map(line => "{line}")
+  first = game.resize((80, rows))
+  if first.lines()[..18].join("\n") == tall[..18].join("\n") {
+    expect not bottom_line(first).contains("call") and game.press("\r") == first
+    return
+  }
+
+  expect first.contains("Depot here.") and bottom_line(first) == "Enter puts the call away."
+  for round in 0..2 {
+    // The header is among these rows, so this also checks the time and her pay.
+    away = game.press("\r")
+    expect away.lines()[..18].join("\n") == tall[..18].join("\n")
+    expect bottom_line(away) == "Enter brings the call back."
+
+    journal_lines = tall[18..59].filter(line => not line.is_blank())
+    expect away.lines()[18..rows - 1].join("\n") == journal_lines.last_items(rows - 19).join("\n")
+    if round == 0 { expect game.press("\r") == first }
+  }
+}
+
+test "whatever hides any of the picture or the panels, Enter shows them whole for nothing" {
+  after_each_action(each(Day.all), (out, _) => {
+    if out.shift.is_over() { return }
+    var game = Sitting { state: on_duty(out.shift), session: ui.Session.new((80, 24)) }
+    expect_panels_within_reach(edit game, 24)
+  })
+}
+
+test "calls of every length start in full and can be put away, at any height of window" {
+  rows = each(24, 25, 30)
+  trams = List.filled_by(16, i => tram(:eastbound, 20 + 2 * i, [60; 4]))
+  var game = Sitting {
+    state: on_duty(shift_from_depot(trams)),
+    session: ui.Session.new((80, rows)),
+  }
+
+  for _ in 0..trams.size + 2 {
+    _ = game.press("t")
+    expect_panels_within_reach(edit game, rows)
+  }
+}
+
 test "a call about all of Friday's trams is shown in full on the smallest screen" {
   screen = screen_after("t", List.filled(16, tram(:eastbound, 16)))
   expect screen.count("for Summit is at Depot until 6:16, on time.") == 16
