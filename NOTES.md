@@ -1,8 +1,7 @@
 # Notes
 
 ## Open questions
-- **Should she be able to put a long call away?** She can't. One about six or more trams can hide
-  rows of the shelter panel, and she only gets them back by spending a minute. A key could do it free.
+None.
 
 ## Rules that must always hold
 1. No tram leaves a stop before the time in the timetable.
@@ -14,7 +13,8 @@
    each direction in which I've stopped or kept a tram, and no other.
 6. A stone that rang true is never loose, and a loose one that I miss slows tomorrow's trams.
 7. What the rails tell me is true, and never gives away whether a shed has a tram in it.
-8. No time passes and no pay changes while the window is too small.
+8. No time passes and no pay changes while the window is too small, or when I put a call away or
+   bring it back.
 
 ## Other rules
 - A game is five days, in one sitting, and nothing is saved.
@@ -49,6 +49,9 @@
 - A signal's lamp shows three steps further than she can see.
 - The depot mentions a tram from 16 minutes before its start until it finishes. A long call covers the
   panels, and then as much of the picture as it needs, until her next action.
+- The bottom line then says that Enter puts the call away, and after that, that Enter brings it back.
+  Each new call starts in full. A refused key isn't an action, and its reason goes before the hint.
+  A question takes the whole bottom line, and once the shift is over Enter goes to the payslip.
 - A line of the journal that's too wide for the screen goes on below.
 - While the window is too small, only q and Ctrl-C work, on any page, and a question that's on show
   can be answered. There q puts its own question in the place of "Clock off now?". Every other key

@@ -19,7 +19,8 @@ pub data App {
   page: Page = :briefing,
   leaflet: Leaflet? = none,  // covers the page while it's open
   question: Question? = none,
-  notice: Text? = none,  // why the last key did nothing
+  notice: Text? = none,            // why the last key did nothing
+  is_call_put_away: Bool = false,  // until her next action
 }
 
 pub fn App.new(seed: u32) -> App { App { seed, week: Week.new(seed) } }
@@ -29,7 +30,20 @@ pub fn App.act(edit self, action: Action) {
   claim if (old @week).keeps_slow_orders() { @week.keeps_slow_orders() }
 
   @notice = none
-  @week.shift.act(action) catch refusal { @notice = refusal.message }
+  @week.shift.act(action) catch refusal {
+    @notice = refusal.message
+    return
+  }
+
+  @is_call_put_away = false
+}
+
+// Puts a long call away, or brings it back.
+pub fn App.switch_call(edit self) {
+  // No time passes, and no pay changes.
+  claim identical(@week, old @week)
+
+  (@is_call_put_away, @notice) = (not @is_call_put_away, none)
 }
 
 pub fn App.ask(edit self, question: Question) {

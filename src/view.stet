@@ -32,20 +32,31 @@ pub fn show(edit app: App) {
       handle_keys_while_too_small(edit app)
       ui.canvas((edit screen) => draw_too_small(edit screen, app))
     } else {
-      handle_keys(edit app)
+      handle_keys(edit app, rows)
       ui.canvas((edit screen) => draw_centered(edit screen, app, drift))
     }
   })
 }
 
-fn handle_keys(edit app: App) {
+fn handle_keys(edit app: App, rows: Size) {
   if app.question is some(question) { return handle_answer(edit app, question) }
   if app.leaflet is not none { return close_leaflet_at_any_key(edit app) }
   if app.page == :on_duty { handle_work(edit app) }
   if ui.is_pressed(:char('?')) { app.leaflet = :help }
   if ui.is_pressed(:tab) { app.leaflet = :timetable }
-  if ui.is_pressed(:enter) { app.go_on() }
+  if ui.is_pressed(:enter) {
+    if can_switch_call(app, rows) { app.switch_call() } else { app.go_on() }
+  }
+
   handle_quit(edit app)
+}
+
+// Whether her latest call is too long for the journal's usual space, while there's work to do. No
+// other news is ever that long.
+fn can_switch_call(app: App, rows: Size) -> Bool {
+  if app.page != :on_duty or app.week.shift.is_over() { return false }
+  (_, newest) = journal.lines(app.week.shift, width - 1, 0)
+  newest.size > rows - 1 - journal_row
 }
 
 // She can't see the game, so all that she can do is quit, or answer the question that's on show.
@@ -102,7 +113,12 @@ fn handle_answer(edit app: App, question: Question) {
 // A question can still be answered, so it has the first claim on the rows.
 fn draw_too_small(edit screen: Frame, app: App) {
   advice = Run { text: "Enlarge the window to {width} by {min_height}. Press q to quit." }
-  question = if app.question is none { [] } else { tui.wrap([status_line(app)], screen.columns) }
+  question = if app.question is none {
+    []
+  } else {
+    tui.wrap([status_line(app, screen.rows)], screen.columns)
+  }
+
   room = max(screen.rows - question.size, 0)
   for row, line in tui.wrap([advice], screen.columns).first_items(room) + question {
     screen.put_row(0, row, line)
@@ -120,15 +136,15 @@ fn draw_page(edit page: Frame, app: App, drift: Int) {
     (some(:timetable), _) => draw_text(edit page, pages.printed_timetable(app.week.shift))
     (some(:help), _) => draw_text(edit page, pages.help())
     (none, :briefing) => draw_text(edit page, pages.briefing(app.week))
-    (none, :on_duty) => draw_shift(edit page, app.week, drift)
+    (none, :on_duty) => draw_shift(edit page, app.week, app.is_call_put_away, drift)
     (none, :payslip) => draw_text(edit page, pages.payslip(app.week))
     (none, :end_of_week) => draw_text(edit page, pages.end_of_week(app.week, app.seed))
   }
 
-  page.put_row(1, page.rows - 1, [status_line(app)])
+  page.put_row(1, page.rows - 1, [status_line(app, page.rows)])
 }
 
-fn status_line(app: App) -> Run {
+fn status_line(app: App, rows: Size) -> Run {
   if app.question is some(question) { return Run { text: question.prompt, style: palette.warning } }
   if app.leaflet is not none {
     return Run { text: "Press any key to go back.", style: palette.faint }
@@ -139,6 +155,20 @@ fn status_line(app: App) -> Run {
       text: "The hooter sounds, and the shift is over. Press Enter.",
       style: palette.warning,
     }
+  }
+
+  if can_switch_call(app, rows) {
+    hint = if app.is_call_put_away {
+      "Enter brings the call back."
+    } else {
+      "Enter puts the call away."
+    }
+
+    if app.notice is some(notice) {
+      return Run { text: "{notice} {hint}", style: palette.danger }
+    }
+
+    return Run { text: hint, style: palette.plain }
   }
 
   if app.notice is some(notice) { return Run { text: notice, style: palette.danger } }
@@ -158,7 +188,7 @@ fn draw_text(edit page: Frame, paragraphs: [Run]) {
   for row, line in lines { page.put_row(text_margin, 1 + row, line) }
 }
 
-fn draw_shift(edit page: Frame, current: Week, drift: Int) {
+fn draw_shift(edit page: Frame, current: Week, is_call_put_away: Bool, drift: Int) {
   sounded = current.shift.masonry.tested_count()
   page.put_row(1, 0, header(current.payslip(), current.shift.now(), sounded, current.total_pay()))
   draw_inset(edit page, (0, 1), (width, scene.height), (edit inset) => {
@@ -174,7 +204,7 @@ fn draw_shift(edit page: Frame, current: Week, drift: Int) {
     panels.draw_approaching(edit inset, current.shift)
   })
 
-  draw_journal(edit page, current.shift)
+  draw_journal(edit page, current.shift, is_call_put_away)
 }
 
 fn draw_inset(edit page: Frame, corner: (Size, Size), size: (Int, Int), draw: fn(edit Frame)) {
@@ -204,11 +234,12 @@ fn header(slip: Payslip, now: ShiftTime, sounded: Size, pay: Int) -> List<Run> {
 }
 
 // Shows as many of the latest lines as there's room for. A long call covers the panels, and then
-// the picture, until her next action.
-fn draw_journal(edit page: Frame, today: Shift) {
+// the picture, until she puts it away or takes her next action.
+fn draw_journal(edit page: Frame, today: Shift, is_call_put_away: Bool = false) {
   (older, newest) = journal.lines(today, width - 1, page.rows - journal_row)
   end = page.rows - 1
-  top = max(min(journal_row, end - newest.size), highest_journal_row)
+  top_in_full = max(min(journal_row, end - newest.size), highest_journal_row)
+  top = if is_call_put_away { journal_row } else { top_in_full }
   page.put(1, top - 1, "─".repeat(width - 2), palette.fog)
   draw_inset(edit page, (0, top), (width, end - top), (edit inset) => {
     for row, line in (older + newest).last_items(inset.rows) {
