@@ -117,6 +117,7 @@ pub fn Railway.advance(edit self, obstacle: Place?) {
       }
     }
 
+    // The trams are held to the timetable as it will stand once the clock has moved on.
     invariant every tram in @trams { has_kept_to_timetable(tram, @now + 1) }
 
     if may_move(@trams[i], before, @trams, @now) {
