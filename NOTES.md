@@ -15,12 +15,15 @@ None.
 7. What the rails tell me is true, and never gives away whether a shed has a tram in it.
 8. No time passes and no pay changes while the window is too small, or when I put a call away or
    bring it back.
+9. No tram enters a section while it's closed, and a closure never holds a tram after it has ended.
+10. I never have two sections closed at once, or more than three closures in a day.
 
 ## Other rules
 - A game is five days, in one sitting, and nothing is saved.
 - The marks come only from what she knows, and never from where the trams really are. They allow for
-  the timetable, slow orders and delays that the depot has told her of, but not for one tram having
-  to wait for another. So an alcove without a tick may still be in reach, and she's free to chance it.
+  the timetable, slow orders, her closure and delays that the depot has told her of, but not for one
+  tram having to wait for another. So an alcove without a tick may still be in reach, and she's free
+  to chance it.
 - She must beat a tram to every step of the way as well as to the alcove, and a tie isn't safe. So a
   tram that's moving away from her along that way also withholds the tick until it's clear.
 - Standing at an alcove or a stop is being in shelter. She can tap and listen from there.
@@ -54,6 +57,22 @@ None.
   A question takes the whole bottom line, and once the shift is over Enter goes to the payslip.
 - A line of the journal that's too wide for the screen goes on below.
 - While the window is too small, only q and Ctrl-C work, on any page, and a question that's on show
-  can be answered. There q puts its own question in the place of "Clock off now?". Every other key
-  is dropped, even Ctrl-Z, and none is kept for later.
+  can be answered, though not by an arrow. There q puts its own question in the place of any other.
+  Every other key is dropped, even Ctrl-Z, and none is kept for later.
 - A shift ends at 10:00 wherever she is, even partway through a call or a walk to shelter.
+- b is refused for the first of these that applies: the shift is over, she isn't on a platform, she
+  has a section closed, or she has none left. After 10:00 its reason takes the place of the hooter's
+  words, before "Press Enter."
+- "Close which way?" takes an arrow, or Esc or n to cancel, and ignores other keys. An arrow with no
+  track ends it. Neither that, a refusal nor cancelling costs any time or a closure.
+- Trams run as usual during the call. The closure's 30 minutes start when she hangs up, and may run
+  past 10:00. A call that ends at 10:00 closes nothing, and doesn't use up a closure.
+- The journal names a closed section by its western stop first, and any tram that's still in it. The
+  depot's usual report follows.
+- A tram that waits for a closure is no fine, even a step from her. Once its own time has come, the
+  depot gives the closure as its reason, even if another tram is in the section. Signals don't show
+  closures, and printed times don't change.
+- A section that's closed until 6:32 is open at 6:32, and a waiting tram has moved by 6:33. If she
+  ends the closure by stepping onto a platform, trams may enter in that same minute. Either way the
+  journal says so once, before that minute's other lines.
+- A "closed" board hangs in place of a "slow" one, but the slow order still applies.
