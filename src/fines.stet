@@ -30,7 +30,7 @@ pub spec fn Tally.after_minute(self, before: Railway, after: Railway, place: Pla
 spec fn has_to_stop(before: Railway, after: Railway, i: Int, place: Place) -> Bool {
   0 <= i < before.trams.size
     and after.trams.size == before.trams.size
-    and is_free_to_go(before.trams, after.trams, i, before.now)
+    and is_free_to_go(before.trams, after.trams, i, before.now, before.closure)
     and before.trams[i].would_hit(place)
 }
 
@@ -39,7 +39,7 @@ pub proof fn brakes_tell_the_tally(tally: Tally, before: Railway, after: Railway
   require after.trams.size == before.trams.size
   require every i in 0..after.trams.size {
     obstacle: Place? = if place.is_shelter() { none } else { place }
-    ran_if_free(before.trams, after.trams, i, before.now, obstacle)
+    ran_if_free(before.trams, after.trams, i, before.now, before.closure, obstacle)
       and after.trams[i].trip == before.trams[i].trip
   }
 

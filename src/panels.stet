@@ -103,12 +103,13 @@ fn approaches(today: Shift) -> List<Approach> {
 
     // At the end of a line, a tram doesn't count as here once it's in its shed.
     unfinished = Whereabouts { ..tram, possible: tram.possible.filter(at => at < last_step) }
-    arrival = unfinished.earliest_at(today.place, today.now()) else continue
+    arrival = unfinished.earliest_at(today.place, today.now(), today.closure()) else continue
     due = tram.trip.due_at(here)
 
     // A tram passes a platform when it leaves, which may be well after it arrives.
     is_call = today.place.is_stop() and here < last_step
-    earliest = if is_call { max(arrival, max(due, tram.held_until)) } else { arrival }
+    departure = tram.trip.earliest_departure(here, tram.held_until, today.closure())
+    earliest = if is_call { max(arrival, departure) } else { arrival }
     found.push(Approach { index, due, earliest })
   }
 

@@ -1,7 +1,7 @@
 // Where the trams really are, and how they move.
 import random { Rng }
 import ./timetable {
-  Minute, Progress, ShiftTime, Trip, delay_never_helps, is_at_stop, legs_per_trip,
+  Closure, Minute, Progress, ShiftTime, Trip, delay_never_helps, is_at_stop, legs_per_trip,
   running_never_gains, shift_end,
 }
 import ./viaduct { Place, Section, last_step, section_length }
@@ -43,15 +43,19 @@ pub fn Tram.section(self) -> Section? { @place().section() }
 pub fn Tram.section_ahead(self) -> Section? { @trip.section_ahead(@progress) }
 
 // Whether a tram can't be at `place` by `time`, because it's too far off or isn't going there.
-pub spec fn Tram.is_beaten_to(self, place: Place, now: Int, time: Int) -> Bool {
+pub spec fn Tram.is_beaten_to(self, place: Place, now: Int, closure: Closure?, time: Int) -> Bool {
   if @trip.progress_to(place) is some(target) and @progress <= target {
-    time < @trip.soonest(@progress, now, @held_until, target)
+    time < @trip.soonest(@progress, now, @held_until, closure, target)
   } else {
     true
   }
 }
 
-pub type Railway { pub readonly now: ShiftTime, pub readonly trams: List<Tram> }
+pub type Railway {
+  pub readonly now: ShiftTime,
+  pub readonly trams: List<Tram>,
+  pub readonly closure: Closure? = none,  // only while it's in force
+}
   // No two trams are ever in the same section.
   claim every i in 0..@trams.size {
     every j in 0..@trams.size {
@@ -94,22 +98,27 @@ pub fn Railway.advance(edit self, obstacle: Place?) {
 
   claim @now == old @now + 1 and @trams.size == old @trams.size
   claim every i in 0..@trams.size {
-    is_legal_move((old @trams)[i], @trams[i], old @now, obstacle)
+    is_legal_move((old @trams)[i], @trams[i], old @now, old @closure, obstacle)
   }
 
   // A tram doesn't even enter a section in the minute that another is leaving it.
   claim every i in 0..@trams.size { entered_only_if_empty(old @trams, i, @trams[i]) }
 
   // Nor does one stand or brake without a reason.
-  claim every i in 0..@trams.size { ran_if_free(old @trams, @trams, i, old @now, obstacle) }
+  claim every i in 0..@trams.size {
+    ran_if_free(old @trams, @trams, i, old @now, old @closure, obstacle)
+  }
 
   before = copy @trams
 
   // Trams move in the timetable's order, so the earlier of two that want a section gets it.
   for i in 0..@trams.size {
-    invariant every j in 0..i { is_legal_move(before[j], @trams[j], @now, obstacle) }
+    invariant every j in 0..i {
+      is_legal_move(before[j], @trams[j], @now, @closure, obstacle)
+    }
+
     invariant every j in 0..i { entered_only_if_empty(before, j, @trams[j]) }
-    invariant every j in 0..i { ran_if_free(before, @trams, j, @now, obstacle) }
+    invariant every j in 0..i { ran_if_free(before, @trams, j, @now, @closure, obstacle) }
     invariant every j in i..@trams.size { @trams[j] == before[j] }
     invariant every j in 0..@trams.size {
       every k in 0..@trams.size {
@@ -120,7 +129,7 @@ pub fn Railway.advance(edit self, obstacle: Place?) {
     // The trams are held to the timetable as it will stand once the clock has moved on.
     invariant every tram in @trams { has_kept_to_timetable(tram, @now + 1) }
 
-    if may_move(@trams[i], before, @trams, @now) {
+    if may_move(@trams[i], before, @trams, @now, @closure) {
       @trams[i].drive(@now, obstacle)
     } else {
       @trams[i].brakes = :off
@@ -131,29 +140,49 @@ pub fn Railway.advance(edit self, obstacle: Place?) {
 }
 
 // What a minute can do to a tram: it stands at a stop, or it runs until something is in its way.
-pub spec fn is_legal_move(before: Tram, after: Tram, now: Int, obstacle: Place?) -> Bool {
+pub spec fn is_legal_move(
+  before: Tram,
+  after: Tram,
+  now: Int,
+  closure: Closure?,
+  obstacle: Place?,
+) -> Bool {
   (trip, from) = (before.trip, before.progress)
   stood = is_at_stop(from) and after.progress == from and after.brakes == :off
-  ran = trip.is_time_to_go(from, before.held_until, now)
+  ran = trip.is_time_to_go(from, before.held_until, closure, now)
     and after.progress == trip.run_up_to(from, obstacle)
     and (after.brakes == :off) == (after.progress == trip.run(from))
   after.trip == trip and after.held_until >= before.held_until and (stood or ran)
 }
 
-pub spec fn are_legal_moves(before: [Tram], after: [Tram], now: Int, obstacle: Place?) -> Bool {
+pub spec fn are_legal_moves(
+  before: [Tram],
+  after: [Tram],
+  now: Int,
+  closure: Closure?,
+  obstacle: Place?,
+) -> Bool {
   after.size == before.size
-    and every i in 0..after.size { is_legal_move(before[i], after[i], now, obstacle) }
+    and every i in 0..after.size { is_legal_move(before[i], after[i], now, closure, obstacle) }
 }
 
 // Whether nothing but the inspector could hold a tram in this minute. At a stop, its time has to
-// have come, and the section ahead has to be empty, and not be taken by a tram with a lower number.
-pub spec fn is_free_to_go(before: [Tram], after: [Tram], i: Int, now: Int) -> Bool {
+// have come, and the section ahead has to be open and empty, and not be taken by a tram with a
+// lower number.
+pub spec fn is_free_to_go(
+  before: [Tram],
+  after: [Tram],
+  i: Int,
+  now: Int,
+  closure: Closure?,
+) -> Bool {
   require 0 <= i < before.size, after.size == before.size
 
   tram = before[i]
   ahead = tram.section_ahead() else return false
   if not is_at_stop(tram.progress) { return true }
   now >= max(tram.trip.departure(tram.progress), tram.held_until)
+    and closure?.section != ahead
     and every other in before { other.section() != ahead }
     and every j in 0..i { after[j].section() != ahead }
 }
@@ -166,11 +195,18 @@ pub spec fn Tram.would_hit(self, obstacle: Place?) -> Bool {
 }
 
 // A tram that's free to go runs at its speed, or else stops a step short of her. Any other stands.
-pub spec fn ran_if_free(before: [Tram], after: [Tram], i: Int, now: Int, obstacle: Place?) -> Bool {
+pub spec fn ran_if_free(
+  before: [Tram],
+  after: [Tram],
+  i: Int,
+  now: Int,
+  closure: Closure?,
+  obstacle: Place?,
+) -> Bool {
   require 0 <= i < before.size, after.size == before.size
 
   (was, tram) = (before[i], after[i])
-  if not is_free_to_go(before, after, i, now) {
+  if not is_free_to_go(before, after, i, now, closure) {
     tram == Tram { ..was, brakes: :off }
   } else if was.would_hit(obstacle) {
     tram.progress < last_step
@@ -187,17 +223,19 @@ pub proof fn stays_beaten(
   before: Tram,
   after: Tram,
   now: Int,
+  closure: Closure?,
   obstacle: Place?,
   place: Place,
   time: Int,
 ) {
-  require is_legal_move(before, after, now, obstacle), before.is_beaten_to(place, now, time)
+  require is_legal_move(before, after, now, closure, obstacle),
+    before.is_beaten_to(place, now, closure, time)
 
-  claim after.is_beaten_to(place, now + 1, time)
+  claim after.is_beaten_to(place, now + 1, closure, time)
 
   if before.trip.progress_to(place) is some(target) and after.progress <= target {
     running_never_gains(
-      before.trip, before.progress, after.progress, now, before.held_until, target,
+      before.trip, before.progress, after.progress, now, before.held_until, closure, target,
     )
     delay_never_helps(
       before.trip,
@@ -206,14 +244,22 @@ pub proof fn stays_beaten(
       now + 1,
       before.held_until,
       after.held_until,
+      closure,
       target,
     )
   }
 }
 
 // A tram that can't be at a place in a minute's time won't have to stop for someone there.
-pub proof fn beaten_tram_runs_free(before: Tram, after: Tram, now: Int, place: Place) {
-  require is_legal_move(before, after, now, place), before.is_beaten_to(place, now, now + 1)
+pub proof fn beaten_tram_runs_free(
+  before: Tram,
+  after: Tram,
+  now: Int,
+  closure: Closure?,
+  place: Place,
+) {
+  require is_legal_move(before, after, now, closure, place),
+    before.is_beaten_to(place, now, closure, now + 1)
 
   claim after.brakes == :off
 }
@@ -225,11 +271,11 @@ spec fn entered_only_if_empty(before: [Tram], index: Int, after: Tram) -> Bool {
 }
 
 // A section has to have been empty as the minute began, and not have been taken since.
-fn may_move(tram: Tram, before: [Tram], trams: [Tram], now: ShiftTime) -> Bool {
+fn may_move(tram: Tram, before: [Tram], trams: [Tram], now: ShiftTime, closure: Closure?) -> Bool {
   section = tram.section_ahead() else return false
   has_clear_signal = not is_at_stop(tram.progress)
     or (find_occupant(before, section) is none and find_occupant(trams, section) is none)
-  has_clear_signal and tram.trip.is_time_to_go(tram.progress, tram.held_until, now)
+  has_clear_signal and tram.trip.is_time_to_go(tram.progress, tram.held_until, closure, now)
 }
 
 fn Tram.drive(edit self, now: ShiftTime, obstacle: Place?) {

@@ -1,8 +1,8 @@
-// Where the trams might be, for all that the inspector knows. This is worked out from the timetable
-// and her clues alone, and the real trams only appear in claims.
+// Where the trams might be, for all that the inspector knows. This is worked out from the
+// timetable, her closure and her clues alone, and the real trams only appear in claims.
 import ./railway { Railway, Tram, is_legal_move }
 import ./senses { Clue, Zone }
-import ./timetable { Minute, Progress, ShiftTime, Trip, delay_never_helps, is_at_stop }
+import ./timetable { Closure, Minute, Progress, ShiftTime, Trip, delay_never_helps, is_at_stop }
 import ./viaduct { Place }
 
 pub data Whereabouts {
@@ -32,11 +32,11 @@ pub fn Whereabouts.certain(self) -> Progress? {
 }
 
 // Returns the earliest that this tram could be at a place, or none if it can't come there again.
-pub fn Whereabouts.earliest_at(self, place: Place, now: ShiftTime) -> Int? {
+pub fn Whereabouts.earliest_at(self, place: Place, now: ShiftTime, closure: Closure?) -> Int? {
   claim every tram: Tram {
     if @allows(tram) and tram.trip.progress_to(place) is some(target) and tram.progress <= target {
       result is some(time)
-        and time <= tram.trip.soonest(tram.progress, now, tram.held_until, target)
+        and time <= tram.trip.soonest(tram.progress, now, tram.held_until, closure, target)
     }
   }
 
@@ -45,17 +45,17 @@ pub fn Whereabouts.earliest_at(self, place: Place, now: ShiftTime) -> Int? {
   // The real tram may be held for longer than she knows, which can only make it later.
   prove every tram: Tram {
     if @allows(tram) {
-      @trip.soonest(tram.progress, now, @held_until, target)
-        <= @trip.soonest(tram.progress, now, tram.held_until, target)
+      @trip.soonest(tram.progress, now, @held_until, closure, target)
+        <= @trip.soonest(tram.progress, now, tram.held_until, closure, target)
     }
   } by {
-    delay_never_helps(@trip, tram.progress, now, now, @held_until, tram.held_until, target)
+    delay_never_helps(@trip, tram.progress, now, now, @held_until, tram.held_until, closure, target)
   }
 
   var earliest: Int? = none
   for progress in @possible {
     if progress <= target {
-      arrival = @trip.earliest_arrival(progress, now, @held_until, target)
+      arrival = @trip.earliest_arrival(progress, now, @held_until, closure, target)
       earliest = min(earliest else arrival, arrival)
     }
   }
@@ -64,43 +64,51 @@ pub fn Whereabouts.earliest_at(self, place: Place, now: ShiftTime) -> Int? {
 }
 
 // Returns the earliest that any tram could be at a place, or none if no more are coming.
-pub fn Reckoning.earliest_at(self, place: Place, now: ShiftTime) -> Int? {
+pub fn Reckoning.earliest_at(self, place: Place, now: ShiftTime, closure: Closure?) -> Int? {
   claim every trams: List<Tram> {
     every time: Int {
       if @allows(trams) and (result is none or result is some(first) and time < first) {
-        every tram in trams { tram.is_beaten_to(place, now, time) }
+        every tram in trams { tram.is_beaten_to(place, now, closure, time) }
       }
     }
   }
 
-  @trams.filter_map(tram => tram.earliest_at(place, now)).min()
+  @trams.filter_map(tram => tram.earliest_at(place, now, closure)).min()
 }
 
 // Moves on from the minute `now` to the next. A tram may linger at any stop, but once it has left,
 // its speed is known.
-pub fn Reckoning.advance(edit self, now: ShiftTime, obstacle: Place?) {
+pub fn Reckoning.advance(edit self, now: ShiftTime, closure: Closure?, obstacle: Place?) {
   claim @trams.size == old @trams.size
-  claim every i in 0..@trams.size { follows((old @trams)[i], @trams[i], now, obstacle) }
+  claim every i in 0..@trams.size { follows((old @trams)[i], @trams[i], now, closure, obstacle) }
 
-  for edit whereabouts in @trams { whereabouts.advance(now, obstacle) }
+  for edit whereabouts in @trams { whereabouts.advance(now, closure, obstacle) }
 }
 
 // Whether a tram that `before` allows can only move to somewhere that `after` allows.
-pub spec fn follows(before: Whereabouts, after: Whereabouts, now: Int, obstacle: Place?) -> Bool {
+pub spec fn follows(
+  before: Whereabouts,
+  after: Whereabouts,
+  now: Int,
+  closure: Closure?,
+  obstacle: Place?,
+) -> Bool {
   every was: Tram {
     every tram: Tram {
-      if before.allows(was) and is_legal_move(was, tram, now, obstacle) { after.allows(tram) }
+      if before.allows(was) and is_legal_move(was, tram, now, closure, obstacle) {
+        after.allows(tram)
+      }
     }
   }
 }
 
-fn Whereabouts.advance(edit self, now: ShiftTime, obstacle: Place?) {
-  claim follows(old self, self, now, obstacle)
+fn Whereabouts.advance(edit self, now: ShiftTime, closure: Closure?, obstacle: Place?) {
+  claim follows(old self, self, now, closure, obstacle)
 
   var next = List<Progress>()
   for progress in @possible {
     if is_at_stop(progress) { next.push_unique(progress) }
-    if @trip.is_time_to_go(progress, @held_until, now) {
+    if @trip.is_time_to_go(progress, @held_until, closure, now) {
       next.push_unique(@trip.run_up_to(progress, obstacle))
     }
   }

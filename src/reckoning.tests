@@ -6,7 +6,7 @@ const eastbound = Trip { line: :high, heading: :eastbound, start: shift_start + 
 
 fn after_minutes(trips: [Trip], minutes: Int) -> Reckoning {
   var reckoning = Reckoning.new(trips)
-  for minute in 0..minutes { reckoning.advance(shift_start + minute, none) }
+  for minute in 0..minutes { reckoning.advance(shift_start + minute, none, none) }
   reckoning
 }
 
@@ -46,28 +46,29 @@ test "a red signal places a tram, unless it could be either of two" {
 test "once she has seen a tram, she can follow it as far as the next stop" {
   var reckoning = after_minutes([eastbound], 21)
   reckoning.learn([:tram_at(0, 12)])
-  for minute in 21..24 { reckoning.advance(shift_start + minute, none) }
+  for minute in 21..24 { reckoning.advance(shift_start + minute, none, none) }
   expect reckoning.trams[0].certain() == 18
-  reckoning.advance(shift_start + 24, none)
+  reckoning.advance(shift_start + 24, none, none)
   expect positions(reckoning) == [18, 21] and reckoning.trams[0].certain() is none
 }
 
 test "the earliest arrival follows the timetable until a tram is overdue" {
   mill = Stop.mill.place()
-  expect after_minutes([eastbound], 0).trams[0].earliest_at(mill, shift_start) == shift_start + 22
+  expect after_minutes([eastbound], 0).trams[0].earliest_at(mill, shift_start, none)
+    == shift_start + 22
 
   var reckoning = after_minutes([eastbound], 30)
   reckoning.learn([:tram_outside(0, :around(mill, 12))])
 
   // The nearest that it can be is 15 steps away.
-  expect reckoning.trams[0].earliest_at(mill, shift_start + 30) == shift_start + 35
+  expect reckoning.trams[0].earliest_at(mill, shift_start + 30, none) == shift_start + 35
 }
 
 test "a tram can't arrive where it has already been, or on the other branch" {
   var reckoning = after_minutes([eastbound], 21)
   reckoning.learn([:tram_at(0, 12)])
   place = each(Place.on(:high, 11), Stop.kiln.place())
-  expect reckoning.trams[0].earliest_at(place, shift_start + 21) is none
+  expect reckoning.trams[0].earliest_at(place, shift_start + 21, none) is none
 }
 
 test "a tram with no more delays arrives at exactly the earliest time" (
@@ -79,7 +80,30 @@ test "a tram with no more delays arrives at exactly the earliest time" (
 ) {
   trip = Trip { line, heading, start: shift_start, is_slow }
   var truth = Railway.new([Tram.new(trip, [held, 0, 0, 0])])
-  earliest = trip.earliest_arrival(0, shift_start, shift_start + held, target)
+  earliest = trip.earliest_arrival(0, shift_start, shift_start + held, none, target)
   while truth.trams[0].progress < target { truth.advance(none) }
   expect truth.now == earliest
+}
+
+test "no ghost enters a closed section before it opens" {
+  closure = Closure { section: :mill_junction, until: shift_start + 40 }
+  var reckoning = Reckoning.new([eastbound])
+  for minute in 0..40 { reckoning.advance(shift_start + minute, closure, none) }
+  expect positions(reckoning).last() == 18
+  reckoning.advance(shift_start + 40, closure, none)
+  expect positions(reckoning).last() == 21
+}
+
+test "a closure puts off the earliest arrival in its section and beyond, and nowhere else" {
+  (section, minutes) = each(
+    (viaduct.Section.mill_junction, [22, 41, 52]),
+    (viaduct.Section.junction_kiln, [22, 25, 38]),
+  )
+
+  closure = Closure { section, until: shift_start + 40 }
+  known = Reckoning.new([eastbound])
+  for i, step in [18, 19, 54] {
+    expect known.earliest_at(Place.on(:high, step), shift_start, closure)
+      == shift_start + minutes[i]
+  }
 }

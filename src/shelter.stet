@@ -1,7 +1,7 @@
 // Which alcoves and platforms the inspector is sure to reach ahead of every tram.
 import ./railway { Railway, Tram, are_legal_moves, beaten_tram_runs_free, stays_beaten }
 import ./reckoning { Reckoning }
-import ./timetable { ShiftTime, shift_end }
+import ./timetable { Closure, ShiftTime, shift_end }
 import ./viaduct { Line, Place, Section, Step }
 
 // A walk in one direction along one line.
@@ -24,40 +24,61 @@ pub fn Way.rest(self) -> Way {
 
 // Whether someone who sets off at `set_off` beats each of these trams to every step of the way,
 // even if it has no more delays. A platform is off the track, so a tram may be at a stop first.
-pub spec fn Way.is_clear(self, trams: [Tram], now: Int, set_off: Int) -> Bool {
+pub spec fn Way.is_clear(self, trams: [Tram], now: Int, closure: Closure?, set_off: Int) -> Bool {
   every step: Step {
-    if @passes(step) { @is_clear_at(step, trams, now, set_off) }
+    if @passes(step) { @is_clear_at(step, trams, now, closure, set_off) }
   }
 }
 
-pub spec fn Way.is_clear_at(self, step: Step, trams: [Tram], now: Int, set_off: Int) -> Bool {
+pub spec fn Way.is_clear_at(
+  self,
+  step: Step,
+  trams: [Tram],
+  now: Int,
+  closure: Closure?,
+  set_off: Int,
+) -> Bool {
   place = Place.on(@line, step)
   place.is_stop() or every tram in trams {
-    tram.is_beaten_to(place, now, set_off + (step - @from).abs())
+    tram.is_beaten_to(place, now, closure, set_off + (step - @from).abs())
   }
 }
 
 // Someone who takes the first step of a clear way stops no tram, and the rest of it is still clear.
-pub proof fn stays_clear(way: Way, before: [Tram], after: [Tram], now: Int, obstacle: Place?) {
-  require way.from != way.to and way.is_clear(before, now, now)
-  require are_legal_moves(before, after, now, obstacle)
+pub proof fn stays_clear(
+  way: Way,
+  before: [Tram],
+  after: [Tram],
+  now: Int,
+  closure: Closure?,
+  obstacle: Place?,
+) {
+  require way.from != way.to and way.is_clear(before, now, closure, now)
+  require are_legal_moves(before, after, now, closure, obstacle)
   require obstacle is none or (obstacle == way.rest().start() and not way.rest().start().is_stop())
 
   claim every tram in after { tram.brakes == :off }
-  claim way.rest().is_clear(after, now + 1, now + 1)
+  claim way.rest().is_clear(after, now + 1, closure, now + 1)
 
   rest = way.rest()
 
   // She beats every tram to the step that she's now on, so none has to brake for her.
   prove every i in 0..after.size { after[i].brakes == :off } by {
-    if obstacle is some(place) { beaten_tram_runs_free(before[i], after[i], now, place) }
+    if obstacle is some(place) {
+      beaten_tram_runs_free(before[i], after[i], now, closure, place)
+    }
   }
 
   // And none has gained on her at the steps that are left.
   prove every step: Step {
     every i in 0..after.size {
       if rest.passes(step) and not Place.on(way.line, step).is_stop() {
-        after[i].is_beaten_to(Place.on(way.line, step), now + 1, now + (step - way.from).abs())
+        after[i].is_beaten_to(
+          Place.on(way.line, step),
+          now + 1,
+          closure,
+          now + (step - way.from).abs(),
+        )
       }
     }
   } by {
@@ -65,6 +86,7 @@ pub proof fn stays_clear(way: Way, before: [Tram], after: [Tram], now: Int, obst
       before[i],
       after[i],
       now,
+      closure,
       obstacle,
       Place.on(way.line, step),
       now + (step - way.from).abs(),
@@ -79,25 +101,33 @@ pub proof fn waiting_is_safe(
   before: [Tram],
   after: [Tram],
   now: Int,
+  closure: Closure?,
   obstacle: Place?,
 ) {
-  require now < set_off and way.is_clear(before, now, set_off)
-  require are_legal_moves(before, after, now, obstacle)
+  require now < set_off and way.is_clear(before, now, closure, set_off)
+  require are_legal_moves(before, after, now, closure, obstacle)
   require obstacle is none or (obstacle == way.start() and not way.start().is_stop())
 
   claim every tram in after { tram.brakes == :off }
-  claim way.is_clear(after, now + 1, set_off)
+  claim way.is_clear(after, now + 1, closure, set_off)
 
   // No tram can be where she's standing until after she has set off.
   prove every i in 0..after.size { after[i].brakes == :off } by {
-    if obstacle is some(place) { beaten_tram_runs_free(before[i], after[i], now, place) }
+    if obstacle is some(place) {
+      beaten_tram_runs_free(before[i], after[i], now, closure, place)
+    }
   }
 
   // And none has gained on her at any step of the way.
   prove every step: Step {
     every i in 0..after.size {
       if way.passes(step) and not Place.on(way.line, step).is_stop() {
-        after[i].is_beaten_to(Place.on(way.line, step), now + 1, set_off + (step - way.from).abs())
+        after[i].is_beaten_to(
+          Place.on(way.line, step),
+          now + 1,
+          closure,
+          set_off + (step - way.from).abs(),
+        )
       }
     }
   } by {
@@ -105,6 +135,7 @@ pub proof fn waiting_is_safe(
       before[i],
       after[i],
       now,
+      closure,
       obstacle,
       Place.on(way.line, step),
       set_off + (step - way.from).abs(),
@@ -123,12 +154,19 @@ pub fn Shelter.is_safe(self) -> Bool { @spare is not none }
 pub spec fn Shelter.is_true(self, place: Place, truth: Railway) -> Bool {
   @way.start() == place
     and @way.end().is_shelter()
-    and if @spare is some(spare) { @way.is_clear(truth.trams, truth.now, truth.now + spare) }
+    and if @spare is some(spare) {
+      @way.is_clear(truth.trams, truth.now, truth.closure, truth.now + spare)
+    }
 }
 
 // Returns the other shelters in her section, or in each section that ends at her platform. The
 // nearest come first.
-pub fn survey(place: Place, reckoning: Reckoning, now: ShiftTime) -> List<Shelter> {
+pub fn survey(
+  place: Place,
+  reckoning: Reckoning,
+  now: ShiftTime,
+  closure: Closure?,
+) -> List<Shelter> {
   claim every shelter in result {
     shelter.way.start() == place and shelter.way.end().is_shelter()
   }
@@ -136,13 +174,13 @@ pub fn survey(place: Place, reckoning: Reckoning, now: ShiftTime) -> List<Shelte
   claim every trams: List<Tram> {
     every shelter in result {
       if reckoning.allows(trams) and shelter.spare is some(spare) {
-        shelter.way.is_clear(trams, now, now + spare)
+        shelter.way.is_clear(trams, now, closure, now + spare)
       }
     }
   }
 
   ways_to_shelter(place).map(way => {
-    Shelter { way, spare: Size.of(latest_start(way, reckoning, now) - now) }
+    Shelter { way, spare: Size.of(latest_start(way, reckoning, now, closure) - now) }
   })
 }
 
@@ -162,9 +200,9 @@ fn ways_to_shelter(place: Place) -> List<Way> {
 }
 
 // Returns the latest time at which she can safely set off, which may already have gone by.
-fn latest_start(way: Way, reckoning: Reckoning, now: ShiftTime) -> Int {
+fn latest_start(way: Way, reckoning: Reckoning, now: ShiftTime, closure: Closure?) -> Int {
   claim every trams: List<Tram> {
-    if reckoning.allows(trams) { way.is_clear(trams, now, result) }
+    if reckoning.allows(trams) { way.is_clear(trams, now, closure, result) }
   }
 
   var latest = shift_end
@@ -172,13 +210,13 @@ fn latest_start(way: Way, reckoning: Reckoning, now: ShiftTime) -> Int {
     invariant every trams: List<Tram> {
       every done: Step {
         if reckoning.allows(trams) and way.passes(done) and done < step {
-          way.is_clear_at(done, trams, now, latest)
+          way.is_clear_at(done, trams, now, closure, latest)
         }
       }
     }
 
     place = Place.on(way.line, step)
-    if not place.is_stop() and reckoning.earliest_at(place, now) is some(arrival) {
+    if not place.is_stop() and reckoning.earliest_at(place, now, closure) is some(arrival) {
       latest = min(latest, arrival - 1 - (step - way.from).abs())
     }
   }

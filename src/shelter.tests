@@ -11,19 +11,20 @@ fn knowing(heading: Heading, possible: [Progress]) -> Reckoning {
 }
 
 // Returns the minutes to spare in walking from one step of the high line to another.
-fn spare(from: Step, to: Step, known: Reckoning) -> Size? {
-  shelters = survey(Place.on(:high, from), known, now)
+fn spare(from: Step, to: Step, known: Reckoning, closure: Closure? = none) -> Size? {
+  shelters = survey(Place.on(:high, from), known, now, closure)
   (shelters.first_where(shelter => shelter.way.to == to)
     else panic("there's no such shelter")).spare
 }
 
 test "she's shown the shelters as far as the next stops, nearest first" {
-  ends = survey(Place.on(:high, 11), Reckoning.new([]), now).map(shelter => shelter.way.to)
+  ends = survey(Place.on(:high, 11), Reckoning.new([]), now, none).map(shelter => shelter.way.to)
   expect ends == [12, 6, 18, 0]
 }
 
 test "from the junction, there are three ways to go" {
-  ends = survey(Stop.junction.place(), Reckoning.new([]), now).map(shelter => shelter.way.end())
+  ends =
+    survey(Stop.junction.place(), Reckoning.new([]), now, none).map(shelter => shelter.way.end())
   expect ends.first_items(3) == [Place.on(:high, 28), Place.on(:high, 44), Place.on(:low, 46)]
   expect ends.size == 6
 }
@@ -56,4 +57,10 @@ test "she can reach a platform that a tram is standing at, until it's due to lea
   var known = knowing(:westbound, [54])
   known.trams[0].held_until = now + 4
   expect [13, 12].map(from => spare(from, 18, known)) == [0, none]
+}
+
+test "a closure gives her time against a tram that's outside it, but not one that's in it" {
+  closure = Closure { section: :depot_mill, until: now + 10 }
+  expect spare(4, 6, knowing(:westbound, [54]), closure) == 11
+  expect spare(4, 6, knowing(:westbound, [57]), closure) == 0
 }

@@ -6,7 +6,7 @@ import ./railway { Railway, Tram, are_legal_moves }
 import ./reckoning { Reckoning }
 import ./senses { Signal, Sound }
 import ./shelter { Shelter, Way, stays_clear, waiting_is_safe }
-import ./timetable { Heading, ShiftTime, Trip, shift_end }
+import ./timetable { Closure, Heading, ShiftTime, Trip, shift_end }
 import ./viaduct { Direction, Place, Stop }
 
 pub type Action = walk(Direction) | wait | take_shelter | tap | listen | telephone
@@ -72,6 +72,8 @@ pub fn Shift.now(self) -> ShiftTime { @railway.now }
 
 pub fn Shift.is_over(self) -> Bool { @now() == shift_end }
 
+pub fn Shift.closure(self) -> Closure? { @railway.closure }
+
 pub fn Shift.trip(self, index: Size) -> Trip {
   claim result == @railway.trams[index].trip
 
@@ -90,7 +92,7 @@ pub fn Shift.shelters(self) -> List<Shelter> {
   // Each is marked safe only if she'd beat every real tram to each step of the way.
   claim every found in result { found.is_true(@place, @railway) }
 
-  shelter.survey(@place, @reckoning, @now())
+  shelter.survey(@place, @reckoning, @now(), @closure())
 }
 
 // An action that's refused takes no time.
@@ -140,7 +142,7 @@ pub spec fn keeps_spare_time(before: Shift, after: Shift) -> Bool {
   every way: Way {
     every set_off: Int {
       if before.can_wait(way, set_off) {
-        way.is_clear(after.railway.trams, after.now(), set_off)
+        way.is_clear(after.railway.trams, after.now(), after.closure(), set_off)
           and after.forced_stops == before.forced_stops
       }
     }
@@ -148,7 +150,9 @@ pub spec fn keeps_spare_time(before: Shift, after: Shift) -> Bool {
 }
 
 spec fn Shift.can_wait(self, way: Way, set_off: Int) -> Bool {
-  way.start() == @place and @now() < set_off and way.is_clear(@railway.trams, @now(), set_off)
+  way.start() == @place
+    and @now() < set_off
+    and way.is_clear(@railway.trams, @now(), @closure(), set_off)
 }
 
 // Whether, for each clear way that began with a step to `next`, she has taken that step without a
@@ -162,7 +166,7 @@ pub spec fn keeps_ways_clear(before: Shift, after: Shift, next: Place) -> Bool {
 }
 
 spec fn Shift.can_set_off(self, way: Way) -> Bool {
-  way.start() == @place and way.is_clear(@railway.trams, @now(), @now())
+  way.start() == @place and way.is_clear(@railway.trams, @now(), @closure(), @now())
 }
 
 // Passes a minute where she is.
@@ -173,7 +177,8 @@ fn Shift.stand(edit self) {
   prove every way: Way {
     every set_off: Int {
       if (old self).can_wait(way, set_off) {
-        way.is_clear(@railway.trams, @now(), set_off) and @forced_stops == old @forced_stops
+        way.is_clear(@railway.trams, @now(), @closure(), set_off)
+          and @forced_stops == old @forced_stops
       }
     }
   } by {
@@ -183,6 +188,7 @@ fn Shift.stand(edit self) {
       old @railway.trams,
       @railway.trams,
       old @now(),
+      old @closure(),
       obstacle_at(@place),
     )
   }
@@ -242,7 +248,7 @@ fn Shift.follow(edit self, way: Way) {
     invariant left.start() == @place and left.end() == way.end()
 
     // What's left of the way stays clear, and so no step of it costs her anything.
-    invariant left.is_clear(@railway.trams, @now(), @now())
+    invariant left.is_clear(@railway.trams, @now(), @closure(), @now())
 
     @step_to(left.rest().start())
     left = left.rest()
@@ -257,7 +263,7 @@ fn Shift.step_to(edit self, next: Place) {
   // No tram is on the first step of a clear way.
   prove every way: Way {
     if way.from != way.to and @can_set_off(way) {
-      way.is_clear_at(way.rest().from, @railway.trams, @now(), @now())
+      way.is_clear_at(way.rest().from, @railway.trams, @now(), @closure(), @now())
     }
   }
 
@@ -271,7 +277,14 @@ fn Shift.step_to(edit self, next: Place) {
       @can_set_off(way.rest()) and @forced_stops == old @forced_stops
     }
   } by {
-    stays_clear(way, old @railway.trams, @railway.trams, old @now(), obstacle_at(next))
+    stays_clear(
+      way,
+      old @railway.trams,
+      @railway.trams,
+      old @now(),
+      old @closure(),
+      obstacle_at(next),
+    )
   }
 }
 
@@ -283,7 +296,13 @@ fn Shift.pass_minute(edit self, next: Place) {
 
   claim @tally == (old @tally).after_minute(old @railway, @railway, next)
   claim @place == next and @now() == old @now() + 1
-  claim are_legal_moves(old @railway.trams, @railway.trams, old @now(), obstacle_at(next))
+  claim are_legal_moves(
+    old @railway.trams,
+    @railway.trams,
+    old @now(),
+    old @closure(),
+    obstacle_at(next),
+  )
   claim if every tram in @railway.trams { tram.brakes == :off } {
     @forced_stops == old @forced_stops
   }
@@ -291,7 +310,7 @@ fn Shift.pass_minute(edit self, next: Place) {
   @place = next
   before = copy @railway.trams
   obstacle = obstacle_at(@place)
-  @reckoning.advance(@railway.now, obstacle)
+  @reckoning.advance(@railway.now, @railway.closure, obstacle)
   @railway.advance(obstacle)
 
   // Her reckoning has allowed for every move that the trams could have made.

@@ -33,6 +33,9 @@ pub data Trip {
   is_slow: [Bool; legs_per_trip] = [false; legs_per_trip],  // for each section, in the order run
 }
 
+// No tram may enter this section before `until`. It isn't printed, and changes no printed time.
+pub data Closure { section: Section, until: Minute }
+
 pub fn is_at_stop(progress: Progress) -> Bool { progress % section_length == 0 }
 
 // A tram is in a shed, where it can't be seen or heard, before and after its trip.
@@ -128,9 +131,27 @@ pub fn Trip.run_up_to(self, progress: Progress, obstacle: Place?) -> Progress {
   if progress < blocked <= unhindered { blocked - 1 } else { unhindered }
 }
 
+// Returns the first time at which the timetable, a delay and a closure all let a tram leave a stop.
+pub fn Trip.earliest_departure(
+  self,
+  stop: Progress,
+  held_until: Minute,
+  closure: Closure?,
+) -> Minute {
+  own_time = max(@departure(stop), held_until)
+  closed = closure else return own_time
+  if @section_ahead(stop) == closed.section { max(own_time, closed.until) } else { own_time }
+}
+
 // Returns whether the clock lets a tram move. It only ever holds one at a stop.
-pub fn Trip.is_time_to_go(self, progress: Progress, held_until: Minute, now: Int) -> Bool {
-  not is_at_stop(progress) or now >= max(@departure(progress), held_until)
+pub fn Trip.is_time_to_go(
+  self,
+  progress: Progress,
+  held_until: Minute,
+  closure: Closure?,
+  now: Int,
+) -> Bool {
+  not is_at_stop(progress) or now >= @earliest_departure(progress, held_until, closure)
 }
 
 // Returns the time when a tram that's at `from` now would reach `target`, if it had no new delay.
@@ -139,16 +160,20 @@ pub fn Trip.earliest_arrival(
   from: Progress,
   now: Minute,
   held_until: Minute,
+  closure: Closure?,
   target: Progress,
 ) -> Int {
-  claim result == @soonest(from, now, held_until, target)
+  claim result == @soonest(from, now, held_until, closure, target)
 
   var progress = from, time: Int = now
   while progress < target {
-    invariant @soonest(progress, time, held_until, target)
-      == @soonest(from, now, held_until, target)
+    invariant @soonest(progress, time, held_until, closure, target)
+      == @soonest(from, now, held_until, closure, target)
 
-    if is_at_stop(progress) { time = max(time, max(@departure(progress), held_until)) }
+    if is_at_stop(progress) {
+      time = max(time, @earliest_departure(progress, held_until, closure))
+    }
+
     end = min(next_stop(progress), target)
     time += (end - progress).ceil_div(@speed(progress))
     progress = end
@@ -158,15 +183,32 @@ pub fn Trip.earliest_arrival(
 }
 
 // The same, for claims.
-pub spec fn Trip.soonest(self, from: Progress, now: Int, held_until: Int, target: Progress) -> Int {
+pub spec fn Trip.soonest(
+  self,
+  from: Progress,
+  now: Int,
+  held_until: Int,
+  closure: Closure?,
+  target: Progress,
+) -> Int {
   decreases target - from
   claim result >= now
   claim if from < target { result > now }
 
   if from >= target { return now }
-  leaves = if is_at_stop(from) { max(now, max(@departure(from), held_until)) } else { now }
+  leaves = @moves_off(from, now, held_until, closure)
   end = min(next_stop(from), target)
-  @soonest(end, leaves + (end - from).ceil_div(@speed(from)), held_until, target)
+  @soonest(end, leaves + (end - from).ceil_div(@speed(from)), held_until, closure, target)
+}
+
+spec fn Trip.moves_off(self, from: Progress, now: Int, held_until: Int, closure: Closure?) -> Int {
+  if not is_at_stop(from) { return now }
+  ready = max(now, max(@departure(from), held_until))
+  if closure is some(closed) and @section_ahead(from) == closed.section {
+    max(ready, closed.until)
+  } else {
+    ready
+  }
 }
 
 // A tram that starts later, or is held for longer, can't arrive sooner.
@@ -177,24 +219,20 @@ pub proof fn delay_never_helps(
   later: Int,
   held_until: Int,
   held_longer: Int,
+  closure: Closure?,
   target: Progress,
 ) {
   require now <= later, held_until <= held_longer
   decreases target - from
 
-  claim trip.soonest(from, now, held_until, target)
-    <= trip.soonest(from, later, held_longer, target)
+  claim trip.soonest(from, now, held_until, closure, target)
+    <= trip.soonest(from, later, held_longer, closure, target)
 
   if from < target {
     end = min(next_stop(from), target)
     running = (end - from).ceil_div(trip.speed(from))
-    leaves = if is_at_stop(from) { max(now, max(trip.departure(from), held_until)) } else { now }
-    leaves_later = if is_at_stop(from) {
-      max(later, max(trip.departure(from), held_longer))
-    } else {
-      later
-    }
-
+    leaves = trip.moves_off(from, now, held_until, closure)
+    leaves_later = trip.moves_off(from, later, held_longer, closure)
     delay_never_helps(
       trip,
       end,
@@ -202,6 +240,7 @@ pub proof fn delay_never_helps(
       leaves_later + running,
       held_until,
       held_longer,
+      closure,
       target,
     )
   }
@@ -214,15 +253,17 @@ pub proof fn running_never_gains(
   to: Progress,
   now: Int,
   held_until: Minute,
+  closure: Closure?,
   target: Progress,
 ) {
   require from <= to <= min(trip.run(from), target)
-  require to == from or trip.is_time_to_go(from, held_until, now)
+  require to == from or trip.is_time_to_go(from, held_until, closure, now)
 
-  claim trip.soonest(from, now, held_until, target) <= trip.soonest(to, now + 1, held_until, target)
+  claim trip.soonest(from, now, held_until, closure, target)
+    <= trip.soonest(to, now + 1, held_until, closure, target)
 
   if to == from {
-    delay_never_helps(trip, from, now, now + 1, held_until, held_until, target)
+    delay_never_helps(trip, from, now, now + 1, held_until, held_until, closure, target)
   }
 }
 
