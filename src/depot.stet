@@ -12,6 +12,7 @@ const notice = 16
 pub type Status =
   | not_due
   | held_until(Minute)
+  | waiting_for_closure
   | waiting_for(index: Size)  // another tram is in the section ahead
   | ready_to_leave
   | running
@@ -22,13 +23,17 @@ pub data Report { progress: Progress, status: Status }
 pub spec fn Report.is_true(self, tram: Tram, railway: Railway) -> Bool {
   is_standing = is_at_stop(tram.progress) and tram.progress < last_step
   is_ready = is_standing and tram.held_until <= railway.now
+  is_shut_out = railway.closure is some(closed) and closed.section == tram.section_ahead()
   is_status_true = match @status {
     :not_due => tram.progress == 0 and railway.now + notice < tram.trip.start
     :held_until(time) => is_standing and railway.now < time and time == tram.held_until
+    :waiting_for_closure => is_ready and is_shut_out
     :waiting_for(other) => is_ready
+      and not is_shut_out
       and other < railway.trams.size
       and railway.trams[other].section() == tram.section_ahead()
     :ready_to_leave => is_ready
+      and not is_shut_out
       and every other in railway.trams { other.section() != tram.section_ahead() }
     :running => tram.section() is not none
     :finished => tram.progress == last_step
@@ -54,6 +59,7 @@ fn status_of(tram: Tram, railway: Railway) -> Status {
   if not is_at_stop(tram.progress) { return :running }
   if tram.progress == 0 and tram.trip.start > railway.now + notice { return :not_due }
   if tram.held_until > railway.now { return :held_until(tram.held_until) }
+  if railway.closure?.section == ahead { return :waiting_for_closure }
   if railway.occupant(ahead) is some(other) { :waiting_for(other) } else { :ready_to_leave }
 }
 

@@ -17,3 +17,15 @@ test "the depot says what each tram is doing" {
   expect statuses_after(20)[..2] == [:ready_to_leave, :ready_to_leave]
   expect statuses_after(40) == [:finished, :finished, :running]
 }
+
+test "a closure is the reason for any tram that it keeps, once that tram's own time has come" {
+  var truth = after_minutes([tram(:eastbound, 0), tram(:eastbound, 0), tram(:eastbound, 16)], 1)
+  _ = truth.close(:depot_mill)
+  expect report(truth).map(told => told.status)
+    == [:running, :waiting_for_closure, :held_until(shift_start + 16)]
+
+  for _ in 0..29 { truth.advance(none) }
+  expect report(truth)[1..].all(told => told.status == :waiting_for_closure)
+  truth.advance(none)
+  expect report(truth)[1..].all(told => told.status == :ready_to_leave)
+}

@@ -152,6 +152,7 @@ fn describe_report(report: Report, trip: Trip) -> Text? {
       timekeeping = if late == 0 { "on time" } else { "{late} late" }
       "{bound} is at {stop} until {clock_time(time)}, {timekeeping}"
     }
+    :waiting_for_closure => "{bound} is at {stop}, waiting for your closure to end"
     :waiting_for(other) => "{bound} is at {stop}, waiting for {tram_name(other)} to clear the line"
     :ready_to_leave => "{bound} is at {stop}, and ready to leave"
     :running => {

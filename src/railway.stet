@@ -6,6 +6,9 @@ import ./timetable {
 }
 import ./viaduct { Place, Section, last_step, section_length }
 
+pub const closure_minutes = 30
+pub const closures_per_day = 3
+
 // Minutes lost at a stop, to passengers or to the fog.
 pub type Delay = Int where 0 <= it <= 60
 
@@ -55,6 +58,7 @@ pub type Railway {
   pub readonly now: ShiftTime,
   pub readonly trams: List<Tram>,
   pub readonly closure: Closure? = none,  // only while it's in force
+  pub readonly closures_left: Size = closures_per_day,
 }
   // No two trams are ever in the same section.
   claim every i in 0..@trams.size {
@@ -91,6 +95,19 @@ pub fn Railway.occupant(self, section: Section) -> Size? { find_occupant(@trams,
 fn find_occupant(trams: [Tram], section: Section) -> Size? {
   trams.find_where(tram => tram.section() == section)
 }
+
+// Keeps trams from entering a section, starting now.
+pub fn Railway.close(edit self, section: Section) -> Closure {
+  proved require @closure is none and @closures_left > 0
+
+  closure = Closure { section, until: @now + closure_minutes }
+  @closure = closure
+  @closures_left -= 1
+  closure
+}
+
+// Ends any closure before its time.
+pub fn Railway.reopen(edit self) { @closure = none }
 
 // Runs the trams for a minute. `obstacle` is where the inspector is, unless she's in shelter.
 pub fn Railway.advance(edit self, obstacle: Place?) {
@@ -137,6 +154,7 @@ pub fn Railway.advance(edit self, obstacle: Place?) {
   }
 
   @now += 1
+  if @closure is some(closed) and closed.until <= @now { @closure = none }
 }
 
 // What a minute can do to a tram: it stands at a stop, or it runs until something is in its way.

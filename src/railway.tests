@@ -1,4 +1,4 @@
-import ./helpers { tram }
+import ./helpers { after_minutes, tram }
 import ./timetable { TripCount, shift_start }
 
 // Returns how far each tram has come after some minutes.
@@ -52,4 +52,35 @@ test "however late they run, trams never lock each other out" (seed: u32, each_w
   }
 
   expect progress_after(trams, 240).all(progress => progress == 72)
+}
+
+// Runs the trams until some minutes into the shift, and returns how far each has come.
+fn Railway.progress_at(edit self, minutes: Int) -> List<Progress> {
+  while @now < shift_start + minutes { @advance(none) }
+  @trams.map(moved => moved.progress)
+}
+
+test "trams wait at both ends of a closed section for 30 minutes, and then take their turns" {
+  var railway = Railway.new([tram(:eastbound, 0), tram(:westbound, 0)])
+  _ = railway.close(:mill_junction)
+  expect railway.progress_at(29) == [18, 36] and railway.closure is not none
+  expect railway.progress_at(30) == [18, 36] and railway.closure is none
+  expect railway.progress_at(31) == [21, 36]
+  expect railway.progress_at(37) == [39, 39]
+}
+
+test "a tram that's already in a section runs on when it's closed" {
+  var railway = after_minutes([tram(:eastbound, 0), tram(:eastbound, 0)], 1)
+  _ = railway.close(:depot_mill)
+  expect railway.progress_at(30) == [72, 0]
+}
+
+test "a tram that waits for a closure doesn't brake for her, until the section is reopened" {
+  var railway = Railway.new([tram(:eastbound, 0)])
+  _ = railway.close(:depot_mill)
+  railway.advance(Place.on(:high, 1))
+  expect railway.trams[0].brakes == :off
+  railway.reopen()
+  railway.advance(Place.on(:high, 1))
+  expect railway.trams[0].brakes == :on
 }
