@@ -5,7 +5,7 @@ import ./masonry { Tap }
 import ./palette
 import ./senses { Sound }
 import ./shift { Entry, Event, Shift }
-import ./timetable { Trip, clock_time, next_stop }
+import ./timetable { Closure, Trip, clock_time, next_stop }
 import ./viaduct { Stop, section_length }
 import ./week { fine_per_stop }
 
@@ -54,7 +54,17 @@ fn describe(event: Event, today: Shift) -> List<Run> {
     :tapped(tap) => [describe_tap(tap)]
     :listened(west, east, shed) => [describe_sounds(west, east, shed)]
     :telephoned(reports) => describe_call(reports, today)
+    :section_closed(closure, occupant) => [describe_closure(closure, occupant)]
+    :section_reopened(section) => [
+      Run { text: "{section.title()} is open again.", style: palette.warning },
+    ]
   }
+}
+
+fn describe_closure(closure: Closure, occupant: Size?) -> Run {
+  text = "{closure.section.title()} is closed until {clock_time(closure.until)}."
+  index = occupant else return Run { text }
+  Run { text: "{text} {tram_name(index)} is still in it.", style: palette.warning }
 }
 
 fn describe_tap(tap: Tap) -> Run {

@@ -81,7 +81,8 @@ pub data Model {
   missed: List<Int>,  // yesterday's loose stones that she didn't find
   now: Int = 6 * 60,
   fines: Int = 0,
-  paid_for: List<Heading> = [],  // since she was last in shelter
+  paid_for: List<Heading> = [],     // since she was last in shelter
+  closures: List<(Int, Int)> = [],  // a spot in each section closed today, and when it opens
 }
 
 pub fn Model.new(trams: [Tram], start: Place, missed: [Place]) -> Model {
@@ -99,6 +100,10 @@ pub fn Model.occupant(self, spot: Int) -> Size? {
   @trams.find_where(tram => share_a_section(tram.spot(), spot))
 }
 
+pub fn Model.is_closed(self, spot: Int) -> Bool {
+  @closures.any(((closed, until)) => @now < until and share_a_section(closed, spot))
+}
+
 // The model has no opinion on which shelter is safe, so a test has to walk her there by `walk_to`.
 pub fn Model.act(edit self, action: Action) {
   match action {
@@ -108,8 +113,17 @@ pub fn Model.act(edit self, action: Action) {
       @pass_minute()
       if not @is_over() { @pass_minute() }
     }
+    :close(direction) => @close(direction)
     :take_shelter => {}
   }
+}
+
+fn Model.close(edit self, direction: Direction) {
+  has_one = @closures.any(((_, until)) => @now < until)
+  if not is_platform(@inspector) or has_one or @closures.size == 3 { return }
+  spot = next_to(@inspector, direction) else return
+  @act(:telephone)
+  if not @is_over() { @closures.push((spot, @now + 30)) }
 }
 
 // Returns false if there's no track that way, or a tram is on it.
@@ -117,6 +131,10 @@ pub fn Model.walk(edit self, direction: Direction) -> Bool {
   next = next_to(@inspector, direction) else return false
   if not is_shelter(next) and @trams.any(tram => tram.spot() == next) { return false }
   @inspector = next
+  if is_platform(next) {
+    @closures = @closures.map(((spot, until)) => (spot, min(until, @now)))
+  }
+
   @pass_minute()
   true
 }
@@ -144,7 +162,7 @@ pub fn Model.pass_minute(edit self) {
 
     ahead = @trams[i].spot_after(@trams[i].steps + 1)
     is_taken = earlier.occupant(ahead) is not none or @occupant(ahead) is not none
-    if is_platform(@trams[i].spot()) and is_taken { continue }
+    if is_platform(@trams[i].spot()) and (is_taken or @is_closed(ahead)) { continue }
 
     speed = if @missed.any(stone => share_a_section(stone, ahead)) { 2 } else { 3 }
     edit tram = @trams[i]

@@ -58,10 +58,7 @@ pub fn briefing(current: Week) -> List<Run> {
 }
 
 fn slow_orders(sections: [Section]) -> List<Run> {
-  sections.map(section => Run {
-    text: "  {section.west.title} to {section.east.title}",
-    style: palette.warning,
-  })
+  sections.map(section => Run { text: "  {section.title()}", style: palette.warning })
 }
 
 // The printed timetable has a row for each tram, with its stops in the order that it calls at them.

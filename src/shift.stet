@@ -7,9 +7,16 @@ import ./reckoning { Reckoning }
 import ./senses { Signal, Sound }
 import ./shelter { Shelter, Way, stays_clear, waiting_is_safe }
 import ./timetable { Closure, Heading, ShiftTime, Trip, shift_end }
-import ./viaduct { Direction, Place, Stop }
+import ./viaduct { Direction, Place, Section, Stop }
 
-pub type Action = walk(Direction) | wait | take_shelter | tap | listen | telephone
+pub type Action =
+  | walk(Direction)
+  | wait
+  | take_shelter
+  | tap
+  | listen
+  | telephone
+  | close(Direction)
 
 pub table Refusal   | message: Str {
   shift_over        | "The shift is over."
@@ -18,6 +25,8 @@ pub table Refusal   | message: Str {
   already_sheltered | "You're already in shelter."
   no_safe_shelter   | "You can't be sure of any shelter. Choose a way, and hope."
   no_telephone      | "The telephones are on the platforms."
+  already_closed    | "You already have a section closed."
+  no_closures_left  | "The depot won't close any more today."
 }
 
 // Trams are named by their positions in the timetable.
@@ -28,6 +37,8 @@ pub type Event =
   | tapped(Tap)
   | listened(west: Sound, east: Sound, shed: Stop?)
   | telephoned(List<Report>)
+  | section_closed(Closure, occupant: Size?)
+  | section_reopened(Section)
 
 pub data Entry { time: ShiftTime, event: Event }
 
@@ -73,6 +84,16 @@ pub fn Shift.now(self) -> ShiftTime { @railway.now }
 pub fn Shift.is_over(self) -> Bool { @now() == shift_end }
 
 pub fn Shift.closure(self) -> Closure? { @railway.closure }
+
+pub fn Shift.closures_left(self) -> Size { @railway.closures_left }
+
+// Returns why she can't have a section closed now, or none if she can.
+pub fn Shift.closure_refusal(self) -> Refusal? {
+  if @is_over() { return :shift_over }
+  if not @place.is_stop() { return :no_telephone }
+  if @closure() is not none { return :already_closed }
+  if @closures_left() == 0 { :no_closures_left } else { none }
+}
 
 pub fn Shift.trip(self, index: Size) -> Trip {
   claim result == @railway.trams[index].trip
@@ -127,7 +148,8 @@ pub fn Shift.act(edit self, action: Action) {
     :take_shelter => @take_shelter()
     :tap => @tap()
     :listen => @listen()
-    :telephone => @telephone()
+    :telephone => @telephone(none)
+    :close(direction) => @close(direction)
   }
 
   @first_new_entry = entry_count
@@ -208,7 +230,16 @@ fn Shift.listen(edit self) {
   @record(:listened(west, east, senses.shed_in_earshot(@place)))
 }
 
-fn Shift.telephone(edit self) {
+// Asks for the section that a step in this direction would take her into.
+fn Shift.close(edit self, direction: Direction) {
+  if @closure_refusal() is some(refusal) { fail refusal }
+  section = @place.neighbor(direction)?.section() else fail Refusal.no_track
+  @telephone(section)
+}
+
+fn Shift.telephone(edit self, to_close: Section?) {
+  proved require to_close is none or @closure_refusal() is none
+
   // What she's told is true at the moment when she hangs up.
   claim if succeeds {
     @journal.last()?.event is some(:telephoned(reports)) and depot.are_true(reports, @railway)
@@ -217,6 +248,11 @@ fn Shift.telephone(edit self) {
   if not @place.is_stop() { fail Refusal.no_telephone }
   for _ in 0..depot.call_minutes {
     if not @is_over() { @stand() }
+  }
+
+  if to_close is some(section) and not @is_over() {
+    closure = @railway.close(section)
+    @record(:section_closed(closure, @railway.occupant(section)))
   }
 
   reports = depot.report(@railway)
@@ -307,6 +343,8 @@ fn Shift.pass_minute(edit self, next: Place) {
     @forced_stops == old @forced_stops
   }
 
+  closure_before = @closure()
+  if is_step_onto_platform(@place, next) { @railway.reopen() }
   @place = next
   before = copy @railway.trams
   obstacle = obstacle_at(@place)
@@ -324,6 +362,10 @@ fn Shift.pass_minute(edit self, next: Place) {
   proof brakes_tell_the_tally(@tally, old @railway, @railway, next)
   @tally = proof_only(@tally.after_minute(old @railway, @railway, next))
 
+  if closure_before is some(ended) and @closure() is none {
+    @record(:section_reopened(ended.section))
+  }
+
   for event in what_happened(before, @railway.trams, @place, fined) {
     // She knows where this tram is even if it's in its shed, or already lost in the fog.
     if event is :tram_passed(i) | :tram_left_platform(i) | :tram_forced_to_stop(i) {
@@ -338,6 +380,8 @@ fn Shift.pass_minute(edit self, next: Place) {
 }
 
 fn Shift.record(edit self, take event: Event) { @journal.push(Entry { time: @railway.now, event }) }
+
+fn is_step_onto_platform(from: Place, to: Place) -> Bool { to != from and to.is_stop() }
 
 fn obstacle_at(place: Place) -> Place? {
   if place.is_shelter() { none } else { place }

@@ -137,6 +137,91 @@ test "a call in the last minute doesn't run past the end of the shift" {
   expect today.now() == shift_end
 }
 
+test "an arrow closes the section that it would walk her into, or costs nothing if there's none" {
+  (start, direction) = (each(Stop.all), each(Direction.all))
+  var today = Shift.new([], [], start, 3)
+  if model.next_to(spot_of(start.place()), direction) is none {
+    expect today.act(:close(direction)) fails :no_track
+    expect today.now() == shift_start and today.closures_left() == 3
+    return
+  }
+
+  today.act(:close(direction))
+  today.act(:walk(direction))
+  expect today.closure() is some(closed) and closed.section == today.place.section()
+  expect today.closure()?.until == shift_start + 32 and today.closures_left() == 2
+}
+
+test "a closure is refused for the first reason that applies" {
+  var today = shift_from_depot([])
+  for _ in 0..2 {
+    today.act(:close(:east))
+    repeat(edit today, :wait, 30)
+  }
+
+  today.act(:close(:east))
+  expect today.act(:close(:west)) fails :already_closed
+  today.act(:walk(:east))
+  expect today.act(:close(:west)) fails :no_telephone
+  today.act(:walk(:west))
+  expect today.act(:close(:west)) fails :no_closures_left
+  today.act(:walk(:east))
+  while not today.is_over() { today.act(:wait) }
+  expect today.act(:close(:west)) fails :shift_over
+}
+
+test "nothing that she does on the platform where she called ends the closure early" {
+  var today = shift_from_depot([tram(:eastbound, 16)])
+  today.act(:close(:east))
+  action = each(Action.wait, Action.tap, Action.listen, Action.telephone)
+  while today.closure() is not none { today.act(action) }
+  expect today.now() == shift_start + 32 and today.railway.trams[0].progress == 0
+}
+
+test "s ends a closure if it takes her to a platform, but not to an alcove" {
+  var today = shift_from_depot([tram(:eastbound, 2)])
+  today.act(:close(:east))
+  repeat(edit today, :walk(:east), 4)
+  today.act(:take_shelter)
+  expect today.place.step == 6 and today.closure() is not none
+
+  repeat(edit today, :walk(:west), 4)
+  today.act(:take_shelter)
+  expect events(today)[2..] == [:section_reopened(:depot_mill), :tram_left_platform(0)]
+  expect today.closure() is none and today.forced_stops == 0
+}
+
+test "a section reopens once, even if she steps onto a platform just as its time is up" {
+  var today = shift_from_depot([tram(:eastbound, 16)])
+  today.act(:close(:east))
+  today.act(:walk(:east))
+  repeat(edit today, :wait, each(27, 28, 29))
+  today.act(:walk(:west))
+  expect events(today)[2..] == [:section_reopened(:depot_mill), :tram_left_platform(0)]
+}
+
+test "she's fined for stopping a tram that was in the section when it was closed" {
+  var today = shift_from_depot([tram(:westbound, 0)])
+  repeat(edit today, :wait, 23)
+  today.act(:close(:east))
+  today.act(:walk(:east))
+  repeat(edit today, :wait, 4)
+  expect events(today)[0] is :section_closed(_, some(0)) and today.forced_stops == 1
+}
+
+test "a closure may run past ten, but a call that ends at ten closes nothing" {
+  var today = shift_from_depot([])
+  minutes = each(237, 238, 239)
+  repeat(edit today, :wait, minutes)
+  today.act(:close(:east))
+  if minutes == 237 {
+    expect today.closure()?.until == shift_end + 29
+  } else {
+    expect today.closure() is none and today.closures_left() == 3
+    expect today.is_over() and events(today) == [:telephoned([])]
+  }
+}
+
 // The tests below wander through real days, and check the brief's rules from its own words. They
 // use plain step counts, and none of the helpers that the claims rely on.
 

@@ -81,6 +81,8 @@ table section_of(line: Line, step: Step) -> Section {
   :low  | _       => :kiln_quarry
 }
 
+pub fn Section.title(self) -> Text { "{@west.title} to {@east.title}" }
+
 // Returns whether a place is in this section, or is the stop at one of its ends.
 pub fn Section.reaches(self, place: Place) -> Bool {
   @west.step <= place.step <= @east.step and Place.on(@east.line, place.step) == place
