@@ -9,15 +9,28 @@ import ./timetable { plan_trips }
 import ./viaduct { Direction, Stop }
 import ./week { Day }
 
-pub data Outing { shift: Shift, model: Model, rng: Rng, goal: Stop, plan: List<Action> = [] }
+pub data Outing {
+  shift: Shift,
+  model: Model,
+  rng: Rng,
+  has_closures: Bool,
+  goal: Stop,
+  plan: List<Action> = [],
+}
 
-pub fn Outing.new(seed: u32, day: Day) -> Outing {
+pub fn Outing.new(seed: u32, day: Day, has_closures: Bool = false) -> Outing {
   var rng = random.new(seed)
   missed = rng.sample(all_stones(), Int(day))
   trips = plan_trips(edit rng, day.trips_each_way, week.sections_with(missed))
   trams = trips.map(trip => Tram.running_late(trip, day.worst_delay, edit rng))
   shift = Shift.new(trams, missed, day.start, day.visibility)
-  Outing { shift, model: Model.new(trams, day.start.place(), missed), rng, goal: :junction }
+  Outing {
+    shift,
+    model: Model.new(trams, day.start.place(), missed),
+    rng,
+    has_closures,
+    goal: :junction,
+  }
 }
 
 // Takes her next action in both, and returns it, or none if the game refused it.
@@ -39,6 +52,12 @@ pub fn Outing.go_on(edit self) -> Action? {
 
 fn Outing.choose(edit self) -> List<Action> {
   here = @model.inspector
+  if @has_closures and @rng.chance(0.3) {
+    stray = Direction.all[@rng.below(Direction.all.size)]
+    onward = direction_to(here, spot_of(@goal.place())) else stray
+    return [:close(if @rng.chance(0.6) { onward } else { stray })]
+  }
+
   if is_platform(here) and @rng.chance(0.3) { return [:telephone] }
   if @rng.chance(0.5) {
     stray = Action.walk(Direction.all[@rng.below(Direction.all.size)])
@@ -54,12 +73,33 @@ fn Outing.choose(edit self) -> List<Action> {
   List.filled(@rng.between(1, 9), Action.walk(direction))
 }
 
-// Plays this day three times, with the same three seeds in every run.
+// Plays this day three times with no closures and twice with them, with the same seeds in every
+// run.
 pub fn after_each_action(day: Day, inspect: fn(Outing, Action)) {
-  for round in 0..3 {
-    var out = Outing.new(u32(5 * round + Int(day)), day)
+  for round in 0..5 {
+    var out = Outing.new(u32(5 * round + Int(day)), day, has_closures: round >= 3)
     while not out.model.is_over() {
       if out.go_on() is some(action) { inspect(out, action) }
     }
   }
+}
+
+test "the outings close every section, with trams both inside and kept waiting" {
+  var closed = Set<viaduct.Section>(), inside = 0, waiting = 0
+  for day in Day.all {
+    after_each_action(day, (out, _) => {
+      for entry in out.shift.journal[out.shift.first_new_entry..] {
+        if entry.event is :section_closed(closure, occupant) {
+          closed.add(closure.section)
+          if occupant is not none { inside += 1 }
+        }
+
+        if entry.event is :telephoned(reports) {
+          waiting += reports.count(told => told.status == :waiting_for_closure)
+        }
+      }
+    })
+  }
+
+  expect closed.size == 6 and inside > 0 and waiting > 0
 }

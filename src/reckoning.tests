@@ -1,6 +1,6 @@
 import ./railway { Delay }
 import ./timetable { Heading, shift_start }
-import ./viaduct { Line, Stop }
+import ./viaduct { Line, Section, Stop }
 
 const eastbound = Trip { line: :high, heading: :eastbound, start: shift_start + 16 }
 
@@ -77,10 +77,12 @@ test "a tram with no more delays arrives at exactly the earliest time" (
   is_slow: [Bool; 4],
   held: Delay,
   target: Progress,
+  section: Section,
 ) {
   trip = Trip { line, heading, start: shift_start, is_slow }
   var truth = Railway.new([Tram.new(trip, [held, 0, 0, 0])])
-  earliest = trip.earliest_arrival(0, shift_start, shift_start + held, none, target)
+  if each(false, true) { _ = truth.close(section) }
+  earliest = trip.earliest_arrival(0, shift_start, shift_start + held, truth.closure, target)
   while truth.trams[0].progress < target { truth.advance(none) }
   expect truth.now == earliest
 }
@@ -95,10 +97,8 @@ test "no ghost enters a closed section before it opens" {
 }
 
 test "a closure puts off the earliest arrival in its section and beyond, and nowhere else" {
-  (section, minutes) = each(
-    (viaduct.Section.mill_junction, [22, 41, 52]),
-    (viaduct.Section.junction_kiln, [22, 25, 38]),
-  )
+  (section, minutes) =
+    each((Section.mill_junction, [22, 41, 52]), (Section.junction_kiln, [22, 25, 38]))
 
   closure = Closure { section, until: shift_start + 40 }
   known = Reckoning.new([eastbound])

@@ -306,7 +306,9 @@ fn expected_news(truth: Model, tram: ModelTram) -> Text? {
     return "at {stop} until {clock(tram.ready_at)}, {timekeeping}"
   }
 
-  match truth.occupant(tram.spot_after(tram.steps + 1)) {
+  ahead = tram.spot_after(tram.steps + 1)
+  if truth.is_closed(ahead) { return "at {stop}, waiting for your closure to end" }
+  match truth.occupant(ahead) {
     some(other) => "at {stop}, waiting for No. {other + 1} to clear the line"
     none => "at {stop}, and ready to leave"
   }
@@ -314,7 +316,7 @@ fn expected_news(truth: Model, tram: ModelTram) -> Text? {
 
 test "a call tells her the truth, word for word, about each tram that's out or due" {
   after_each_action(each(Day.all), (out, action) => {
-    if action != :telephone { return }
+    if action is not (:telephone | :close(_)) { return }
     var news = ""
     for index, tram in out.model.trams {
       told = expected_news(out.model, tram) else continue

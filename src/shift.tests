@@ -236,6 +236,7 @@ fn real_shift(seed: u32, day: Day) -> Shift {
 
 // Takes a few steps in one direction, or does something else. It often gets in a tram's way.
 fn wander(edit rng: Rng) -> List<Action> {
+  if rng.chance(0.1) { return [:close(Direction.all[rng.below(4)])] }
   others: List<Action> = [:wait, :tap, :listen, :telephone, :take_shelter]
   if rng.chance(0.5) { return [others[rng.below(others.size)]] }
   List.filled(rng.between(1, 9), Action.walk(Direction.all[rng.below(4)]))
@@ -333,13 +334,14 @@ test "she can use up her spare time and still reach any ticked shelter unharmed"
 }
 
 test "the clock, the trams and her fines agree with a plain model all day" (seed: u32, day: Day) {
-  var out = Outing.new(seed, day)
+  var out = Outing.new(seed, day, has_closures: each(false, true))
   while not out.model.is_over() {
     _ = out.go_on()
     expect (Int(out.shift.now()), spot_of(out.shift.place)) == (out.model.now, out.model.inspector)
     expect out.shift.railway.trams.map(moving => spot_of(moving.place()))
       == out.model.trams.map(moving => moving.spot())
     expect out.shift.forced_stops == out.model.fines
+    expect out.shift.closures_left() == 3 - out.model.closures.size
   }
 
   expect out.shift.is_over()
