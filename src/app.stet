@@ -11,6 +11,7 @@ pub type Leaflet = timetable | help
 pub table Question | prompt: Str {
   clock_off        | "Clock off now? Any loose stones that are left will slow the trams. (y/n)"
   quit             | "Quit? The week isn't saved. (y/n)"
+  close_section    | "Close which way? (an arrow, or Esc)"
 }
 
 pub data App {
@@ -31,7 +32,8 @@ pub fn App.act(edit self, action: Action) {
 
   @notice = none
   @week.shift.act(action) catch refusal {
-    @notice = refusal.message
+    // The hooter has already told her that the shift is over.
+    if refusal != :shift_over { @notice = refusal.message }
     return
   }
 
@@ -49,6 +51,8 @@ pub fn App.switch_call(edit self) {
 pub fn App.ask(edit self, question: Question) {
   if question == :clock_off and not @week.shift.place.is_stop() {
     @notice = "You can only clock off from a platform."
+  } else if question == :close_section and @week.shift.closure_refusal() is some(refusal) {
+    @notice = refusal.message
   } else {
     (@question, @notice) = (question, none)
   }

@@ -8,8 +8,9 @@ import ./pages
 import ./palette
 import ./panels
 import ./scene
-import ./shift { Shift }
+import ./shift { Refusal, Shift }
 import ./timetable { ShiftTime, clock_time, shift_end }
+import ./viaduct { Direction }
 import ./week { Payslip, Week }
 
 const width = 80
@@ -39,6 +40,11 @@ pub fn show(edit app: App) {
 }
 
 fn handle_keys(edit app: App, rows: Size) {
+  if app.question == :close_section and pressed_arrow() is some(direction) {
+    app.question = none
+    return app.act(:close(direction))
+  }
+
   if app.question is some(question) { return handle_answer(edit app, question) }
   if app.leaflet is not none { return close_leaflet_at_any_key(edit app) }
   if app.page == :on_duty { handle_work(edit app) }
@@ -77,14 +83,19 @@ fn handle_quit(edit app: App) {
   }
 }
 
+fn pressed_arrow() -> Direction? {
+  if ui.is_pressed(:left) { return :west }
+  if ui.is_pressed(:right) { return :east }
+  if ui.is_pressed(:down) { return :down }
+  if ui.is_pressed(:up) { :up } else { none }
+}
+
 fn handle_work(edit app: App) {
-  if ui.is_pressed(:left) { app.act(:walk(:west)) }
-  if ui.is_pressed(:right) { app.act(:walk(:east)) }
-  if ui.is_pressed(:down) { app.act(:walk(:down)) }
-  if ui.is_pressed(:up) { app.act(:walk(:up)) }
+  if pressed_arrow() is some(direction) { app.act(:walk(direction)) }
   if ui.is_pressed(:char(' ')) { app.act(:tap) }
   if ui.is_pressed(:char('l')) { app.act(:listen) }
   if ui.is_pressed(:char('t')) { app.act(:telephone) }
+  if ui.is_pressed(:char('b')) { app.ask(:close_section) }
   if ui.is_pressed(:char('w')) { app.act(:wait) }
   if ui.is_pressed(:char('s')) { app.act(:take_shelter) }
   if ui.is_pressed(:char('c')) { app.ask(:clock_off) }
@@ -102,11 +113,13 @@ fn close_leaflet_at_any_key(edit app: App) {
 fn handle_answer(edit app: App, question: Question) {
   if ui.is_pressed(:char('n')) or ui.is_pressed(:escape) { app.question = none }
   if ui.is_pressed(:char('y')) {
-    app.question = none
     match question {
       :clock_off => app.page = :payslip
       :quit => ui.quit()
+      :close_section => return  // It takes an arrow.
     }
+
+    app.question = none
   }
 }
 
@@ -151,10 +164,9 @@ fn status_line(app: App, rows: Size) -> Run {
   }
 
   if app.page == :on_duty and app.week.shift.is_over() {
-    return Run {
-      text: "The hooter sounds, and the shift is over. Press Enter.",
-      style: palette.warning,
-    }
+    refusal = Refusal.shift_over.message
+    news = if app.notice == refusal { refusal } else { "The hooter sounds, and the shift is over." }
+    return Run { text: "{news} Press Enter.", style: palette.warning }
   }
 
   if can_switch_call(app, rows) {

@@ -11,6 +11,8 @@ import ./viaduct { Place, Section, Stop }
 const left = "\x1b[D"
 const right = "\x1b[C"
 const down = "\x1b[B"
+const up = "\x1b[A"
+const escape = "\x1b"
 const loose_stone = Place.on(:high, 7)
 
 // Returns the text on the screen after these keys are typed, in a shift that has just these trams.
@@ -483,7 +485,7 @@ test "in a window that's too small, no key but q changes anything on any page" {
   var game = Sitting.new()
   seen = game.press(each_way_in())
   printable = List.filled_by(95, i => "{Char(u8(32 + i))}").filter(key => key != "q")
-  for key in printable + ["\r", "\t", left, right, down, "\x1b[A", "\x1b"] {
+  for key in printable + ["\r", "\t", left, right, down, up, escape] {
     _ = game.resize(if key < "a" { (79, 24) } else { (80, 23) })
     _ = game.press(key)
     expect game.resize((80, 24)) == seen and not game.session.has_quit()
@@ -515,6 +517,163 @@ test "a question is still on show when the window shrinks, and answering takes n
   expect game.state.page == page and game.state.question is none
   expect game.session.has_quit() == (keys == "qy")
   expect clock_time(game.state.week.shift.now()) == "6:01" and game.state.week.total_pay() == 30
+}
+
+const which_way = "Close which way? (an arrow, or Esc)"
+const close_east: Text = "b" + right
+
+test "a closure keeps a tram at the Depot, and gives her longer to reach the alcove" {
+  var game = Sitting.new()
+  expect bottom_line(game.press("b")) == which_way
+
+  closed = game.press(right)
+  expect closed.contains("Monday 6:02") and closed.lines()[0].ends_with("Pay 30")
+  expect closed.contains("6:02  Depot to Mill is closed until 6:32.\n  6:02  Depot here.")
+  expect closed.contains("No. 1 for Quarry is at Depot until 6:16, on time.")
+  expect closed.contains("→ alcove    6 steps  safe, 25 to spare")
+  expect seed_3_after("t").contains("→ alcove    6 steps  safe, 9 to spare")
+  expect closed.contains("No. 1  › Quarry   6:16   in 30 min")
+  expect closed.contains("No. 3  › Summit   6:32   in 30 min")
+
+  later = game.press("w".repeat(16) + "t")
+  expect later.contains("Monday 6:20") and later.contains("safe, 7 to spare")
+  expect later.contains("No. 1 for Quarry is at Depot, waiting for your closure to end.")
+  expect later.lines()[2].starts_with("   ⌂○")
+}
+
+test "a tram that waits a step from her is no fine until the minute after the closure ends" {
+  var game = Sitting.new()
+  open = game.press(close_east + right + "w".repeat(29))
+  expect open.contains("Monday 6:32") and open.contains("Stopped 0")
+  expect open.contains("6:32  Depot to Mill is open again.")
+  expect open.contains("← Depot     1 step   safe, go NOW")
+
+  fined = game.press("w")
+  expect fined.contains("6:33  Brakes shriek. No. 1") and fined.count("open again") == 1
+  expect fined.lines()[0].ends_with("Stopped 1   Pay 18")
+}
+
+test "stepping onto the far platform lets a tram in that same minute" {
+  var game = Sitting.new()
+  nearly = game.press(close_east + right.repeat(17))
+  expect nearly.contains("Monday 6:19")
+    and nearly.contains("→ Mill      1 step   safe, 18 to spare")
+  expect nearly.contains("No. 1  › Quarry   6:22   in 19 min")
+
+  there = game.press(right)
+  expect there.contains("6:20  Depot to Mill is open again.") and there.contains("on Mill platform")
+  expect position_of(there, '►') == (3 + 3, 3)
+  expect there.contains("No. 1  › Quarry   6:24   in 5 min") and there.count("not sure of it") == 2
+}
+
+test "she's told of a tram that's still in the section, and gets no tick until it has left" {
+  var game = Sitting.new()
+  call = game.press("w".repeat(15) + close_east)
+  expect call.contains("6:17  Depot to Mill is closed until 6:47. No. 1 is still in it.")
+  expect call.lines()[2].starts_with("   ⌂●")
+  expect game.press("\r").contains("→ alcove    6 steps  not sure of it")
+
+  later = game.press("wwwww")
+  expect later.contains("Monday 6:22") and position_of(later, '►') == (3 + 18, 3)
+  expect later.lines()[2].starts_with("   ⌂○") and later.contains("6 steps  safe, 20 to spare")
+}
+
+test "trams wait at both ends, which gives her time in the open section beyond" {
+  var game = Sitting.new()
+  call = game.press(right.repeat(18) + close_east + "w".repeat(18) + "t")
+  for waiting in [
+    "1 for Quarry is at Mill",
+    "2 for Depot is at Junction",
+    "3 for Summit is at Mill",
+  ] {
+    expect call.contains("No. {waiting}, waiting for your closure to end.")
+  }
+
+  panels = game.press("\r")
+  expect panels.contains("Monday 6:40")
+  expect panels.contains("→ alcove   10 steps  safe, 2 to spare")
+  expect panels.contains("← alcove    6 steps  safe, 11 to spare")
+}
+
+test "at the Junction she can close the low line, which leaves the other ways unsure" {
+  var game = Sitting.new()
+  call = game.press(right.repeat(18) + close_east + right.repeat(18) + "b" + down)
+  expect call.contains("No. 2 for Depot is at Junction, waiting for No. 1 to clear the line.")
+
+  panels = game.press("\r")
+  expect panels.contains("Monday 6:40") and panels.count("not sure of it") == 2
+  expect panels.contains("↓ alcove   10 steps  safe, 23 to spare")
+}
+
+test "cancelling, the fog and a small window cost nothing, and a call that ends at ten closes nothing" {
+  var game = Sitting.new()
+  start = game.press("")
+  expect game.press("b" + escape) == start
+  expect bottom_line(game.press("b" + each(left, down, up))) == "There's only fog that way."
+
+  _ = game.press("b")
+  _ = game.resize((60, 20))
+  expect game.press(right + "y").contains(which_way)
+  _ = game.press("n")
+  expect game.resize((80, 24)) == start
+
+  late = game.press("w".repeat(238) + close_east)
+  expect late.contains("10:00  Depot here.") and late == seed_3_after("w".repeat(238) + "t")
+}
+
+test "she has one closure at a time, and three each day" {
+  var game = Sitting.new()
+  expect bottom_line(game.press(close_east + "b")) == "You already have a section closed."
+  expect bottom_line(game.press(right + "b")) == "The telephones are on the platforms."
+  expect game.press(left).contains("6:04  Depot to Mill is open again.")
+
+  spent = game.press((close_east + right + left).repeat(2) + "b")
+  expect spent.contains("Monday 6:12")
+  expect bottom_line(spent) == "The depot won't close any more today."
+
+  expect game.press("cy\r\r").contains("Tuesday 6:00")
+  expect game.press("b" + left).contains("Kiln to Quarry is closed until 6:32.")
+}
+
+test "once the shift is over b says so, and other keys leave the hooter's words" {
+  var game = Sitting.new()
+  hooter = game.press(each("", right) + "w".repeat(240))
+  expect bottom_line(hooter) == "The hooter sounds, and the shift is over. Press Enter."
+  expect bottom_line(game.press("b")) == "The shift is over. Press Enter."
+  expect game.press(right) == hooter
+}
+
+test "while she's asked which way, other keys are ignored" {
+  var game = Sitting.new()
+  asked = game.press("b")
+  printable = List.filled_by(95, i => "{Char(u8(32 + i))}").filter(key => key != "n")
+  for key in printable + ["\r", "\t"] { expect game.press(key) == asked }
+}
+
+test "in a window that's too small, q takes the place of the question of which way" {
+  var game = Sitting.new()
+  _ = game.press("b")
+  _ = game.resize((60, 20))
+  expect game.press("q").contains("Quit?")
+  _ = game.resize((80, 24))
+  expect game.press(right + "n") == seed_3_after("")
+}
+
+test "a long call stays put away if she thinks better of a closure, and a new one starts in full" {
+  var game = Sitting.new()
+  panels = game.press(long_call + "\r")
+  expect game.press("bn") == panels
+  expect bottom_line(game.press("b" + left))
+    == "There's only fog that way. Enter brings the call back."
+
+  call = game.press(close_east)
+  expect call.contains("is closed until 9:05.") and bottom_line(call) == "Enter puts the call away."
+}
+
+test "a closure and a report of all of Friday's trams are shown in full on the smallest screen" {
+  screen = screen_after(close_east, List.filled(16, tram(:eastbound, 0)))
+  expect screen.contains("6:01  No. 1 rings its bell") and screen.contains("No. 1 is still in it.")
+  expect screen.count("for Summit is at Depot, waiting for your closure to end.") == 15
 }
 
 test "a screen of any size can be drawn" (columns: u8, rows: u8) {
