@@ -11,7 +11,7 @@ import ./viaduct { Direction, Place, junction_step, last_step }
 
 pub const height = 5
 
-// Shows where she's standing, and the nearest shelter in each direction.
+// Shows where she's standing, the nearest shelter in each direction, and her closures.
 pub fn draw_shelters(edit frame: Frame, today: Shift) {
   // A row only offers her time to spare if she'd still beat every real tram after using it.
   claim before Frame.put_row(_, _, _, runs) {
@@ -29,6 +29,19 @@ pub fn draw_shelters(edit frame: Frame, today: Shift) {
     if shown.has(key) { continue }
     shown.push(key)
     frame.put_row(0, shown.size, shelter_row(shelter))
+  }
+
+  closures = closure_row(today)
+  frame.put(0, height - 1, closures.text, closures.style)
+}
+
+fn closure_row(today: Shift) -> Run {
+  match today.closure() {
+    some(closed) => Run { text: "{closed.section.title()} closed until {clock_time(closed.until)}" }
+    none => Run {
+      text: "b closes a section ({today.closures_left()} left today)",
+      style: palette.faint,
+    }
   }
 }
 

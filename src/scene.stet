@@ -54,7 +54,14 @@ pub fn draw(edit frame: Frame, shift: Shift, slow_sections: [Section], drift: In
     put(edit frame, stop.place(), :names, stop.title, palette.plain, -stop.title.size / 2)
   }
 
-  for section in slow_sections { draw_slow_order(edit frame, section) }
+  for section in Section.all {
+    if shift.closure()?.section == section {
+      draw_board(edit frame, section, "closed", palette.heading)
+    } else if slow_sections.has(section) {
+      draw_board(edit frame, section, "slow ", palette.ghost)
+    }
+  }
+
   draw_signals(edit frame, shift)
   for shelter in shift.shelters() { draw_mark(edit frame, shelter) }
   draw_ghosts(edit frame, shift)
@@ -123,14 +130,8 @@ fn draw_stonework(edit frame: Frame, shift: Shift, place: Place) {
 }
 
 // The board hangs from the middle arch.
-fn draw_slow_order(edit frame: Frame, section: Section) {
-  put(
-    edit frame,
-    Place.on(section.east.line, section.west.step + 7),
-    :arches,
-    "slow ",
-    palette.ghost,
-  )
+fn draw_board(edit frame: Frame, section: Section, text: Str, style: Style) {
+  put(edit frame, Place.on(section.east.line, section.west.step + 7), :arches, text, style)
 }
 
 // Where she can't see a signal's lamp, there's just its post.

@@ -3,6 +3,7 @@
 import extra/term_ui as ui
 import extra/tui
 import ./helpers { on_duty, render }
+import ./journal
 import ./model {
   Model, ModelTram, direction_to, is_alcove, is_platform, is_shelter, low, next_to, spot_of,
   steps_between, stop_name,
@@ -25,7 +26,7 @@ fn screen_of(today: Shift, keys: Str = "") -> Text {
   render(edit session, edit state)
 }
 
-type Layer = marks | fittings | track | deck
+type Layer = marks | fittings | track | deck | arches
 
 type Picture { rows: List<List<Char>> }
 
@@ -191,8 +192,8 @@ table Arrow | glyph: Char | key: Str | direction: Direction {
 }
 
 // Returns the words in each row of a panel, below its heading.
-fn Picture.panel(self, from: Size, to: Size) -> List<List<Text>> {
-  rows = @rows[13..17].map(row => row[from..to].map(cell => "{cell}").join(""))
+fn Picture.panel(self, from: Size, to: Size, height: Size) -> List<List<Text>> {
+  rows = @rows[13..13 + height].map(row => row[from..to].map(cell => "{cell}").join(""))
   rows.filter(row => not row.is_blank()).map(row => row.words().map(word => "{word}"))
 }
 
@@ -220,7 +221,7 @@ fn Advice.arrows(self) -> List<Arrow> {
 
 test "the panel leads to the nearest shelter each way, and a safe one keeps for its spare time" {
   after_each_action(each(Day.all), (out, _) => {
-    rows = Picture.of(out.shift).panel(0, 40).map(words => read_advice(words))
+    rows = Picture.of(out.shift).panel(0, 40, height: 3).map(words => read_advice(words))
     for arrow in Arrow.all {
       has_track = next_to(out.model.inspector, arrow.direction) is not none
       expect rows.count(advice => advice.arrow == arrow) == if has_track { 1 } else { 0 }
@@ -248,7 +249,7 @@ test "the panel leads to the nearest shelter each way, and a safe one keeps for 
 
 test "at the Junction, each arrow in the panel is the key that leads to its shelter" {
   today = Shift.new([], [], :junction, 3)
-  rows = Picture.of(today).panel(0, 40).map(words => read_advice(words))
+  rows = Picture.of(today).panel(0, 40, height: 3).map(words => read_advice(words))
   expect rows.map(advice => advice.arrow) == [:left, :right, :down]
   for row, alcove in [28, 44, low + 46] {
     keys = rows[row].arrows().map(arrow => arrow.key).join("")
@@ -258,7 +259,7 @@ test "at the Junction, each arrow in the panel is the key that leads to its shel
 
 test "no tram passes her sooner than the list says, or without being on it" {
   after_each_action(each(Day.all), (out, _) => {
-    rows = Picture.of(out.shift).panel(40, 80)
+    rows = Picture.of(out.shift).panel(40, 80, height: 4)
     here = out.model.inspector
 
     // With her out of their way, the trams come as soon as they can.
@@ -331,6 +332,73 @@ test "a call tells her the truth, word for word, about each tram that's out or d
         "{start} This is all that's out or due:{news}"
       }
   })
+}
+
+// Returns the spot that's some steps from the western stop of the section that `inside` is in.
+fn along_section(inside: Int, steps: Int) -> Int {
+  model.spot_on(inside > low, inside % low / 18 * 18 + steps)
+}
+
+fn section_name(inside: Int) -> Text {
+  [0, 18].filter_map(steps => stop_name(along_section(inside, steps))).join(" to ")
+}
+
+test "the board and the panel show just the closure that's in force, or how many are left" {
+  after_each_action(each(Day.all), (out, _) => {
+    picture = Picture.of(out.shift)
+    boards = all_spots.filter(spot => picture.at(spot, :arches) == 'c')
+    row = picture.rows[16][..40].map(cell => "{cell}").join("")
+    if out.model.closures.last() is some((spot, until)) and out.model.is_closed(spot) {
+      expect boards == [along_section(spot, 7)]
+      expect row.trim() == "{section_name(spot)} closed until {clock(until)}"
+    } else {
+      expect boards.is_empty()
+      expect row.trim() == "b closes a section ({3 - out.model.closures.size} left today)"
+    }
+  })
+}
+
+test "no ghost is drawn in a closed section" {
+  after_each_action(each(Day.all), (out, _) => {
+    closed = all_spots.filter(spot => out.model.is_closed(spot))
+    if closed.is_empty() { return }
+    picture = Picture.of(out.shift)
+    for spot in closed { expect picture.at(spot, :track) is not ('›' | '‹' | '◊') }
+  })
+}
+
+test "the journal gives a closure's end and any tram that's inside, just before the report" {
+  after_each_action(each(Day.all), (out, action) => {
+    if action is not :close(_) or out.model.is_over() { return }
+    (spot, until) = out.model.closures.last() else panic("she has closed one")
+    now = clock(out.model.now)
+    start = "{now} {section_name(spot)} is closed"
+    inside = out.model.occupant(spot).map(index => " No. {index + 1} is still in it.") else ""
+    expect journal_from(out.shift, start)
+      .starts_with("{start} until {clock(until)}.{inside} {now} Depot here.")
+  })
+}
+
+test "the journal says once that each section is open again, first in the minute that she hears of it" (
+  seed: u32,
+  day: Day,
+) {
+  var out = Outing.new(seed, day, has_closures: true), expected = List<Text>()
+  while not out.model.is_over() {
+    before = copy out.model
+    _ = out.go_on()
+    (spot, until) = before.closures.last() else continue
+    if before.is_closed(spot) and not out.model.is_closed(spot) {
+      expected.push("{clock(min(until, out.model.now))}  {section_name(spot)} is open again.")
+    }
+  }
+
+  (older, newest) = journal.lines(out.shift, 79, out.shift.journal.size)
+  lines = (older + newest).map(line => "{line.text.trim()}")
+  expect lines.filter(line => line.ends_with("open again.")) == expected
+  for said in expected {
+    expect lines.first_where(line => line.starts_with(said.cut(' ').0)) == said
+  }
 }
 
 fn expected_sound(truth: Model, is_east: Bool) -> Str {

@@ -547,6 +547,8 @@ test "a tram that waits a step from her is no fine until the minute after the cl
   expect open.contains("Monday 6:32") and open.contains("Stopped 0")
   expect open.contains("6:32  Depot to Mill is open again.")
   expect open.contains("← Depot     1 step   safe, go NOW")
+  expect open.contains("b closes a section (2 left today)")
+    and not open.lines()[5].contains("closed")
 
   fined = game.press("w")
   expect fined.contains("6:33  Brakes shriek. No. 1") and fined.count("open again") == 1
@@ -590,7 +592,7 @@ test "trams wait at both ends, which gives her time in the open section beyond" 
   }
 
   panels = game.press("\r")
-  expect panels.contains("Monday 6:40")
+  expect panels.contains("Monday 6:40") and panels.contains("Mill to Junction closed until 6:50")
   expect panels.contains("→ alcove   10 steps  safe, 2 to spare")
   expect panels.contains("← alcove    6 steps  safe, 11 to spare")
 }
@@ -603,6 +605,7 @@ test "at the Junction she can close the low line, which leaves the other ways un
   panels = game.press("\r")
   expect panels.contains("Monday 6:40") and panels.count("not sure of it") == 2
   expect panels.contains("↓ alcove   10 steps  safe, 23 to spare")
+  expect panels.lines()[16].starts_with(" Junction to Kiln closed until 7:10")
 }
 
 test "cancelling, the fog and a small window cost nothing, and a call that ends at ten closes nothing" {
@@ -615,7 +618,7 @@ test "cancelling, the fog and a small window cost nothing, and a call that ends 
   _ = game.resize((60, 20))
   expect game.press(right + "y").contains(which_way)
   _ = game.press("n")
-  expect game.resize((80, 24)) == start
+  expect game.resize((80, 24)) == start and start.contains("(3 left today)")
 
   late = game.press("w".repeat(238) + close_east)
   expect late.contains("10:00  Depot here.") and late == seed_3_after("w".repeat(238) + "t")
@@ -628,11 +631,27 @@ test "she has one closure at a time, and three each day" {
   expect game.press(left).contains("6:04  Depot to Mill is open again.")
 
   spent = game.press((close_east + right + left).repeat(2) + "b")
-  expect spent.contains("Monday 6:12")
+  expect spent.contains("Monday 6:12") and spent.contains("(0 left today)")
   expect bottom_line(spent) == "The depot won't close any more today."
 
-  expect game.press("cy\r\r").contains("Tuesday 6:00")
+  tuesday = game.press("cy\r\r")
+  expect tuesday.contains("Tuesday 6:00") and tuesday.contains("(3 left today)")
   expect game.press("b" + left).contains("Kiln to Quarry is closed until 6:32.")
+}
+
+test "a closure that's in force when she clocks off is gone by the morning" {
+  expect seed_3_after(close_east + "cy\r\r") == seed_3_after("cy\r\r")
+}
+
+test "a closed board hangs in place of a slow one, until the section opens" {
+  tuesday = "cy\r\rb" + left
+  var game = Sitting {
+    state: on_duty(shift_from_depot([], [Place.on(:low, 40), Place.on(:low, 60)])),
+    session: ui.Session.new((80, 24)),
+  }
+
+  expect game.press(tuesday).lines()[10].ends_with("█slow █▛▘ ▝▜█▛▘ ▝▜█closed▛▘ ▝▜█")
+  expect game.press(left + right).lines()[10].ends_with("█slow █▛▘ ▝▜█▛▘ ▝▜█slow █▛▘ ▝▜█")
 }
 
 test "once the shift is over b says so, and other keys leave the hooter's words" {
@@ -714,6 +733,14 @@ test "the picture, the panels and the journal fit their places all day" {
   })
 }
 
+fn expect_news_shown(today: Shift, from: Str) {
+  var page = Frame.new((width, min_height))
+  draw_journal(edit page, today)
+  (_, newest) = journal.lines(today, 1000, 0)
+  told = newest.map(line => line.text).join(" ").cut_text(from).1 else panic("she called")
+  expect page.text().words().list().last_items(told.words().count()) == told.words().list()
+}
+
 test "every call is shown in full on the smallest screen, however late the trams run" {
   day = each(Day.all)
   var rng = random.new(u32(each(0..3)))
@@ -722,13 +749,12 @@ test "every call is shown in full on the smallest screen, however late the trams
 
   var today = shift_from_depot(trams)
   while not today.is_over() {
+    var closing = copy today
+    closing.act(:close(:east))
+    if not closing.is_over() { expect_news_shown(closing, from: "Depot to Mill") }
+
     today.act(:telephone)
-    var page = Frame.new((width, min_height))
-    draw_journal(edit page, today)
-    (_, newest) = journal.lines(today, 1000, 0)
-    told =
-      newest.map(line => line.text).join(" ").cut_text("Depot here.").1 else panic("she called")
-    expect page.text().words().list().last_items(told.words().count()) == told.words().list()
+    expect_news_shown(today, from: "Depot here.")
   }
 }
 
@@ -741,6 +767,13 @@ test "the panels fit with the longest names, and the whole shift to spare" {
       today.act(:walk(:east)) catch _ {}
     }
   }
+}
+
+test "the panel fits the longest closure" {
+  var today = Shift.new([], [], :junction, 3)
+  helpers.repeat(edit today, :wait, 237)
+  today.act(:close(:east))
+  expect_panels_to_fit(today)
 }
 
 fn expect_page_to_fit(state: App) {
