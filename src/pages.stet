@@ -4,6 +4,7 @@ import ./depot
 import ./journal { tram_name }
 import ./masonry
 import ./palette
+import ./railway { closure_minutes, closures_per_day }
 import ./senses
 import ./shift { Shift }
 import ./timetable { Heading, clock_time, full_speed, shift_end, shift_start, slow_speed }
@@ -32,6 +33,10 @@ const introduction: Text = """
 
   A tick over an alcove means that you're sure to get there first. When you
   can't be sure, read the signals, listen to the rails or phone the depot.
+
+  On a platform, b has the depot close a section to trams, {closures_per_day} times a day. It
+  stays closed for {closure_minutes} minutes, or until you next step onto a platform. A
+  tram that's already in it runs on.
   """
 
 const terms_of_pay: Text = """
@@ -89,8 +94,9 @@ const key_help: Text = """
   l      Listen to the rails, for trams within {senses.earshot} steps. Sheds are silent.
   t      Telephone the depot from a platform ({depot.call_minutes} minutes). It knows where
          every tram is, and how long it will be held there.
-  w      Wait.
-  s      Walk all the way to the nearest safe shelter.
+  b      Close a section to trams, from a platform ({depot.call_minutes} minutes, {closures_per_day} a day).
+         None enters for {closure_minutes} minutes, or until you step onto a platform.
+  w      Wait.     s  Walk all the way to the nearest safe shelter.
   Tab    Read the timetable (no time).     c  Clock off early.     q  Quit.
   """
 

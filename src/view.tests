@@ -430,7 +430,7 @@ test "on a platform, the list says when a tram could leave, allowing for news of
 test "the timetable and the help open with no time passing, and any key closes them" {
   expect screen_after("\t", [tram(:westbound, 16)])
     .contains("No. 1   6:16 Summit  6:24 Chapel  6:32 Junction  6:40 Mill    6:46 Depot")
-  expect screen_after("?").lines()[21].trim() == "ticks don't count on that, but you can."
+  expect screen_after("?").lines()[22].trim() == "ticks don't count on that, but you can."
   expect screen_after(each("?w", "\t\t", "\t" + right)).contains("Monday 6:00")
 }
 
@@ -652,6 +652,14 @@ test "a closed board hangs in place of a slow one, until the section opens" {
 
   expect game.press(tuesday).lines()[10].ends_with("█slow █▛▘ ▝▜█▛▘ ▝▜█closed▛▘ ▝▜█")
   expect game.press(left + right).lines()[10].ends_with("█slow █▛▘ ▝▜█▛▘ ▝▜█slow █▛▘ ▝▜█")
+}
+
+test "the help and Monday's briefing explain closures" {
+  expect unwrapped(screen_after("?")).contains("(2 minutes, 3 a day). None enters for 30 minutes")
+
+  var state = App.new(3), session = ui.Session.new((80, 24))
+  expect unwrapped(render(edit session, edit state))
+    .contains("3 times a day. It stays closed for 30 minutes")
 }
 
 test "once the shift is over b says so, and other keys leave the hooter's words" {

@@ -31,8 +31,10 @@ fn main() {
   for day in ["Monday", "Tuesday", "Wednesday", "Thursday", "Friday"] {
     wait_for(terminal, edit screen, "THE VIADUCT INSPECTOR: {day}")
 
-    // She starts at one end or the other, and a step off the end is refused.
-    terminal.add("\r\x1b[C\x1b[C\x1b[D{"l ".repeat(120)}".bytes)
+    // She starts at one end or the other, and a closure or a step off the end is refused.
+    terminal.add("\rb\x1b[Db\x1b[C".bytes)
+    wait_for(terminal, edit screen, "is closed until 6:32.")
+    terminal.add("\x1b[C\x1b[C\x1b[D{"l ".repeat(120)}".bytes)
     wait_for(terminal, edit screen, "the shift is over")
     terminal.add("\r".bytes)
     wait_for(terminal, edit screen, "PAYSLIP: {day}")
