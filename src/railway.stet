@@ -2,7 +2,7 @@
 import random { Rng }
 import ./timetable {
   Closure, Minute, Progress, ShiftTime, Trip, delay_never_helps, is_at_stop, legs_per_trip,
-  running_never_gains, shift_end,
+  lapsed_closure_delays_none, running_never_gains, shift_end,
 }
 import ./viaduct { Place, Section, last_step, section_length }
 
@@ -70,6 +70,8 @@ pub type Railway {
   claim every tram in @trams { has_kept_to_timetable(tram, @now) }
   // A tram is only ever held at a stop.
   claim every tram in @trams { is_at_stop(tram.progress) or tram.held_until <= @now }
+  // A closure is never kept once its time is up.
+  claim if @closure is some(closed) { @now < closed.until }
 
 spec fn are_apart(one: Tram, other: Tram) -> Bool {
   one.section() is none or one.section() != other.section()
@@ -121,6 +123,10 @@ pub fn Railway.advance(edit self, obstacle: Place?) {
   // A tram doesn't even enter a section in the minute that another is leaving it.
   claim every i in 0..@trams.size { entered_only_if_empty(old @trams, i, @trams[i]) }
 
+  // Nor does one enter a closed section, which stays closed for exactly its time.
+  claim none_entered(old @closure, old @trams, @trams)
+  claim @closure == in_force(old @closure, @now) and @closures_left == old @closures_left
+
   // Nor does one stand or brake without a reason.
   claim every i in 0..@trams.size {
     ran_if_free(old @trams, @trams, i, old @now, old @closure, obstacle)
@@ -155,6 +161,19 @@ pub fn Railway.advance(edit self, obstacle: Place?) {
 
   @now += 1
   if @closure is some(closed) and closed.until <= @now { @closure = none }
+}
+
+pub spec fn in_force(closure: Closure?, now: Int) -> Closure? {
+  if closure is some(closed) and now < closed.until { closure } else { none }
+}
+
+// Whether any tram that's in the closed section was there before.
+pub spec fn none_entered(closure: Closure?, before: [Tram], after: [Tram]) -> Bool {
+  after.size == before.size and every i in 0..after.size {
+    if closure is some(closed) and after[i].section() == closed.section {
+      before[i].section() == closed.section
+    }
+  }
 }
 
 // What a minute can do to a tram: it stands at a stop, or it runs until something is in its way.
@@ -249,7 +268,7 @@ pub proof fn stays_beaten(
   require is_legal_move(before, after, now, closure, obstacle),
     before.is_beaten_to(place, now, closure, time)
 
-  claim after.is_beaten_to(place, now + 1, closure, time)
+  claim after.is_beaten_to(place, now + 1, in_force(closure, now + 1), time)
 
   if before.trip.progress_to(place) is some(target) and after.progress <= target {
     running_never_gains(
@@ -265,6 +284,17 @@ pub proof fn stays_beaten(
       closure,
       target,
     )
+
+    if closure is some(closed) and closed.until <= now + 1 {
+      lapsed_closure_delays_none(
+        before.trip,
+        after.progress,
+        now + 1,
+        after.held_until,
+        closed,
+        target,
+      )
+    }
   }
 }
 

@@ -81,6 +81,7 @@ spec fn is_alcove_in_reach(shift: Shift, alcove: Place) -> Bool {
   alcove.is_alcove() and any way: Way {
     way.start() == shift.place
       and way.end() == alcove
+      and way.is_in_one_section()
       and way.is_clear(shift.truth().trams, shift.now(), shift.closure(), shift.now())
   }
 }

@@ -1,8 +1,8 @@
 // Which alcoves and platforms the inspector is sure to reach ahead of every tram.
-import ./railway { Railway, Tram, are_legal_moves, beaten_tram_runs_free, stays_beaten }
+import ./railway { Railway, Tram, are_legal_moves, beaten_tram_runs_free, in_force, stays_beaten }
 import ./reckoning { Reckoning }
 import ./timetable { Closure, ShiftTime, shift_end }
-import ./viaduct { Line, Place, Section, Step }
+import ./viaduct { Line, Place, Section, Step, section_length }
 
 // A walk in one direction along one line.
 pub data Way { line: Line, from: Step, to: Step }
@@ -14,6 +14,11 @@ pub fn Way.start(self) -> Place { Place.on(@line, @from) }
 pub fn Way.end(self) -> Place { Place.on(@line, @to) }
 
 pub fn Way.passes(self, step: Step) -> Bool { min(@from, @to) <= step <= max(@from, @to) }
+
+// Whether it has no platform between its ends. Stepping onto one would end her closure.
+pub spec fn Way.is_in_one_section(self) -> Bool {
+  max(@from, @to) <= (min(@from, @to) / section_length + 1) * section_length
+}
 
 // Returns what's left of the way after its first step.
 pub fn Way.rest(self) -> Way {
@@ -58,7 +63,7 @@ pub proof fn stays_clear(
   require obstacle is none or (obstacle == way.rest().start() and not way.rest().start().is_stop())
 
   claim every tram in after { tram.brakes == :off }
-  claim way.rest().is_clear(after, now + 1, closure, now + 1)
+  claim way.rest().is_clear(after, now + 1, in_force(closure, now + 1), now + 1)
 
   rest = way.rest()
 
@@ -76,7 +81,7 @@ pub proof fn stays_clear(
         after[i].is_beaten_to(
           Place.on(way.line, step),
           now + 1,
-          closure,
+          in_force(closure, now + 1),
           now + (step - way.from).abs(),
         )
       }
@@ -109,7 +114,7 @@ pub proof fn waiting_is_safe(
   require obstacle is none or (obstacle == way.start() and not way.start().is_stop())
 
   claim every tram in after { tram.brakes == :off }
-  claim way.is_clear(after, now + 1, closure, set_off)
+  claim way.is_clear(after, now + 1, in_force(closure, now + 1), set_off)
 
   // No tram can be where she's standing until after she has set off.
   prove every i in 0..after.size { after[i].brakes == :off } by {
@@ -125,7 +130,7 @@ pub proof fn waiting_is_safe(
         after[i].is_beaten_to(
           Place.on(way.line, step),
           now + 1,
-          closure,
+          in_force(closure, now + 1),
           set_off + (step - way.from).abs(),
         )
       }
@@ -154,6 +159,7 @@ pub fn Shelter.is_safe(self) -> Bool { @spare is not none }
 pub spec fn Shelter.is_true(self, place: Place, truth: Railway) -> Bool {
   @way.start() == place
     and @way.end().is_shelter()
+    and @way.is_in_one_section()
     and if @spare is some(spare) {
       @way.is_clear(truth.trams, truth.now, truth.closure, truth.now + spare)
     }
@@ -168,7 +174,9 @@ pub fn survey(
   closure: Closure?,
 ) -> List<Shelter> {
   claim every shelter in result {
-    shelter.way.start() == place and shelter.way.end().is_shelter()
+    shelter.way.start() == place
+      and shelter.way.end().is_shelter()
+      and shelter.way.is_in_one_section()
   }
 
   claim every trams: List<Tram> {
@@ -185,7 +193,9 @@ pub fn survey(
 }
 
 fn ways_to_shelter(place: Place) -> List<Way> {
-  claim every way in result { way.start() == place and way.end().is_shelter() }
+  claim every way in result {
+    way.start() == place and way.end().is_shelter() and way.is_in_one_section()
+  }
 
   var ways = List<Way>()
   for section in Section.all {

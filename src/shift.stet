@@ -2,7 +2,7 @@
 import ./depot { Report }
 import ./fines { Tally, brakes_tell_the_tally, count_directions }
 import ./masonry { Masonry, Tap }
-import ./railway { Railway, Tram, are_legal_moves }
+import ./railway { Railway, Tram, are_legal_moves, in_force, none_entered, ran_if_free }
 import ./reckoning { Reckoning }
 import ./senses { Signal, Sound }
 import ./shelter { Shelter, Way, stays_clear, waiting_is_safe }
@@ -124,6 +124,29 @@ pub fn Shift.act(edit self, action: Action) {
   // No minute is left out of the tally of fines.
   claim never uses Railway.advance except [Shift.pass_minute]
 
+  // Nothing else ends a closure early.
+  claim never uses Railway.reopen except [Shift.pass_minute]
+
+  // A closure only begins when she asks, with none in force, and each uses up one of the day's.
+  claim if @closure() is not none and @closure() != old @closure() {
+    action is :close(_) and old @closure() is none and @closures_left() == old @closures_left() - 1
+  } else {
+    @closures_left() == old @closures_left()
+  }
+
+  // If she may ask, she gets the section that she picked, for 30 minutes from when she hangs up.
+  claim if action is :close(direction)
+      and (old @place).is_stop()
+      and (old @place).neighbor(direction) is some(next)
+      and old @closure() is none
+      and old @closures_left() > 0
+      and old @now() + 2 < shift_end {
+    @now() == old @now() + 2
+      and @closure() is some(closed)
+      and closed.section == next.section()
+      and closed.until == @now() + 30
+  }
+
   // A loose stone stays loose until she taps it, and no other comes loose during a shift.
   claim every stone: Place {
     is_tapped = succeeds and action == :tap and stone == @place
@@ -188,7 +211,9 @@ pub spec fn keeps_ways_clear(before: Shift, after: Shift, next: Place) -> Bool {
 }
 
 spec fn Shift.can_set_off(self, way: Way) -> Bool {
-  way.start() == @place and way.is_clear(@railway.trams, @now(), @closure(), @now())
+  way.start() == @place
+    and way.is_clear(@railway.trams, @now(), @closure(), @now())
+    and (@closure() is none or way.is_in_one_section())
 }
 
 // Passes a minute where she is.
@@ -245,6 +270,15 @@ fn Shift.telephone(edit self, to_close: Section?) {
     @journal.last()?.event is some(:telephoned(reports)) and depot.are_true(reports, @railway)
   }
 
+  // So is the news of which tram, if any, is still in a section that she has closed.
+  claim if succeeds and to_close is not none and not @is_over() {
+    @journal.get(@journal.size - 2)?.event is some(:section_closed(closure, occupant))
+      and closure == @closure()
+      and every i in 0..@railway.trams.size {
+        (occupant == i) == (@railway.trams[i].section() == to_close)
+      }
+  }
+
   if not @place.is_stop() { fail Refusal.no_telephone }
   for _ in 0..depot.call_minutes {
     if not @is_over() { @stand() }
@@ -284,7 +318,7 @@ fn Shift.follow(edit self, way: Way) {
     invariant left.start() == @place and left.end() == way.end()
 
     // What's left of the way stays clear, and so no step of it costs her anything.
-    invariant left.is_clear(@railway.trams, @now(), @closure(), @now())
+    invariant @can_set_off(left)
 
     @step_to(left.rest().start())
     left = left.rest()
@@ -318,10 +352,15 @@ fn Shift.step_to(edit self, next: Place) {
       old @railway.trams,
       @railway.trams,
       old @now(),
-      old @closure(),
+      (old self).closure_on_reaching(next),
       obstacle_at(next),
     )
   }
+}
+
+// Stepping onto a platform ends a closure before the trams move, but staying on one doesn't.
+spec fn Shift.closure_on_reaching(self, next: Place) -> Closure? {
+  if next == @place or next.section() is not none { @closure() } else { none }
 }
 
 // She spends a minute at `next`, which is where she is or a step away.
@@ -330,25 +369,29 @@ fn Shift.pass_minute(edit self, next: Place) {
   proved require @place.distance(next) <= 1
   proved require next.is_shelter() or every tram in @railway.trams { tram.place() != next }
 
+  spec closure = (old self).closure_on_reaching(next)
   claim @tally == (old @tally).after_minute(old @railway, @railway, next)
   claim @place == next and @now() == old @now() + 1
-  claim are_legal_moves(
-    old @railway.trams,
-    @railway.trams,
-    old @now(),
-    old @closure(),
-    obstacle_at(next),
-  )
+  claim are_legal_moves(old @railway.trams, @railway.trams, old @now(), closure, obstacle_at(next))
   claim if every tram in @railway.trams { tram.brakes == :off } {
     @forced_stops == old @forced_stops
   }
 
+  // A closure keeps trams out until its time is up or she steps onto a platform, and no longer.
+  claim none_entered(closure, old @railway.trams, @railway.trams)
+  claim every i in 0..@railway.trams.size {
+    ran_if_free(old @railway.trams, @railway.trams, i, old @now(), closure, obstacle_at(next))
+  }
+
+  claim @closure() == in_force(closure, @now()) and @closures_left() == old @closures_left()
+
   closure_before = @closure()
-  if is_step_onto_platform(@place, next) { @railway.reopen() }
+  if next != @place and next.is_stop() { @railway.reopen() }
   @place = next
   before = copy @railway.trams
   obstacle = obstacle_at(@place)
   @reckoning.advance(@railway.now, @railway.closure, obstacle)
+  spec start = @railway
   @railway.advance(obstacle)
 
   // Her reckoning has allowed for every move that the trams could have made.
@@ -359,7 +402,7 @@ fn Shift.pass_minute(edit self, next: Place) {
   @forced_stops += fined.size
 
   // Going by the brakes comes to the same as going by the rule.
-  proof brakes_tell_the_tally(@tally, old @railway, @railway, next)
+  proof brakes_tell_the_tally(@tally, start, @railway, next)
   @tally = proof_only(@tally.after_minute(old @railway, @railway, next))
 
   if closure_before is some(ended) and @closure() is none {
@@ -375,13 +418,15 @@ fn Shift.pass_minute(edit self, next: Place) {
     @record(event)
   }
 
+  @look_around()
+}
+
+fn Shift.look_around(edit self) {
   @reckoning.learn(senses.look(@railway, @place, @visibility))
   @reckoning.learn(@signals().map(signal => signal.clue()))
 }
 
 fn Shift.record(edit self, take event: Event) { @journal.push(Entry { time: @railway.now, event }) }
-
-fn is_step_onto_platform(from: Place, to: Place) -> Bool { to != from and to.is_stop() }
 
 fn obstacle_at(place: Place) -> Place? {
   if place.is_shelter() { none } else { place }

@@ -267,6 +267,28 @@ pub proof fn running_never_gains(
   }
 }
 
+// A closure whose time is up makes no difference to any arrival.
+pub proof fn lapsed_closure_delays_none(
+  trip: Trip,
+  from: Progress,
+  now: Int,
+  held_until: Int,
+  closure: Closure,
+  target: Progress,
+) {
+  require closure.until <= now
+  decreases target - from
+
+  claim trip.soonest(from, now, held_until, closure, target)
+    == trip.soonest(from, now, held_until, none, target)
+
+  if from < target {
+    end = min(next_stop(from), target)
+    arrives = trip.moves_off(from, now, held_until, none) + (end - from).ceil_div(trip.speed(from))
+    lapsed_closure_delays_none(trip, end, arrives, held_until, closure, target)
+  }
+}
+
 pub type TripCount = Int where 1 <= it <= start_count
 
 // Returns `each_way` trips in each direction, in order of their starts.

@@ -51,8 +51,13 @@ pub spec fn Week.keeps_slow_orders(self) -> Bool {
     and every tram in trams { tram.trip.is_slow_just_in(@slow_sections) }
 }
 
+spec fn Week.has_every_closure(self) -> Bool {
+  @shift.closures_left() == 3 and @shift.closure() is none
+}
+
 pub fn Week.new(seed: u32) -> Week {
   claim result.slow_sections.is_empty() and result.keeps_slow_orders()
+  claim result.has_every_closure()
 
   start_day(random.new(seed), :monday, [], [])
 }
@@ -125,6 +130,9 @@ pub fn Week.next_day(self) -> Week? {
 
   // And those orders set the speed of tomorrow's trams.
   claim if result is some(tomorrow) { tomorrow.keeps_slow_orders() }
+
+  // Closures aren't carried over, whether they're used or not.
+  claim if result is some(tomorrow) { tomorrow.has_every_closure() }
 
   // Today's fines are neither forgiven nor charged again.
   claim if result is some(tomorrow) {
