@@ -49,6 +49,7 @@ pub fn Whereabouts.earliest_at(self, place: Place, now: ShiftTime, closure: Clos
         <= @trip.soonest(tram.progress, now, tram.held_until, closure, target)
     }
   } by {
+    // She knows the closure exactly, so it's the same on both sides.
     delay_never_helps(@trip, tram.progress, now, now, @held_until, tram.held_until, closure, target)
   }
 

@@ -70,6 +70,7 @@ pub proof fn stays_clear(
   // She beats every tram to the step that she's now on, so none has to brake for her.
   prove every i in 0..after.size { after[i].brakes == :off } by {
     if obstacle is some(place) {
+      // A tram only brakes for her if it could be at her place within the minute.
       beaten_tram_runs_free(before[i], after[i], now, closure, place)
     }
   }
@@ -119,6 +120,7 @@ pub proof fn waiting_is_safe(
   // No tram can be where she's standing until after she has set off.
   prove every i in 0..after.size { after[i].brakes == :off } by {
     if obstacle is some(place) {
+      // A tram only brakes for her if it could be at her place within the minute.
       beaten_tram_runs_free(before[i], after[i], now, closure, place)
     }
   }
