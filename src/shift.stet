@@ -313,6 +313,9 @@ fn Shift.follow(edit self, way: Way) {
   claim @forced_stops == old @forced_stops
   claim have_same_trips(old @railway.trams, @railway.trams)
 
+  // A closure may end on the way, but none begins.
+  claim @closure() is none or @closure() == old @closure()
+
   var left = way
   while left.from != left.to and not @is_over() {
     invariant left.start() == @place and left.end() == way.end()
