@@ -17,6 +17,8 @@ None.
    bring it back.
 9. No tram enters a section while it's closed, and a closure never holds a tram after it has ended.
 10. I never have two sections closed at once, or more than three closures in a day.
+11. A rest leaves the game exactly as that many presses of w would.
+12. Resting never costs me a fine.
 
 ## Other rules
 - A game is five days, in one sitting, and nothing is saved.
@@ -76,3 +78,9 @@ None.
   ends the closure by stepping onto a platform, trams may enter in that same minute. Either way the
   journal says so once, before that minute's other lines.
 - A "closed" board hangs in place of a "slow" one, but the slow order still applies.
+- A rest compares each minute's SHELTER panel with the one before, even if a call covered it. So a
+  row that stops being safe and then is safe again ends it. A further shelter, with no row, doesn't.
+- A key that's held with Ctrl, Alt or Shift ends a rest too. Ctrl-C, Ctrl-Z and Ctrl-L then quit,
+  suspend and redraw as usual. Pasted text isn't a key.
+- A rest waits while the window is too small, and then goes on. A key that's dropped there doesn't
+  end it. q does, and asks its question, since the screen says "Press q to quit."
