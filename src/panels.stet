@@ -23,16 +23,20 @@ pub fn draw_shelters(edit frame: Frame, today: Shift) {
   frame.put(0, 0, "SHELTER  ", palette.heading)
   frame.append(footing(today.place), palette.plain)
 
-  var shown = List<Str>()
-  for shelter in today.shelters() {
-    key = arrow(shelter.way)
-    if shown.has(key) { continue }
-    shown.push(key)
-    frame.put_row(0, shown.size, shelter_row(shelter))
-  }
+  for row, shelter in listed_shelters(today) { frame.put_row(0, 1 + row, shelter_row(shelter)) }
 
   closures = closure_row(today)
   frame.put(0, height - 1, closures.text, closures.style)
+}
+
+// Returns the shelters that get a row, which are the nearest in each direction.
+pub fn listed_shelters(today: Shift) -> List<Shelter> {
+  var listed = List<Shelter>()
+  for shelter in today.shelters() {
+    if not listed.any(nearer => arrow(nearer.way) == arrow(shelter.way)) { listed.push(shelter) }
+  }
+
+  listed
 }
 
 fn closure_row(today: Shift) -> Run {
