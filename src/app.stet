@@ -1,5 +1,6 @@
 // The state of the interface, and what the player can do to it.
-import ./shift { Action }
+import ./panels
+import ./shift { Action, Shift }
 import ./week { Week }
 
 pub type Page = briefing | on_duty | payslip | end_of_week
@@ -22,6 +23,7 @@ pub data App {
   question: Question? = none,
   notice: Text? = none,            // why the last key did nothing
   is_call_put_away: Bool = false,  // until her next action
+  is_resting: Bool = false,
 }
 
 pub fn App.new(seed: u32) -> App { App { seed, week: Week.new(seed) } }
@@ -38,6 +40,30 @@ pub fn App.act(edit self, action: Action) {
   }
 
   @is_call_put_away = false
+}
+
+// Passes a minute of a rest, whether it's the first or a later one.
+pub fn App.rest(edit self) {
+  if not @week.shift.place.is_shelter() and not @week.shift.is_over() {
+    @notice = "You can only rest in shelter."
+    return
+  }
+
+  before = copy @week.shift
+  @act(:wait)
+  @is_resting = not ends_rest(before, @week.shift)
+}
+
+// Whether a minute brought something that she may have been waiting for.
+fn ends_rest(before: Shift, after: Shift) -> Bool {
+  after.is_over() or after.journal.size > before.journal.size or has_row_turned_safe(before, after)
+}
+
+fn has_row_turned_safe(before: Shift, after: Shift) -> Bool {
+  earlier = panels.listed_shelters(before)
+  panels.listed_shelters(after).any(row => {
+    row.is_safe() and earlier.any(was => was.way == row.way and not was.is_safe())
+  })
 }
 
 // Puts a long call away, or brings it back.

@@ -22,6 +22,7 @@ const panel_width = 39
 const journal_row = panel_row + panels.height + 1
 const highest_journal_row = 2  // below the header and a rule
 const fog_beat = 500ms
+const rest_beat = 200ms  // for each minute of a rest
 
 // This runs again after every key or timer, so the state only changes inside a handler.
 pub fn show(edit app: App) {
@@ -40,6 +41,7 @@ pub fn show(edit app: App) {
 }
 
 fn handle_keys(edit app: App, rows: Size) {
+  if app.is_resting { return handle_rest(edit app) }
   if app.question == :close_section and pressed_arrow() is some(direction) {
     app.question = none
     return app.act(:close(direction))
@@ -97,8 +99,22 @@ fn handle_work(edit app: App) {
   if ui.is_pressed(:char('t')) { app.act(:telephone) }
   if ui.is_pressed(:char('b')) { app.ask(:close_section) }
   if ui.is_pressed(:char('w')) { app.act(:wait) }
+  if ui.is_pressed(:char('r')) { app.rest() }
   if ui.is_pressed(:char('s')) { app.act(:take_shelter) }
   if ui.is_pressed(:char('c')) { app.ask(:clock_off) }
+}
+
+fn handle_rest(edit app: App) {
+  stop_rest_at_any_key(edit app)
+  if app.is_resting and ui.every("rest", rest_beat) { app.rest() }
+}
+
+// Keys such as Ctrl-C go on to have their usual meanings.
+fn stop_rest_at_any_key(edit app: App) {
+  ui.intercept_keys(event => {
+    if event is :key(_, _) { app.is_resting = false }
+    event is :key(_, :plain)
+  })
 }
 
 // Keys such as Ctrl-C keep their usual meanings.
@@ -161,6 +177,10 @@ fn status_line(app: App, rows: Size) -> Run {
   if app.question is some(question) { return Run { text: question.prompt, style: palette.warning } }
   if app.leaflet is not none {
     return Run { text: "Press any key to go back.", style: palette.faint }
+  }
+
+  if app.is_resting {
+    return Run { text: "Resting. Any key stops it.", style: palette.plain }
   }
 
   if app.page == :on_duty and app.week.shift.is_over() {

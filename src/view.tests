@@ -43,6 +43,25 @@ fn Sitting.resize(edit self, size: (Int, Int)) -> Text {
   @press("")
 }
 
+// Returns the text on the screen after this many fifths of a second with no key.
+fn Sitting.watch(edit self, beats: Int) -> Text {
+  for _ in 0..beats {
+    @session.advance(200ms)
+    _ = @press("")
+  }
+
+  @press("")
+}
+
+const resting = "Resting. Any key stops it."
+
+// Presses r, and returns the text on the screen once the rest has ended by itself.
+fn Sitting.rest(edit self) -> Text {
+  var screen = @press("r")
+  while bottom_line(screen) == resting { screen = @watch(1) }
+  screen
+}
+
 fn seed_3_after(keys: Str) -> Text {
   var game = Sitting.new()
   game.press(keys)
@@ -701,6 +720,115 @@ test "a closure and a report of all of Friday's trams are shown in full on the s
   screen = screen_after(close_east, List.filled(16, tram(:eastbound, 0)))
   expect screen.contains("6:01  No. 1 rings its bell") and screen.contains("No. 1 is still in it.")
   expect screen.count("for Summit is at Depot, waiting for your closure to end.") == 15
+}
+
+test "a rest runs at five minutes a second until a tram pulls out, and another until a row is safe" {
+  var game = Sitting.new()
+  var screen = game.press("r")
+  for minute in 1..17 {
+    expect screen.contains("Monday 6:{minute.zero_pad(2)}") and bottom_line(screen) == resting
+    game.session.advance(199ms)
+    expect game.press("").lines()[0] == screen.lines()[0]
+    game.session.advance(1ms)
+    screen = game.press("")
+  }
+
+  expect screen.contains("6:17  No. 1 rings its bell, and pulls out for Quarry.")
+  expect bottom_line(screen).starts_with("←→↓ walk") and game.watch(25).contains("Monday 6:17")
+
+  again = game.rest()
+  expect again.contains("Monday 6:19") and again.contains("→ alcove    6 steps  safe, 8 to spare")
+  expect again.lines()[18..] == screen.lines()[18..]
+}
+
+test "in an alcove, a rest ends as a tram passes, and another when the second row is safe" {
+  var game = Sitting.new()
+  _ = game.press(right.repeat(6))
+  passed = game.rest()
+  expect passed.contains("Monday 6:19")
+  expect passed.contains("6:19  No. 1 rattles past, its windows streaming.")
+  expect passed.contains("← Depot     6 steps  safe, 8 to spare")
+  expect passed.contains("→ alcove    6 steps  not sure of it")
+
+  clear = game.rest()
+  expect clear.contains("Monday 6:21") and clear.contains("→ alcove    6 steps  safe, 8 to spare")
+}
+
+test "a rest ends when her closure runs out, and the tram that it held costs her nothing" {
+  var game = Sitting.new()
+  _ = game.press(close_east + right.repeat(6))
+  open = game.rest()
+  expect open.contains("Monday 6:32") and open.contains("6:32  Depot to Mill is open again.")
+
+  passed = game.rest()
+  expect passed.contains("Monday 6:35") and passed.contains("6:35  No. 1 rattles past")
+  expect passed.lines()[0].ends_with("Stopped 0   Pay 30")
+}
+
+test "a rest uncovers the panels after a long call" {
+  var game = Sitting.new()
+  call = game.press("w".repeat(15) + close_east)
+  expect call.contains("Monday 6:17") and not call.contains("Mill closed until 6:47")
+
+  first = game.press("r")
+  expect first.contains("Mill closed until 6:47") and bottom_line(first) == resting
+
+  ended = game.watch(25)
+  expect ended.contains("Monday 6:19") and ended.contains("6 steps  safe, 23 to spare")
+}
+
+test "a key ends a rest and does nothing else, and the next one works as usual" {
+  var game = Sitting.new(), waited = Sitting.new()
+  _ = game.press("r")
+  expect game.watch(4).contains("Monday 6:05")
+
+  _ = waited.press("wwwww")
+  (shift_right, alt_w, ctrl_a) = ("\x1b[1;2C", "\x1bw", "\x01")
+  key = each(right, "q", "r", "w", " ", "b", "?", "\t", "\r", escape, shift_right, alt_w, ctrl_a)
+  expect game.press(key) == waited.watch(4) and game.watch(25) == waited.watch(25)
+
+  walked = game.press(right)
+  expect walked.contains("Monday 6:06") and walked.contains("on the open track")
+}
+
+test "a rest that starts just as another is stopped keeps its own time" {
+  var game = Sitting.new()
+  _ = game.press("r")
+  game.session.advance(150ms)
+  expect game.press("xr").contains("Monday 6:02")
+  game.session.advance(199ms)
+  expect game.press("").contains("Monday 6:02")
+  game.session.advance(1ms)
+  expect game.press("").contains("Monday 6:03")
+}
+
+test "a paste, a change of focus or a larger window doesn't end a rest" {
+  var game = Sitting.new()
+  _ = game.press("r")
+  game.session.send_event(each(tui.Event.paste("w"), tui.Event.focus_lost))
+  _ = game.resize((100, 30))
+  expect game.watch(4).contains("Monday 6:05")
+}
+
+test "she can't rest on the open track" {
+  var game = Sitting.new()
+  expect bottom_line(game.press(right + "r")) == "You can only rest in shelter."
+  expect game.watch(25).contains("Monday 6:01")
+}
+
+test "a rest ends at ten, and one Enter then goes to the payslip" {
+  var game = Sitting.new()
+  _ = game.press("w".repeat(230))
+  hooter = game.rest()
+  expect hooter.contains("Monday 10:00")
+  expect bottom_line(hooter) == "The hooter sounds, and the shift is over. Press Enter."
+  expect game.press(each("", "r")) == hooter and game.press("\r").contains("PAYSLIP")
+}
+
+test "after ten, wherever she is, and on every other page, r does just what w does" {
+  keys = each("", right) + "w".repeat(240) + each("", "b", "?", "q", "\r", "\r\r")
+  next = each("", "\r")
+  expect seed_3_after(keys + "r" + next) == seed_3_after(keys + "w" + next)
 }
 
 test "a screen of any size can be drawn" (columns: u8, rows: u8) {
