@@ -75,6 +75,8 @@ pub fn App.switch_call(edit self) {
 }
 
 pub fn App.ask(edit self, question: Question) {
+  // In a window that's too small, q asks its question even during a rest.
+  @is_resting = false
   if question == :clock_off and not @week.shift.place.is_stop() {
     @notice = "You can only clock off from a platform."
   } else if question == :close_section and @week.shift.closure_refusal() is some(refusal) {

@@ -56,6 +56,34 @@ test "Ctrl-C works in a terminal that's too small from the start" {
   expect main() == 130 and last_screen().contains("Enlarge the window")
 }
 
+test "a rest runs by itself until a key, and one that's typed behind that key starts afresh" {
+  run_as_written()
+  Env.arguments = ["--seed", "3"]
+  Stdin.after(1s, "\rr")
+  Stdin.after(1950ms, "qr")
+  Stdin.after(2100ms, "q")
+  Stdin.after(9s, "\x03")
+  expect main() == 130 and last_screen().contains("Monday 6:06")
+}
+
+test "Ctrl-C works during a rest" {
+  run_as_written()
+  Env.arguments = ["--seed", "3"]
+  Stdin.after(1s, "\rr")
+  Stdin.after(1900ms, "\x03")
+  expect main() == 130 and last_screen().contains("Monday 6:05")
+}
+
+test "no time passes in a rest while the terminal is small, and none is made up afterwards" {
+  run_as_written()
+  Env.arguments = ["--seed", "3"]
+  Stdin.after(1s, "\rr")
+  resize_after(2s, 60, 20)  // This is just before the sixth minute is due.
+  resize_after(9s, 80, 24)
+  Stdin.after(9500ms, "\x03")
+  expect main() == 130 and last_screen().contains("Monday 6:07")
+}
+
 test "the terminal is put back after SIGTERM" {
   run_as_written()  // If the signal were lost, the program would rightly keep running.
   Signals.after(1s, :term)

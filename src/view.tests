@@ -32,6 +32,8 @@ fn Sitting.new() -> Sitting {
   game
 }
 
+fn Sitting.of(state: App) -> Sitting { Sitting { state, session: ui.Session.new((80, 24)) } }
+
 // Returns the text on the screen after these keys.
 fn Sitting.press(edit self, keys: Str) -> Text {
   @session.send_keys(keys)
@@ -826,9 +828,46 @@ test "a rest ends at ten, and one Enter then goes to the payslip" {
 }
 
 test "after ten, wherever she is, and on every other page, r does just what w does" {
-  keys = each("", right) + "w".repeat(240) + each("", "b", "?", "q", "\r", "\r\r")
-  next = each("", "\r")
-  expect seed_3_after(keys + "r" + next) == seed_3_after(keys + "w" + next)
+  var game = Sitting.new()
+  _ = game.press(each("", right) + "w".repeat(240))
+  for keys in ["", "b", "?", "q", "\r", "\r\r"] {
+    var rested = Sitting.of(game.state), waited = Sitting.of(game.state)
+    expect rested.press(keys + "r") == waited.press(keys + "w")
+    expect rested.press("\r") == waited.press("\r")
+  }
+}
+
+test "a rest waits while the window is too small, whatever keys are dropped, and then goes on" {
+  var game = Sitting.new()
+  _ = game.press("r")
+  _ = game.resize(each((79, 24), (80, 23)))
+  _ = game.press(each("", "r", right))
+  expect game.watch(25).contains("Enlarge the window")
+
+  back = game.resize((80, 24))
+  expect back.contains("Monday 6:01") and bottom_line(back) == resting
+  expect game.watch(1).contains("Monday 6:02") and game.watch(25).contains("Monday 6:17")
+}
+
+test "a minute that's already due when the window shrinks comes first, and is the last" {
+  var game = Sitting.new()
+  _ = game.press("r")
+  game.session.advance(200ms)
+  _ = game.resize((60, 20))
+  _ = game.watch(25)
+  expect game.resize((80, 24)).contains("Monday 6:02")
+}
+
+test "in a window that's too small, q ends a rest and asks its question" {
+  var game = Sitting.new()
+  _ = game.press("r")
+  _ = game.resize((60, 20))
+  expect game.press("q").contains("Quit?")
+
+  _ = game.resize((80, 24))
+  expect bottom_line(game.watch(25)) == Question.quit.prompt
+  expect bottom_line(game.press("n")).starts_with("←→↓ walk")
+  expect game.watch(25).contains("Monday 6:01")
 }
 
 test "a screen of any size can be drawn" (columns: u8, rows: u8) {
