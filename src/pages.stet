@@ -97,6 +97,7 @@ const key_help: Text = """
   b      Close a section to trams, from a platform ({depot.call_minutes} minutes, {closures_per_day} a day).
          None enters for {closure_minutes} minutes, or until you step onto a platform.
   w      Wait.     s  Walk all the way to the nearest safe shelter.
+  r      Rest in shelter until something happens. Any key stops it.
   Tab    Read the timetable (no time).     c  Clock off early.     q  Quit.
   """
 
@@ -115,7 +116,7 @@ const picture_help: Text = """
 
 pub fn help() -> List<Run> {
   keys = [heading("KEYS  Each takes a minute, unless it says otherwise."), prose(key_help)]
-  keys + [gap, heading("THE PICTURE"), prose(picture_help)]
+  keys + [heading("THE PICTURE"), prose(picture_help)]
 }
 
 pub fn payslip(current: Week) -> List<Run> {

@@ -204,9 +204,10 @@ fn status_line(app: App, rows: Size) -> Run {
   }
 
   if app.notice is some(notice) { return Run { text: notice, style: palette.danger } }
+  shelter_key = if app.week.shift.place.is_shelter() { "r rest" } else { "s shelter" }
   keys = match app.page {
     :briefing => "Enter start work  Tab timetable  ? help  q quit"
-    :on_duty => "←→↓ walk  Space tap  l listen  t phone  w wait  s shelter  Tab times  ? help"
+    :on_duty => "←→↓ walk  Space tap  l listen  t phone  w wait  {shelter_key}  Tab times  ? help"
     :payslip => "Enter go home  q quit"
     :end_of_week => "q quit"
   }

@@ -870,6 +870,17 @@ test "in a window that's too small, q ends a rest and asks its question" {
   expect game.watch(25).contains("Monday 6:01")
 }
 
+test "the bottom line offers a rest in shelter, and shelter on the open track" {
+  (steps, offer) = each((0, "r rest"), (1, "s shelter"), (6, "r rest"))
+  expect bottom_line(seed_3_after(right.repeat(steps)))
+    == "←→↓ walk  Space tap  l listen  t phone  w wait  {offer}  Tab times  ? help"
+}
+
+test "the help explains resting" {
+  expect screen_after("?")
+    .contains("r      Rest in shelter until something happens. Any key stops it.")
+}
+
 test "a screen of any size can be drawn" (columns: u8, rows: u8) {
   _ = screen_after("", size: (Int(columns), Int(rows)))
 }
