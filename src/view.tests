@@ -881,6 +881,48 @@ test "the help explains resting" {
     .contains("r      Rest in shelter until something happens. Any key stops it.")
 }
 
+fn shows_row_turned_safe(before: Str, after: Str) -> Bool {
+  [13, 14, 15].any(row => {
+    before.lines()[row].contains("not sure of it") and after.lines()[row].contains("safe,")
+  })
+}
+
+// Rests in one game and presses w in another, whose screen says when the rest should end.
+fn expect_rest_to_match_waiting(today: Shift) {
+  var rested = Sitting.of(on_duty(today)), waited = Sitting.of(on_duty(today))
+  var before = waited.press("\r")  // This puts away any call that covers the panel.
+  var screen = rested.press("r")
+  loop {
+    after = waited.press("w")
+    now = clock_time(waited.state.week.shift.now())
+    has_news = after.lines()[18..23].any(line => line.trim().starts_with(now))
+    if has_news or shows_row_turned_safe(before, after) or now == "10:00" {
+      expect screen == after and rested.watch(1) == waited.watch(1)
+      return
+    }
+
+    expect screen.lines()[..23] == after.lines()[..23] and bottom_line(screen) == resting
+    (before, screen) = (after, rested.watch(1))
+    waited.session.advance(200ms)  // The fog has to drift alike in both.
+  }
+}
+
+test "wherever she rests, each minute looks as it would after w, until the first with news" {
+  var last = Stop.depot.place()
+  after_each_action(each(Day.all), (out, action) => {
+    is_fresh = out.shift.place != last or action is :close(_)
+    last = out.shift.place
+    if is_fresh and last.is_shelter() and not out.shift.is_over() {
+      expect_rest_to_match_waiting(out.shift)
+    }
+  })
+}
+
+test "with no trams, one rest lasts the whole shift" {
+  var game = Sitting.of(on_duty(shift_from_depot([])))
+  expect game.rest().contains("Monday 10:00")
+}
+
 test "a screen of any size can be drawn" (columns: u8, rows: u8) {
   _ = screen_after("", size: (Int(columns), Int(rows)))
 }
