@@ -44,6 +44,11 @@ pub fn App.act(edit self, action: Action) {
 
 // Passes a minute of a rest, whether it's the first or a later one.
 pub fn App.rest(edit self) {
+  // Wherever she tries it, resting never costs her a fine or moves her.
+  claim @week.shift.forced_stops == old @week.shift.forced_stops
+  claim @week.total_pay() == (old @week).total_pay()
+  claim @week.shift.place == old @week.shift.place
+
   if not @week.shift.place.is_shelter() and not @week.shift.is_over() {
     @notice = "You can only rest in shelter."
     return
@@ -52,6 +57,16 @@ pub fn App.rest(edit self) {
   before = copy @week.shift
   @act(:wait)
   @is_resting = not ends_rest(before, @week.shift)
+}
+
+// In shelter, a minute's rest leaves everything just as w would, apart from whether she's resting.
+pub fn rest_is_waiting(start: App) -> ProofOnly<Bool> {
+  claim if start.week.shift.place.is_shelter() { result }
+
+  var rested = copy start, waited = App { ..start, is_resting: false }
+  rested.rest()
+  waited.act(:wait)
+  proof_only(identical(rested, App { ..waited, is_resting: rested.is_resting }))
 }
 
 // Whether a minute brought something that she may have been waiting for.

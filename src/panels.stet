@@ -31,6 +31,8 @@ pub fn draw_shelters(edit frame: Frame, today: Shift) {
 
 // Returns the shelters that get a row, which are the nearest in each direction.
 pub fn listed_shelters(today: Shift) -> List<Shelter> {
+  claim every shelter in result { shelter.is_true(today.place, today.truth()) }
+
   var listed = List<Shelter>()
   for shelter in today.shelters() {
     if not listed.any(nearer => arrow(nearer.way) == arrow(shelter.way)) { listed.push(shelter) }
