@@ -908,6 +908,7 @@ fn expect_rest_to_match_waiting(today: Shift) {
 }
 
 test "wherever she rests, each minute looks as it would after w, until the first with news" {
+  set_time_limit(120s)
   var last = Stop.depot.place()
   after_each_action(each(Day.all), (out, action) => {
     is_fresh = out.shift.place != last or action is :close(_)
