@@ -919,6 +919,54 @@ test "wherever she rests, each minute looks as it would after w, until the first
   })
 }
 
+const just_ended = "Your rest had just ended. Press again to walk."
+
+// Rests on the Depot platform until her closure runs out at 6:32, with No. 1 ready to leave.
+fn Sitting.after_closure() -> Sitting {
+  var game = Sitting.new()
+  _ = game.press(close_east)
+  expect game.rest().contains("Monday 6:32")
+  game
+}
+
+fn Sitting.press_after(edit self, pause: Duration, keys: Str) -> Text {
+  @session.advance(pause)
+  @press(keys)
+}
+
+test "an arrow that's just too late to stop a rest doesn't walk her, but a second one does" {
+  var game = Sitting.after_closure()
+  stayed = game.press_after(100ms, right)
+  expect stayed.contains("Monday 6:32") and stayed.contains("on Depot platform")
+  expect stayed.lines()[0].ends_with("Stopped 0   Pay 30") and bottom_line(stayed) == just_ended
+
+  walked = game.press(right)
+  expect walked.contains("Monday 6:33") and walked.lines()[0].ends_with("Stopped 1   Pay 18")
+}
+
+test "an arrow walks her if it's more than half a second after a rest" {
+  var game = Sitting.after_closure()
+  walked = game.press_after(each(501ms, 1s), right)
+  expect walked.contains("Monday 6:33") and walked.contains("on the open track")
+}
+
+test "w acts as usual just after a rest, and so does an arrow straight after that" {
+  var game = Sitting.after_closure()
+  waited = game.press_after(100ms, "w")
+  expect waited.contains("Monday 6:33") and waited.contains("on Depot platform")
+
+  walked = game.press(right)
+  expect walked.contains("Monday 6:34") and walked.contains("on the open track")
+}
+
+test "an arrow just after a rest that ends at ten leaves the hooter's words" {
+  var game = Sitting.new()
+  _ = game.press("w".repeat(230))
+  hooter = bottom_line(game.rest())
+  expect hooter.starts_with("The hooter") and bottom_line(game.press_after(100ms, right)) == hooter
+  expect bottom_line(game.press("\r")) == "Enter go home  q quit"
+}
+
 test "with no trams, one rest lasts the whole shift" {
   var game = Sitting.of(on_duty(shift_from_depot([])))
   expect game.rest().contains("Monday 10:00")
