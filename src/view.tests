@@ -2,7 +2,7 @@
 import random
 import ./helpers { on_duty, render, shift_from_depot, tram }
 import ./app { Leaflet, Page }
-import ./outing { after_each_action }
+import ./outing { Outing, after_each_action }
 import ./shift { Refusal }
 import ./week { Day }
 import ./railway { Tram }
@@ -965,6 +965,62 @@ test "an arrow just after a rest that ends at ten leaves the hooter's words" {
   hooter = bottom_line(game.rest())
   expect hooter.starts_with("The hooter") and bottom_line(game.press_after(100ms, right)) == hooter
   expect bottom_line(game.press("\r")) == "Enter go home  q quit"
+}
+
+type Lateness = Int where 0 <= it <= 500  // in milliseconds
+
+// Plays some of a day, and goes on until she's in shelter.
+fn sheltering(seed: u32, day: Day, actions: u8) -> Shift {
+  var out = Outing.new(seed, day, has_closures: true)
+  for _ in 0..actions { _ = out.go_on() }
+  while not out.shift.place.is_shelter() and not out.shift.is_over() { _ = out.go_on() }
+  out.shift
+}
+
+fn standing(today: Shift) -> (ShiftTime, Place, Size) {
+  (today.now(), today.place, today.forced_stops)
+}
+
+test "from r until half a second after any rest ends, one arrow changes nothing and two walk her" (
+  seed: u32,
+  day: Day,
+  actions: u8,
+  beats: u8,
+  lateness: Lateness,
+  direction: Direction,
+) {
+  var game = Sitting.of(on_duty(sheltering(seed, day, actions)))
+  var screen = game.press("r")
+  for _ in 0..beats {
+    if bottom_line(screen) == resting { screen = game.watch(1) }
+  }
+
+  screen = game.press_after(Duration.from_ms(lateness), "")
+  had_ended = bottom_line(screen) != resting
+  before = copy game.state.week.shift
+  arrow = [left, right, down, up][Int(direction)]
+  told = bottom_line(game.press(arrow))
+  expect standing(game.state.week.shift) == standing(before)
+  expect (told == just_ended) == (had_ended and not before.is_over())
+
+  var walked = copy before
+  walked.act(:walk(direction)) catch _ {}
+  expect bottom_line(game.press(arrow)) != just_ended
+  expect standing(game.state.week.shift) == standing(walked)
+}
+
+test "just after a rest, any key but an arrow acts as it would later, and so does the next arrow" {
+  ended = Sitting.after_closure()
+  printable = List.filled_by(95, i => "{Char(u8(32 + i))}")
+  (shift_right, alt_w, ctrl_a) = ("\x1b[1;2C", "\x1bw", "\x01")
+  for key in printable + ["\r", "\t", escape, shift_right, alt_w, ctrl_a] {
+    var soon = copy ended, later = copy ended
+    later.session.advance(1s)
+    for keys in [key, right] {
+      expect bottom_line(soon.press(keys)) == bottom_line(later.press(keys))
+      expect standing(soon.state.week.shift) == standing(later.state.week.shift)
+    }
+  }
 }
 
 test "with no trams, one rest lasts the whole shift" {
