@@ -84,3 +84,7 @@ None.
   suspend and redraw as usual. Pasted text isn't a key.
 - A rest waits while the window is too small, and then goes on. A key that's dropped there doesn't
   end it. q does, and asks its question, since the screen says "Press q to quit."
+- When a rest ends by itself, even in its first minute, and her next key is an arrow within half a
+  second, she doesn't walk. That's any of the four, with track that way or not, and exactly half a
+  second counts. The bottom line says "Your rest had just ended. Press again to walk.", except at
+  10:00. An arrow with Ctrl, Alt or Shift is another key, and one that a small window drops is none.

@@ -15,6 +15,13 @@ pub table Question | prompt: Str {
   close_section    | "Close which way? (an arrow, or Esc)"
 }
 
+// A rest that has ended by itself is remembered until her next key, which may have been meant to
+// stop it. Its time is by the player's clock, and not the game's.
+pub type Resting = no | yes | just_ended(at: Duration)
+
+// An arrow that comes this soon after a rest has ended is taken as meant to stop it.
+const reaction_time = 500ms
+
 pub data App {
   seed: u32,
   week: Week,
@@ -23,7 +30,7 @@ pub data App {
   question: Question? = none,
   notice: Text? = none,            // why the last key did nothing
   is_call_put_away: Bool = false,  // until her next action
-  is_resting: Bool = false,
+  resting: Resting = :no,
 }
 
 pub fn App.new(seed: u32) -> App { App { seed, week: Week.new(seed) } }
@@ -43,7 +50,7 @@ pub fn App.act(edit self, action: Action) {
 }
 
 // Passes a minute of a rest, whether it's the first or a later one.
-pub fn App.rest(edit self) {
+pub fn App.rest(edit self, now: Duration) {
   // Wherever she tries it, resting never costs her a fine or moves her.
   claim @week.shift.forced_stops == old @week.shift.forced_stops
   claim @week.total_pay() == (old @week).total_pay()
@@ -56,17 +63,17 @@ pub fn App.rest(edit self) {
 
   before = copy @week.shift
   @act(:wait)
-  @is_resting = not ends_rest(before, @week.shift)
+  @resting = if ends_rest(before, @week.shift) { :just_ended(now) } else { :yes }
 }
 
 // In shelter, a minute's rest leaves everything just as w would, apart from whether she's resting.
-pub fn rest_is_waiting(start: App) -> ProofOnly<Bool> {
+pub fn rest_is_waiting(start: App, now: Duration) -> ProofOnly<Bool> {
   claim if start.week.shift.place.is_shelter() { result }
 
-  var rested = copy start, waited = App { ..start, is_resting: false }
-  rested.rest()
+  var rested = copy start, waited = App { ..start, resting: :no }
+  rested.rest(now)
   waited.act(:wait)
-  proof_only(identical(rested, App { ..waited, is_resting: rested.is_resting }))
+  proof_only(identical(rested, App { ..waited, resting: rested.resting }))
 }
 
 // Whether a minute brought something that she may have been waiting for.
@@ -81,6 +88,18 @@ fn has_row_turned_safe(before: Shift, after: Shift) -> Bool {
   })
 }
 
+// Takes note of her first key since a rest ended by itself. Returns true if it's an arrow that was
+// just too late to stop the rest, and so mustn't walk her.
+pub fn App.leave_rest(edit self, is_arrow: Bool, now: Duration) -> Bool {
+  // No time passes, and no pay changes.
+  claim identical(@week, old @week)
+
+  is_too_late = is_arrow and @resting is :just_ended(at) and now - at <= reaction_time
+  if is_too_late { @notice = "Your rest had just ended. Press again to walk." }
+  @resting = :no
+  is_too_late
+}
+
 // Puts a long call away, or brings it back.
 pub fn App.switch_call(edit self) {
   // No time passes, and no pay changes.
@@ -91,7 +110,7 @@ pub fn App.switch_call(edit self) {
 
 pub fn App.ask(edit self, question: Question) {
   // In a window that's too small, q asks its question even during a rest.
-  @is_resting = false
+  @resting = :no
   if question == :clock_off and not @week.shift.place.is_stop() {
     @notice = "You can only clock off from a platform."
   } else if question == :close_section and @week.shift.closure_refusal() is some(refusal) {

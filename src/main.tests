@@ -66,6 +66,16 @@ test "a rest runs by itself until a key, and one that's typed behind that key st
   expect main() == 130 and last_screen().contains("Monday 6:06")
 }
 
+test "an arrow only walks her if it comes more than half a second after a rest has ended" {
+  run_as_written()
+  Env.arguments = ["--seed", "3"]
+  Stdin.after(1s, "\rb\x1b[Cr")  // This rest ends 5.8 seconds later, at 6:32.
+  (time, clock) = each((6900ms, "6:32"), (7290ms, "6:32"), (7310ms, "6:33"))
+  Stdin.after(time, "\x1b[C")
+  Stdin.after(9s, "\x03")
+  expect main() == 130 and last_screen().contains("Monday {clock}")
+}
+
 test "Ctrl-C works during a rest" {
   run_as_written()
   Env.arguments = ["--seed", "3"]

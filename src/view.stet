@@ -41,7 +41,8 @@ pub fn show(edit app: App) {
 }
 
 fn handle_keys(edit app: App, rows: Size) {
-  if app.is_resting { return handle_rest(edit app) }
+  if app.resting == :yes { return handle_rest(edit app) }
+  if app.resting is :just_ended(_) { catch_late_arrow(edit app) }
   if app.question == :close_section and pressed_arrow() is some(direction) {
     app.question = none
     return app.act(:close(direction))
@@ -99,21 +100,29 @@ fn handle_work(edit app: App) {
   if ui.is_pressed(:char('t')) { app.act(:telephone) }
   if ui.is_pressed(:char('b')) { app.ask(:close_section) }
   if ui.is_pressed(:char('w')) { app.act(:wait) }
-  if ui.is_pressed(:char('r')) { app.rest() }
+  if ui.is_pressed(:char('r')) { app.rest(ui.elapsed()) }
   if ui.is_pressed(:char('s')) { app.act(:take_shelter) }
   if ui.is_pressed(:char('c')) { app.ask(:clock_off) }
 }
 
 fn handle_rest(edit app: App) {
   stop_rest_at_any_key(edit app)
-  if app.is_resting and ui.every("rest", rest_beat) { app.rest() }
+  if app.resting == :yes and ui.every("rest", rest_beat) { app.rest(ui.elapsed()) }
 }
 
 // Keys such as Ctrl-C go on to have their usual meanings.
 fn stop_rest_at_any_key(edit app: App) {
   ui.intercept_keys(event => {
-    if event is :key(_, _) { app.is_resting = false }
+    if event is :key(_, _) { app.resting = :no }
     event is :key(_, :plain)
+  })
+}
+
+// Any other key goes on to have its usual meaning.
+fn catch_late_arrow(edit app: App) {
+  ui.intercept_keys(event => {
+    is_arrow = event is :key(:left | :right | :down | :up, :plain)
+    event is :key(_, _) and app.leave_rest(is_arrow, ui.elapsed())
   })
 }
 
@@ -179,7 +188,7 @@ fn status_line(app: App, rows: Size) -> Run {
     return Run { text: "Press any key to go back.", style: palette.faint }
   }
 
-  if app.is_resting {
+  if app.resting == :yes {
     return Run { text: "Resting. Any key stops it.", style: palette.plain }
   }
 

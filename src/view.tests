@@ -959,6 +959,15 @@ test "w acts as usual just after a rest, and so does an arrow straight after tha
   expect walked.contains("Monday 6:34") and walked.contains("on the open track")
 }
 
+test "a paste, or a key that a small window drops, doesn't use up the pause after a rest" {
+  var game = Sitting.after_closure()
+  game.session.send_event(:paste("w"))
+  _ = game.resize((60, 20))
+  _ = game.press(each("w", right))
+  _ = game.resize((80, 24))
+  expect bottom_line(game.press_after(500ms, right)) == just_ended
+}
+
 test "an arrow just after a rest that ends at ten leaves the hooter's words" {
   var game = Sitting.new()
   _ = game.press("w".repeat(230))
