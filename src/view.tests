@@ -25,9 +25,9 @@ fn screen_after(keys: Str, trams: [Tram] = [], size: (Int, Int) = (80, 24)) -> T
 // A game that's kept open between keys.
 data Sitting { state: App, session: ui.Session }
 
-// Starts Monday's shift of `--seed 3`, at 80 by 24.
-fn Sitting.new() -> Sitting {
-  var game = Sitting { state: App.new(3), session: ui.Session.new((80, 24)) }
+// Starts Monday's shift, at 80 by 24.
+fn Sitting.new(seed: u32 = 3) -> Sitting {
+  var game = Sitting { state: App.new(seed), session: ui.Session.new((80, 24)) }
   _ = game.press("\r")
   game
 }
@@ -102,6 +102,33 @@ test "a tram that has met her head on isn't hidden by one at the stop behind it"
   trams = [tram(:westbound, 0), tram(:eastbound, 0, [0, 30, 0, 0])]
   screen = screen_after("w" + right.repeat(16) + "w".repeat(8), trams)
   expect screen.lines()[3].trim() == "@◄►■"
+}
+
+test "when she covers one digit of a tram's number, the other isn't shown" {
+  var game = Sitting.new(2)
+  ten = game.press(right.repeat(28) + "w".repeat(168))
+  expect ten.contains("Monday 9:16") and ten.contains("◄@■")
+
+  eleven = game.press("w".repeat(24))
+  expect eleven.contains("Monday 9:40") and eleven.contains("@■►")
+  expect game.press("w").contains("11►")
+}
+
+test "a tram's number isn't shown while it's split between the lines" {
+  var game = Sitting.new(2)
+  lines = game.press(right.repeat(36) + "w".repeat(186) + down + right.repeat(2)).lines()
+  expect lines[0].contains("Monday 9:45")
+  expect lines[3].char_list()[3 + 36] == '■' and lines[8].contains("■►@")
+}
+
+test "a tram at a stop is just a nose while she walks where its body would be" {
+  var game = Sitting.new(2)
+  expect game.press(right.repeat(18) + "wwww").contains(" ■1@")
+  for shown in ["  @►", " @ ►", " @■1►"] {
+    screen = game.press(left)
+    expect screen.lines()[3].contains(shown) and screen.contains("Stopped 0")
+    expect bottom_line(screen).starts_with("←→↓ walk")
+  }
 }
 
 test "a tram that leaves her platform says where it's going" {
