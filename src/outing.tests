@@ -5,8 +5,8 @@ import ./masonry { all_stones }
 import ./model { Model, direction_to, is_platform, is_shelter, spot_of }
 import ./railway { Tram }
 import ./shift { Action, Shift }
-import ./timetable { plan_trips }
-import ./viaduct { Direction, Stop }
+import ./timetable { Heading, Trip, plan_trips, shift_start }
+import ./viaduct { Direction, Line, Stop }
 import ./week { Day }
 
 pub data Outing {
@@ -29,6 +29,27 @@ pub fn Outing.new(seed: u32, day: Day, has_closures: Bool = false) -> Outing {
     model: Model.new(trams, day.start.place(), missed),
     rng,
     has_closures,
+    goal: :junction,
+  }
+}
+
+// A day with no fog, on which 16 trams start at any old time, so that they crowd at the stops.
+pub fn Outing.crowded(seed: u32) -> Outing {
+  var rng = random.new(seed), trams = List<Tram>()
+  missed = rng.sample(all_stones(), rng.below(9))
+  for _ in 0..16 {
+    (line, heading) = (Line.all[rng.below(2)], Heading.all[rng.below(2)])
+    trip = Trip { line, heading, start: shift_start + rng.below(120) }
+    slowed = timetable.with_slow_orders(trip, week.sections_with(missed))
+    trams.push(Tram.running_late(slowed, 16, edit rng))
+  }
+
+  start = Stop.all[rng.below(Stop.all.size)]
+  Outing {
+    shift: Shift.new(trams, missed, start, 100),
+    model: Model.new(trams, start.place(), missed),
+    rng,
+    has_closures: true,
     goal: :junction,
   }
 }
@@ -81,6 +102,14 @@ pub fn after_each_action(day: Day, inspect: fn(Outing, Action)) {
     while not out.model.is_over() {
       if out.go_on() is some(action) { inspect(out, action) }
     }
+  }
+}
+
+// The same, for some crowded days.
+pub fn after_each_action_in_a_crowd(inspect: fn(Outing)) {
+  var out = Outing.crowded(u32(each(0..20)))
+  while not out.model.is_over() {
+    if out.go_on() is not none { inspect(out) }
   }
 }
 

@@ -8,7 +8,7 @@ import ./model {
   Model, ModelTram, direction_to, is_alcove, is_platform, is_shelter, low, next_to, spot_of,
   steps_between, stop_name,
 }
-import ./outing { Outing, after_each_action }
+import ./outing { Outing, after_each_action, after_each_action_in_a_crowd }
 import ./palette
 import ./railway { Tram }
 import ./scene
@@ -120,6 +120,81 @@ test "a tram in sight has its own number on it, unless another is drawn over it"
         expect picture.at(spot, :track) == if spot == out.model.inspector { '@' } else { cell }
       }
     }
+  })
+}
+
+// Returns the spots that a tram's body would take up, from its nose backwards.
+fn spots_behind(tram: ModelTram) -> List<Int> {
+  if not tram.is_out() { return [] }
+  [1, 2].first_items(tram.steps).map(behind => tram.spot_after(tram.steps - behind))
+}
+
+// Returns where a tram's digits go, from left to right, or nothing if they can't be side by side.
+fn number_spots(truth: Model, index: Size) -> List<Int> {
+  spots = spots_behind(truth.trams[index]).sorted()
+  if index < 9 { return spots_behind(truth.trams[index]).first_items(1) }
+  if spots is [first, second] and second == first + 1 { spots } else { [] }
+}
+
+fn expect_only_whole_numbers(out: Outing) {
+  picture = Picture.of(out.shift)
+  var explained = List<Int>()
+  for index in 0..out.model.trams.size {
+    spots = number_spots(out.model, index)
+    shown = spots.map(spot => picture.at(spot, :track))
+    if shown == "{index + 1}".char_list() { explained += spots }
+  }
+
+  for spot in all_spots {
+    expect not picture.at(spot, :track).is_digit() or explained.has(spot)
+  }
+}
+
+test "each digit on the track is part of the whole number of a tram that's really there" {
+  after_each_action(each(Day.all), (out, _) => expect_only_whole_numbers(out))
+}
+
+test "no tram shows a part of its number, however they crowd together" {
+  after_each_action_in_a_crowd(out => expect_only_whole_numbers(out))
+}
+
+// Returns the tram whose body can be seen at a spot.
+fn body_at(truth: Model, spot: Int) -> Size? {
+  has_nose = truth.trams.any(tram => tram.is_out() and tram.spot() == spot)
+  if has_nose or spot == truth.inspector { return none }
+  truth.trams.find_last_where(tram => {
+    is_left_out = is_platform(tram.spot()) and spots_behind(tram).has(truth.inspector)
+    spots_behind(tram).has(spot) and not is_left_out
+  })
+}
+
+fn expected_track(truth: Model, spot: Int) -> Char {
+  if spot == truth.inspector { return '@' }
+  if truth.trams.last_where(tram => tram.is_out() and tram.spot() == spot) is some(tram) {
+    return if tram.plan.trip.heading == :eastbound { '►' } else { '◄' }
+  }
+
+  index = body_at(truth, spot) else return ' '
+  spots = number_spots(truth, index)
+  digit = spots.find(spot) else return '■'
+  if spots.all(own => body_at(truth, own) == index) {
+    "{index + 1}".char_list()[digit]
+  } else {
+    '■'
+  }
+}
+
+test "with no fog, every cell of the track is as it should be, and she's never inside a tram" {
+  after_each_action_in_a_crowd(out => {
+    picture = Picture.of(out.shift)
+    for spot in all_spots {
+      expect picture.at(spot, :track) == expected_track(out.model, spot)
+    }
+
+    // A tram that's between stops is on the track, so it never needs leaving out.
+    here = out.model.inspector
+    expect is_shelter(here)
+      or out.model.trams.all(tram => is_platform(tram.spot()) or not spots_behind(tram).has(here))
   })
 }
 

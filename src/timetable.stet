@@ -312,7 +312,7 @@ pub fn plan_trips(edit rng: Rng, each_way: TripCount, slow_sections: [Section]) 
   trips.sorted_by(trip => trip.start)
 }
 
-fn with_slow_orders(trip: Trip, slow_sections: [Section]) -> Trip {
+pub fn with_slow_orders(trip: Trip, slow_sections: [Section]) -> Trip {
   claim result.is_slow_just_in(slow_sections)
 
   var slowed = trip
