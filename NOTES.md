@@ -1,7 +1,8 @@
 # Notes
 
 ## Open questions
-None.
+- Two trams that have just left a stop in opposite directions can have their whole numbers touch, as
+  Nos. 10 and 9 do in `◄109►`. No digit is covered, so both are shown. Should one give way to `■`?
 
 ## Rules that must always hold
 1. No tram leaves a stop before the time in the timetable.
@@ -19,6 +20,7 @@ None.
 10. I never have two sections closed at once, or more than three closures in a day.
 11. A rest leaves the game exactly as that many presses of w would.
 12. Resting never costs me a fine.
+13. A number that's drawn on a tram is that tram's whole number.
 
 ## Other rules
 - A game is five days, in one sitting, and nothing is saved.
@@ -37,7 +39,8 @@ None.
   front of it again is another fine. She only keeps a tram at a stop if it was free to leave.
 - The journal names the first tram that she stops or keeps in each direction, or the lowest-numbered
   if several brake at once. The others get no line, don't count as stopped, and tell her nothing.
-- She can't walk through a tram.
+- She can't walk through a tram that's on the track. One at a stop is off it, and while she's on the
+  open track where its body would be, just its nose is drawn.
 - Fines can take her pay below nothing.
 - Under a slow order trams cover two steps a minute, however many stones are loose there. The
   printed times don't change. A missed stone stays loose until she finds it, and its slow order lasts
@@ -49,8 +52,10 @@ None.
 - Within 18 steps of the Depot, the Summit or the Quarry, every report from the rails ends by saying
   that she can't hear into that shed, whether or not a tram is in it.
 - The rails give a tram that's level with her as being to the west.
-- Where trams overlap in the picture, a nose covers a body, and either covers a ghost. So a number
-  can be partly hidden, and of several trams at one stop only the highest-numbered shows its nose.
+- Where trams overlap in the picture, a nose covers a body, and either covers a ghost. Of two noses
+  or two bodies, the higher-numbered tram's is on top. She covers them all.
+- If one of a number's digits is covered, isn't drawn, or is on another line than its other digit,
+  what still shows of the number is `■`. A number may be on another line than its nose.
 - A signal's lamp shows three steps further than she can see.
 - The depot mentions a tram from 16 minutes before its start until it finishes. A long call covers the
   panels, and then as much of the picture as it needs, until her next action.

@@ -5,12 +5,13 @@ import ./palette
 import ./senses { is_lamp_in_sight, signal_posts }
 import ./shelter { Shelter, Way }
 import ./shift { Shift }
-import ./timetable { Heading, Progress, Trip, is_out_of_shed }
+import ./timetable { Heading, Progress, Trip, is_at_stop, is_out_of_shed }
 import ./viaduct { Place, Section, Stop, all_places, junction_step }
 
 pub const height = 10
 
 const left_margin = 3
+const body_length = 2
 const arch = ["█", "▛", "▘", " ", "▝", "▜"]
 
 // What a line is drawn in, from top to bottom.
@@ -189,35 +190,50 @@ fn draw_ghosts(edit frame: Frame, shift: Shift) {
   for place, ghost in ghosts { put(edit frame, place, :track, ghost, palette.ghost) }
 }
 
+// What trails behind a tram's nose. Its places run from the nose backwards.
+data Body { number: Text, places: List<Place> }
+
 // Draws the trams that she's sure of.
 fn draw_trams(edit frame: Frame, shift: Shift) {
-  var noses = List<(Place, Str)>()
+  var bodies = List<Body>(), noses = List<(Place, Str)>()
   for index, tram in shift.reckoning.trams {
     if tram.certain() is some(progress) and is_out_of_shed(progress) {
-      draw_body(edit frame, index, tram.trip, progress)
+      places = body_places(tram.trip, progress, shift.place)
+      bodies.push(Body { number: "{index + 1}", places })
       nose = if tram.trip.heading == :eastbound { "►" } else { "◄" }
       noses.push((tram.trip.place_at(progress), nose))
     }
   }
 
-  // These come last, or the body of a tram at a stop would hide one that has just left it.
   for (place, nose) in noses { put(edit frame, place, :track, nose, palette.tram) }
+
+  // Noses go in front, or the body of a tram at a stop would hide one that has just left it.
+  var covered = [shift.place] + noses.map(((place, _)) => place)
+  for _, body in reverse bodies {
+    draw_body(edit frame, body, covered)
+    covered += body.places
+  }
 }
 
 pub fn heading_mark(heading: Heading) -> Str {
   if heading == :eastbound { "›" } else { "‹" }
 }
 
-// A tram's nose is at its place, and its body trails behind with its number on it.
-fn draw_body(edit frame: Frame, index: Size, trip: Trip, progress: Progress) {
-  number = "{index + 1}"
-  padding = if number.size == 1 { "■" } else { "" }
-  cells = match trip.heading {
-    :eastbound => "{padding}{number}".char_list().reversed()
-    :westbound => "{number}{padding}".char_list()
+// A tram at a stop is off the track, so its body is left out while she walks there.
+fn body_places(trip: Trip, progress: Progress, inspector: Place) -> List<Place> {
+  places =
+    List.filled_by(min(body_length, progress), behind => trip.place_at(progress - 1 - behind))
+  if is_at_stop(progress) and places.has(inspector) { [] } else { places }
+}
+
+// Draws what isn't covered of a body. Its number goes next to the nose, whole or not at all.
+fn draw_body(edit frame: Frame, body: Body, covered: [Place]) {
+  for place in body.places {
+    if not covered.has(place) { put(edit frame, place, :track, "■", palette.tram) }
   }
 
-  for behind, cell in cells.first_items(progress) {
-    put(edit frame, trip.place_at(progress - 1 - behind), :track, "{cell}", palette.tram)
-  }
+  digits = body.places.first_items(body.number.size)
+  west = digits.min_by(place => place.step) else return
+  showing = digits.count(place => place.line == west.line and not covered.has(place))
+  if showing == body.number.size { put(edit frame, west, :track, body.number, palette.tram) }
 }

@@ -99,25 +99,17 @@ test "each tram that she's sure of shows a nose at its place, unless she's shelt
   })
 }
 
-test "a tram in sight has its own number on it, unless another is drawn over it" {
+test "a tram in sight has its own number on it, unless some of that is hidden" {
   day = each(Day.all)
   after_each_action(day, (out, _) => {
-    for index, tram in out.model.trams {
+    for tram in out.model.trams {
       is_in_sight = steps_between(out.model.inspector, tram.spot()) <= day.visibility
       nearby = out.model.trams.count(other => steps_between(other.spot(), tram.spot()) <= 4)
       if not is_in_sight or nearby > 1 or tram.steps is not 2..=71 { continue }
 
-      // These are its cells from the nose backwards.
-      digits = "{index + 1}"
-      cells = match tram.plan.trip.heading {
-        :eastbound => "{digits}►".char_list().reversed()
-        :westbound => "◄{digits}".char_list()
-      }
-
       picture = Picture.of(out.shift)
-      for behind, cell in cells {
-        spot = tram.spot_after(tram.steps - behind)
-        expect picture.at(spot, :track) == if spot == out.model.inspector { '@' } else { cell }
+      for spot in [tram.spot()] + spots_behind(tram) {
+        expect picture.at(spot, :track) == expected_track(out.model, spot)
       }
     }
   })

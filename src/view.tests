@@ -121,6 +121,12 @@ test "a tram's number isn't shown while it's split between the lines" {
   expect lines[3].char_list()[3 + 36] == '■' and lines[8].contains("■►@")
 }
 
+test "a tram that's a step out of its shed only shows a number of one digit" {
+  (earlier, shown) = each((8, "   9►@"), (11, "   ■►@"))
+  trams = List.filled(earlier, tram(:eastbound, 200)) + [tram(:eastbound, 2)]
+  expect screen_after(right.repeat(2) + "w", trams).lines()[3] == shown
+}
+
 test "a tram at a stop is just a nose while she walks where its body would be" {
   var game = Sitting.new(2)
   expect game.press(right.repeat(18) + "wwww").contains(" ■1@")
