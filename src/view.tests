@@ -458,6 +458,36 @@ test "the panel lists the trams that may yet pass her, soonest first" {
   expect not screen_after(right.repeat(6) + "w".repeat(13), trams).contains("No. 2  ›")
 }
 
+// Returns the rows of TO PASS HERE, with one space between words.
+fn listed(screen: Str) -> List<Text> {
+  screen.lines()[13..17]
+    .map(line => unwrapped(line.char_list()[40..].map(cell => "{cell}").join("")))
+}
+
+// Returns the same with just the number of each tram, as in "2, 4, 6, 8".
+fn listed_numbers(screen: Str) -> Text {
+  listed(screen).map(row => "{row.strip_prefix("No. ")?.cut(' ').0 else row}").join(", ")
+}
+
+// On Tuesday of seed 18, these keys take her to the Junction at 9:10, with little news of the
+// trams.
+const long_wait: Text = "cy\r\r" + "w".repeat(154) + left.repeat(36)
+
+test "when more than four trams could pass within 15 minutes, the list counts the others" {
+  var game = Sitting.new(18)
+  screen = game.press(long_wait)
+  expect screen.contains("Tuesday 9:10")
+  expect listed_numbers(screen) == "2, 4, 6, and 3 more within 15 min"
+  expect listed(screen)[..3].all(row => row.ends_with("in 5 min"))
+  expect listed_numbers(game.press("wwww")) == "9, 10, 2, and 3 more within 15 min"
+  expect listed(game.press("w"))[3] == "and 4 more within 15 min"
+}
+
+test "a call clears the list of trams that have already gone" {
+  var game = Sitting.new(18)
+  expect listed_numbers(game.press(long_wait + "t\r")) == "9, 10, 11, 12"
+}
+
 test "at the end of a line, a tram in its shed isn't listed as here" {
   screen = screen_after("w".repeat(30), [tram(:westbound, 0), tram(:eastbound, 48)])
   expect screen.lines()[13].contains("No. 2  › Summit   6:48   in 18 min")
