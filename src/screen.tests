@@ -324,28 +324,40 @@ test "at the Junction, each arrow in the panel is the key that leads to its shel
   }
 }
 
-test "no tram passes her sooner than the list says, or without being on it" {
-  after_each_action(each(Day.all), (out, _) => {
-    rows = Picture.of(out.shift).panel(40, 80, height: 4)
-    here = out.model.inspector
+fn expect_list_to_warn_her(out: Outing) {
+  rows = Picture.of(out.shift).panel(40, 80, height: 4)
+  named = rows.filter(words => words[0] == "No.")
+  counted = rows[named.size..].sum(words => number(words[1]))
+  here = out.model.inspector
 
-    // With her out of their way, the trams come as soon as they can.
-    var later = Model { ..hurried(out.model), inspector: 0 }
-    for minutes in 0..20 {
-      for index, tram in later.trams {
-        was = out.model.trams[index]
-        has_passed =
-          List.filled_by(tram.steps - was.steps, on => was.spot_after(was.steps + on)).has(here)
-        if not has_passed { continue }
+  // With her out of their way, the trams come as soon as they can.
+  var later = Model { ..hurried(out.model), inspector: 0 }, unnamed = Set<Size>()
+  for minutes in 0..20 {
+    for index, tram in later.trams {
+      was = out.model.trams[index]
+      has_passed =
+        List.filled_by(tram.steps - was.steps, on => was.spot_after(was.steps + on)).has(here)
+      if not has_passed { continue }
 
-        // The list has room for four, and any other comes no sooner than the last of those.
-        row = rows.first_where(words => words[1] == "{index + 1}") else rows.get(3)
-        expect row is some(words) and (words[5] == "now" or number(words[6]) <= minutes)
-      }
+      // A tram only goes unnamed if the list is full, and comes no sooner than the last it names.
+      own_row = named.first_where(words => words[1] == "{index + 1}")
+      if own_row is none and minutes <= 15 { unnamed.add(index) }
+      expect (own_row is not none or rows.size == 4) and unnamed.size <= counted
 
-      later.pass_minute()
+      row = own_row else named.last()
+      expect row is some(words) and (words[5] == "now" or number(words[6]) <= minutes)
     }
-  })
+
+    later.pass_minute()
+  }
+}
+
+test "no tram passes her sooner than the list says, or without being named or counted" {
+  after_each_action(each(Day.all), (out, _) => expect_list_to_warn_her(out))
+}
+
+test "the list leaves out no tram that's about to pass, even on a crowded day" {
+  after_each_action_in_a_crowd(out => expect_list_to_warn_her(out))
 }
 
 fn clock(minute: Int) -> Text { "{minute / 60}:{minute % 60 / 10}{minute % 10}" }
