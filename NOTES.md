@@ -21,6 +21,7 @@
 11. A rest leaves the game exactly as that many presses of w would.
 12. Resting never costs me a fine.
 13. A number that's drawn on a tram is that tram's whole number.
+14. TO PASS HERE names or counts every tram that it reckons could pass me within 15 minutes.
 
 ## Other rules
 - A game is five days, in one sitting, and nothing is saved.

@@ -11,6 +11,9 @@ import ./viaduct { Direction, Place, junction_step, last_step }
 
 pub const height = 5
 
+// A tram that could pass her within this many minutes is always named or counted.
+const warning_minutes = 15
+
 // Shows where she's standing, the nearest shelter in each direction, and her closures.
 pub fn draw_shelters(edit frame: Frame, today: Shift) {
   // A row only offers her time to spare if she'd still beat every real tram after using it.
@@ -103,7 +106,8 @@ data Approach { index: Size, due: Int, earliest: Int }
 // Shows the trams that may yet pass her, starting with the one that could come soonest.
 pub fn draw_approaching(edit frame: Frame, today: Shift) {
   frame.put(0, 0, "TO PASS HERE       due   earliest", palette.heading)
-  for row, approach in approaches(today).first_items(height - 1) {
+  (named, others) = listed_trams(approaches(today), today.now())
+  for row, approach in named {
     trip = today.trip(approach.index)
     number = tram_name(approach.index).pad_end(7)
     name = "{number}{heading_mark(trip.heading)} {trip.destination().title}"
@@ -113,9 +117,36 @@ pub fn draw_approaching(edit frame: Frame, today: Shift) {
     frame.append(clock_time(approach.due).pad_start(5), due_style)
     frame.append(if minutes == 0 { "   now" } else { "   in {minutes} min" }, palette.plain)
   }
+
+  if others > 0 {
+    frame.put(0, height - 1, "and {others} more within {warning_minutes} min", palette.plain)
+  }
+}
+
+// Returns the trams that get a row, and how many others could pass soon, which take the last row.
+fn listed_trams(coming: [Approach], now: Int) -> (List<Approach>, Size) {
+  proved require is_soonest_first(coming)
+
+  // Each tram that could pass within 15 minutes is either named or counted.
+  claim result.0 == coming.first_items(if result.1 > 0 { 3 } else { 4 })
+  claim result.1 == coming[result.0.size..].count(approach => approach.earliest <= now + 15)
+
+  rows = height - 1
+  limit = now + warning_minutes
+  has_room = coming.size <= rows or coming[rows].earliest > limit
+  if has_room { return (coming.first_items(rows), 0) }
+  (coming[..rows - 1], coming[rows - 1..].count(approach => approach.earliest <= limit))
+}
+
+spec fn is_soonest_first(coming: [Approach]) -> Bool {
+  every i in 0..coming.size {
+    every j in i..coming.size { coming[i].earliest <= coming[j].earliest }
+  }
 }
 
 fn approaches(today: Shift) -> List<Approach> {
+  claim is_soonest_first(result)
+
   var found = List<Approach>()
   for index, tram in today.reckoning.trams {
     here = tram.trip.progress_to(today.place) else continue
