@@ -1,6 +1,6 @@
 // A Session runs the view with no terminal.
 import random
-import ./helpers { on_duty, render, shift_from_depot, tram }
+import ./helpers { faint_trams, on_duty, render, shift_from_depot, tram }
 import ./app { Leaflet, Page }
 import ./outing { Outing, after_each_action }
 import ./shift { Refusal }
@@ -516,6 +516,29 @@ test "the timetable and the help open with no time passing, and any key closes t
     .contains("No. 1   6:16 Summit  6:24 Chapel  6:32 Junction  6:40 Mill    6:46 Depot")
   expect screen_after("?").lines()[22].trim() == "ticks don't count on that, but you can."
   expect screen_after(each("?w", "\t\t", "\t" + right)).contains("Monday 6:00")
+}
+
+const faint_legend = "A faint row is a tram that you know has finished."
+
+test "the timetable only fades a tram once she knows that it has finished" {
+  var game = Sitting.new()
+  moments: List<(Text, Str, List<Int>)> = [
+    (close_east + "w".repeat(43) + "t", "6:47", []),
+    ("w".repeat(5), "6:52", [2]),
+    ("w".repeat(15), "7:07", [2, 4]),
+    ("t", "7:09", [1, 2, 3, 4]),
+  ]
+
+  for (keys, time, faint) in moments {
+    expect game.press(keys).contains("Monday {time}") and faint_trams(game.state) == faint
+    expect game.press("\t").contains(faint_legend)
+    _ = game.press("\t")
+  }
+}
+
+test "the line about faint rows fits under Friday's 16 trams" {
+  screen = seed_3_after("cy\r\r".repeat(4) + "\t")
+  expect screen.count("No. ") == 16 and screen.lines()[21].trim() == faint_legend
 }
 
 test "any keys at all leave a screen that can be drawn" (seed: u32, choices: List<u8>) {
