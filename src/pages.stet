@@ -73,19 +73,26 @@ pub fn printed_timetable(today: Shift) -> List<Run> {
   for direction in Heading.all {
     lines.push(gap)
     for index, tram in today.reckoning.trams {
-      if tram.trip.heading != direction { continue }
-      var row = tram_name(index).pad_end(6)
-      for progress in 0..=last_step by section_length {
-        time = clock_time(tram.trip.due_at(progress))
-        row.add("{time.pad_start(6)} {tram.trip.last_stop(progress).title.pad_end(6)}")
-      }
-
-      is_past = tram.trip.due_at(last_step) < today.now()
-      lines.push(Run { text: row, style: if is_past { palette.faint } else { palette.plain } })
+      if tram.trip.heading == direction { lines.push(timetable_row(today, index)) }
     }
   }
 
   lines
+}
+
+fn timetable_row(today: Shift, index: Size) -> Run {
+  // A row is only faint if its tram really has finished.
+  claim if result.style == palette.faint { today.truth().trams[index].progress == last_step }
+
+  tram = today.reckoning.trams[index]
+  var row = tram_name(index).pad_end(6)
+  for progress in 0..=last_step by section_length {
+    time = clock_time(tram.trip.due_at(progress))
+    row.add("{time.pad_start(6)} {tram.trip.last_stop(progress).title.pad_end(6)}")
+  }
+
+  is_past = tram.trip.due_at(last_step) < today.now()
+  Run { text: row, style: if is_past { palette.faint } else { palette.plain } }
 }
 
 const key_help: Text = """

@@ -2,7 +2,7 @@
 // it says with where the model's trams are.
 import extra/term_ui as ui
 import extra/tui
-import ./helpers { on_duty, render }
+import ./helpers { faint_trams, on_duty, render }
 import ./journal
 import ./model {
   Model, ModelTram, direction_to, is_alcove, is_platform, is_shelter, low, next_to, spot_of,
@@ -545,4 +545,16 @@ test "the printed timetable has the times that the trams are held to" (seed: u32
     arrival = "{clock(tram.printed_time(3) + 6)} {stop_on(tram, 4)}"
     expect rows.has("No. {index + 1} {calls.join(" ")} {arrival}")
   }
+}
+
+test "a row is faint just when she can place its tram nowhere but at its end, as after any call" {
+  after_each_action(each(Day.all), (out, action) => {
+    faint = faint_trams(on_duty(out.shift))
+    for index, tram in out.model.trams {
+      is_faint = faint.has(index + 1)
+      expect tram.steps == 72 or not is_faint
+      expect is_faint == out.shift.reckoning.trams[index].possible.all(steps => steps == 72)
+      if action is :telephone | :close(_) { expect is_faint == (tram.steps == 72) }
+    }
+  })
 }
