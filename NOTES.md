@@ -22,6 +22,7 @@
 12. Resting never costs me a fine.
 13. A number that's drawn on a tram is that tram's whole number.
 14. TO PASS HERE names or counts every tram that it reckons could pass me within 15 minutes.
+15. The timetable never fades a tram that hasn't finished, or gives away what she doesn't know.
 
 ## Other rules
 - A game is five days, in one sitting, and nothing is saved.

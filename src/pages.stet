@@ -77,7 +77,7 @@ pub fn printed_timetable(today: Shift) -> List<Run> {
     }
   }
 
-  lines
+  lines + [gap, prose("A faint row is a tram that you know has finished.")]
 }
 
 fn timetable_row(today: Shift, index: Size) -> Run {
@@ -91,8 +91,8 @@ fn timetable_row(today: Shift, index: Size) -> Run {
     row.add("{time.pad_start(6)} {tram.trip.last_stop(progress).title.pad_end(6)}")
   }
 
-  is_past = tram.trip.due_at(last_step) < today.now()
-  Run { text: row, style: if is_past { palette.faint } else { palette.plain } }
+  has_finished = tram.certain() == last_step
+  Run { text: row, style: if has_finished { palette.faint } else { palette.plain } }
 }
 
 const key_help: Text = """
