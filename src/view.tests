@@ -437,6 +437,20 @@ test "keeping two trams at a stop is one fine, and one from the other way is a s
   }
 }
 
+fn mondays_briefing() -> Text {
+  var game = Sitting.of(App.new(3))
+  game.press("")
+}
+
+test "Monday's briefing says that one fine covers two trams that go the same way" {
+  expect unwrapped(mondays_briefing()).contains(
+    "Forcing a tram to stop costs 12. Until you're next in shelter, that covers every tram going the same way."
+  )
+  expect unwrapped(mondays_briefing().lines()[..23].join(" "))
+    .ends_with("You start at Depot, and work from 6:00 to 10:00.")
+  expect seed_3_after(right + "w".repeat(32)).lines()[0].ends_with("Stopped 1   Pay 18")
+}
+
 test "once she has been back on the platform, keeping the next tram is a second fine" {
   screen = seed_3_after(right + "w".repeat(16) + left + right + "w".repeat(14))
   expect screen.contains("6:17  Brakes shriek. No. 1")
