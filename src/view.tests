@@ -451,6 +451,26 @@ test "Monday's briefing says that one fine covers two trams that go the same way
   expect seed_3_after(right + "w".repeat(32)).lines()[0].ends_with("Stopped 1   Pay 18")
 }
 
+// Returns the figure that follows these words in the briefing.
+fn quoted(words: Str) -> Int {
+  briefing = unwrapped(mondays_briefing())
+  figure = briefing.cut_text("{words} ").1?.cut(' ').0.trim_suffix(".").to_int()
+  figure else panic("the briefing has no figure after {words}")
+}
+
+test "a player who goes by the briefing works out her pay exactly" {
+  (eastbound, westbound, stones) = (each(0..4), each(0, 1), each(0, 1))
+  trams = List.filled(eastbound, tram(:eastbound, 1)) + List.filled(westbound, tram(:westbound, 0))
+  var game = Sitting.of(on_duty(shift_from_depot(trams, List.filled(stones, Place.on(:high, 1)))))
+  header = "{game.press(right + " " + "w".repeat(40)).lines()[0]}"
+
+  // She'd expect to pay for each tram, unless she's told otherwise.
+  is_shared = unwrapped(mondays_briefing()).contains("covers every tram going the same way")
+  fines = westbound + if is_shared { min(eastbound, 1) } else { eastbound }
+  pay = 6 * quoted("full speed earns") + stones * quoted("find earns") - fines * quoted("costs")
+  expect header.ends_with("Pay {pay}")
+}
+
 test "once she has been back on the platform, keeping the next tram is a second fine" {
   screen = seed_3_after(right + "w".repeat(16) + left + right + "w".repeat(14))
   expect screen.contains("6:17  Brakes shriek. No. 1")
