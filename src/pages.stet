@@ -42,7 +42,8 @@ const introduction: Text = """
 const terms_of_pay: Text = """
   Each loose stone that you find earns {bounty_per_stone} crowns.
   Each section that trams can take at full speed earns {wage_per_fast_section} a day.
-  Each tram that has to stop for you costs {fine_per_stop}.
+  Forcing a tram to stop costs {fine_per_stop}. Until you're next in shelter, that covers
+  every tram going the same way.
   """
 
 pub fn briefing(current: Week) -> List<Run> {
