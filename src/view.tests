@@ -1064,6 +1064,11 @@ test "an arrow that's just too late to stop a rest doesn't walk her, but a secon
   expect walked.contains("Monday 6:33") and walked.lines()[0].ends_with("Stopped 1   Pay 18")
 }
 
+test "two arrows that arrive together just after a rest walk her one step" {
+  var game = Sitting.after_closure()
+  expect game.press(right.repeat(2)).contains("Monday 6:33")
+}
+
 test "an arrow walks her if it's more than half a second after a rest" {
   var game = Sitting.after_closure()
   walked = game.press_after(each(501ms, 1s), right)
