@@ -1,9 +1,5 @@
 # Notes
 
-## Open questions
-- Two trams that have just left a stop in opposite directions can have their whole numbers touch, as
-  Nos. 10 and 9 do in `◄109►`. No digit is covered, so both are shown. Should one give way to `■`?
-
 ## Rules that must always hold
 1. No tram leaves a stop before the time in the timetable.
 2. No tram enters a section that another is in.
@@ -43,21 +39,24 @@
   if several brake at once. The others get no line, don't count as stopped, and tell her nothing.
 - She can't walk through a tram that's on the track. One at a stop is off it, and while she's on the
   open track where its body would be, just its nose is drawn.
-- Fines can take her pay below nothing.
+- Fines can take her pay below nothing. The payslip says "1 tram forced to stop" for one fine,
+  however many trams it covered.
 - Under a slow order trams cover two steps a minute, however many stones are loose there. The
   printed times don't change. A missed stone stays loose until she finds it, and its slow order lasts
   for the rest of that day.
 - A seed gives the same timetables, delays and loose stones however she plays. If a stone that's to
   come loose is loose already, another does instead.
 - An echo marks each untested stone at its distance with `?`, until she chalks one that could have
-  made it.
+  made it. One echo can be two stones, so when she chalks one, the other goes back to untested.
 - Within 18 steps of the Depot, the Summit or the Quarry, every report from the rails ends by saying
   that she can't hear into that shed, whether or not a tram is in it.
-- The rails give a tram that's level with her as being to the west.
+- The rails give a tram that's level with her as being to the west. So is one on the other branch,
+  since the way to it is by the Junction.
 - Where trams overlap in the picture, a nose covers a body, and either covers a ghost. Of two noses
   or two bodies, the higher-numbered tram's is on top. She covers them all.
 - If one of a number's digits is covered, isn't drawn, or is on another line than its other digit,
-  what still shows of the number is `■`. A number may be on another line than its nose.
+  what still shows of the number is `■`. A number may be on another line than its nose. Two whole
+  numbers that touch, as in `◄109►`, both stay.
 - A signal's lamp shows three steps further than she can see.
 - The depot mentions a tram from 16 minutes before its start until it finishes. A long call covers the
   panels, and then as much of the picture as it needs, until her next action.
@@ -88,9 +87,11 @@
 - A rest compares each minute's SHELTER panel with the one before, even if a call covered it. So a
   row that stops being safe and then is safe again ends it. A further shelter, with no row, doesn't.
 - A key that's held with Ctrl, Alt or Shift ends a rest too. Ctrl-C, Ctrl-Z and Ctrl-L then quit,
-  suspend and redraw as usual. Pasted text isn't a key.
+  suspend and redraw as usual. Pasted text isn't a key, and keypad 5 with Num Lock off doesn't stop
+  a rest.
 - A rest waits while the window is too small, and then goes on. A key that's dropped there doesn't
-  end it. q does, and asks its question, since the screen says "Press q to quit."
+  end it. q does, and asks its question, since the screen says "Press q to quit." A minute that's
+  already due can pass before the game learns that the window has shrunk.
 - When a rest ends by itself, even in its first minute, and her next key is an arrow within half a
   second, she doesn't walk. That's any of the four, with track that way or not, and exactly half a
   second counts. The bottom line says "Your rest had just ended. Press again to walk.", except at
