@@ -4,15 +4,14 @@ import ./helpers { faint_trams, on_duty, render, shift_from_depot, tram }
 import ./app { Leaflet, Page }
 import ./outing { Outing, after_each_action }
 import ./shift { Refusal }
+import ./sitting {
+  Sitting, bottom_line, close_east, down, escape, left, long_call, modified_keys, position_of,
+  printable_keys, right, unwrapped, up,
+}
 import ./week { Day }
 import ./railway { Tram }
 import ./viaduct { Place, Section, Stop }
 
-const left = "\x1b[D"
-const right = "\x1b[C"
-const down = "\x1b[B"
-const up = "\x1b[A"
-const escape = "\x1b"
 const loose_stone = Place.on(:high, 7)
 
 // Returns the text on the screen after these keys are typed, in a shift that has just these trams.
@@ -20,39 +19,6 @@ fn screen_after(keys: Str, trams: [Tram] = [], size: (Int, Int) = (80, 24)) -> T
   var state = on_duty(shift_from_depot(trams, [loose_stone])), session = ui.Session.new(size)
   session.send_keys(keys)
   render(edit session, edit state)
-}
-
-// A game that's kept open between keys.
-data Sitting { state: App, session: ui.Session }
-
-// Starts Monday's shift, at 80 by 24.
-fn Sitting.new(seed: u32 = 3) -> Sitting {
-  var game = Sitting { state: App.new(seed), session: ui.Session.new((80, 24)) }
-  _ = game.press("\r")
-  game
-}
-
-fn Sitting.of(state: App) -> Sitting { Sitting { state, session: ui.Session.new((80, 24)) } }
-
-// Returns the text on the screen after these keys.
-fn Sitting.press(edit self, keys: Str) -> Text {
-  @session.send_keys(keys)
-  render(edit @session, edit @state)
-}
-
-fn Sitting.resize(edit self, size: (Int, Int)) -> Text {
-  @session.resize(size)
-  @press("")
-}
-
-// Returns the text on the screen after this many fifths of a second with no key.
-fn Sitting.watch(edit self, beats: Int) -> Text {
-  for _ in 0..beats {
-    @session.advance(200ms)
-    _ = @press("")
-  }
-
-  @press("")
 }
 
 const resting = "Resting. Any key stops it."
@@ -67,18 +33,6 @@ fn Sitting.rest(edit self) -> Text {
 fn seed_3_after(keys: Str) -> Text {
   var game = Sitting.new()
   game.press(keys)
-}
-
-// Returns the text with its lines run together, and one space between words.
-fn unwrapped(screen: Str) -> Text { screen.words().list().join(" ") }
-
-// Returns the column and row where `char` first appears.
-fn position_of(screen: Str, char: Char) -> (Int, Int)? {
-  for row, line in screen.lines() {
-    if line.char_list().find(char) is some(column) { return (column, row) }
-  }
-
-  none
 }
 
 test "the arrows walk her along the viaduct, and down to the low line" {
@@ -252,11 +206,6 @@ test "a long call covers the panels until her next action" {
     and not screen.contains("SHELTER")
   expect screen_after("tw", trams).contains("SHELTER")
 }
-
-// On Monday of seed 3, these keys hold up the line until 8:30, and then telephone the depot.
-const long_call: Text = right + "w".repeat(149) + left + "t"
-
-fn bottom_line(screen: Str) -> Text { "{screen.lines().last() else ""}".trim() }
 
 test "Enter puts a long call away and brings it back, until her next action" {
   var game = Sitting.new()
@@ -625,7 +574,7 @@ fn each_way_in() -> Text {
 test "in a window that's too small, no key but q changes anything on any page" {
   var game = Sitting.new()
   seen = game.press(each_way_in())
-  printable = List.filled_by(95, i => "{Char(u8(32 + i))}").filter(key => key != "q")
+  printable = printable_keys.filter(key => key != "q")
   for key in printable + ["\r", "\t", left, right, down, up, escape] {
     _ = game.resize(if key < "a" { (79, 24) } else { (80, 23) })
     _ = game.press(key)
@@ -661,7 +610,6 @@ test "a question is still on show when the window shrinks, and answering takes n
 }
 
 const which_way = "Close which way? (an arrow, or Esc)"
-const close_east: Text = "b" + right
 
 test "a closure keeps a tram at the Depot, and gives her longer to reach the alcove" {
   var game = Sitting.new()
@@ -814,7 +762,7 @@ test "once the shift is over b says so, and other keys leave the hooter's words"
 test "while she's asked which way, other keys are ignored" {
   var game = Sitting.new()
   asked = game.press("b")
-  printable = List.filled_by(95, i => "{Char(u8(32 + i))}").filter(key => key != "n")
+  printable = printable_keys.filter(key => key != "n")
   for key in printable + ["\r", "\t"] { expect game.press(key) == asked }
 }
 
@@ -905,8 +853,8 @@ test "a key ends a rest and does nothing else, and the next one works as usual" 
   expect game.watch(4).contains("Monday 6:05")
 
   _ = waited.press("wwwww")
-  (shift_right, alt_w, ctrl_a) = ("\x1b[1;2C", "\x1bw", "\x01")
-  key = each(right, "q", "r", "w", " ", "b", "?", "\t", "\r", escape, shift_right, alt_w, ctrl_a)
+  plain_keys: List<Text> = [right, "q", "r", "w", " ", "b", "?", "\t", "\r", escape]
+  key = each(plain_keys + modified_keys)
   expect game.press(key) == waited.watch(4) and game.watch(25) == waited.watch(25)
 
   walked = game.press(right)
@@ -1049,11 +997,6 @@ fn Sitting.after_closure() -> Sitting {
   game
 }
 
-fn Sitting.press_after(edit self, pause: Duration, keys: Str) -> Text {
-  @session.advance(pause)
-  @press(keys)
-}
-
 test "an arrow that's just too late to stop a rest doesn't walk her, but a second one does" {
   var game = Sitting.after_closure()
   stayed = game.press_after(100ms, right)
@@ -1145,9 +1088,7 @@ test "from r until half a second after any rest ends, one arrow changes nothing 
 
 test "just after a rest, any key but an arrow acts as it would later, and so does the next arrow" {
   ended = Sitting.after_closure()
-  printable = List.filled_by(95, i => "{Char(u8(32 + i))}")
-  (shift_right, alt_w, ctrl_a) = ("\x1b[1;2C", "\x1bw", "\x01")
-  for key in printable + ["\r", "\t", escape, shift_right, alt_w, ctrl_a] {
+  for key in printable_keys + ["\r", "\t", escape] + modified_keys {
     var soon = copy ended, later = copy ended
     later.session.advance(1s)
     for keys in [key, right] {
