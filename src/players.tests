@@ -1,10 +1,9 @@
 // Whole weeks, played by simple players who know only what the screen shows. These keep the game
 // balanced: care has to pay, and so do the rails and the telephone.
-import extra/term_ui as ui
 import ./app { App }
-import ./helpers { render }
 import ./masonry { all_stones, tap_reach }
 import ./shift { Action, Shift }
+import ./sitting { Sitting }
 import ./viaduct { Direction, Place, Stop, junction_step }
 import ./week { Payslip, Week }
 
@@ -118,7 +117,7 @@ test "an attentive player can sound the whole viaduct on a Monday" {
 }
 
 test "the header has room for all of a reckless player's debt" {
-  var state = App { ..App.new(6), page: :on_duty }, session = ui.Session.new((80, 24))
+  var state = App { ..App.new(6), page: :on_duty }
   loop {
     // A Tuesday of pacing the track and tapping nothing makes each of Wednesday's numbers long.
     if state.week.day == :tuesday {
@@ -130,8 +129,8 @@ test "the header has room for all of a reckless player's debt" {
     }
 
     while not state.week.shift.is_over() { state.act(:wait) }
-    header = render(edit session, edit state).lines()[0]
-    expect header.words().last() == "{state.week.total_pay()}"
+    screen = Sitting.of(state).screen()
+    expect screen.lines()[0].words().last() == "{state.week.total_pay()}"
     state.week = state.week.next_day() else break
   }
 }

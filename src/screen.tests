@@ -1,8 +1,6 @@
 // These tests read the screen as a player would, after every action of whole days, and compare what
 // it says with where the model's trams are.
-import extra/term_ui as ui
 import extra/tui
-import ./helpers { faint_trams, on_duty, render }
 import ./journal
 import ./model {
   Model, ModelTram, direction_to, is_alcove, is_platform, is_shelter, low, next_to, spot_of,
@@ -13,6 +11,7 @@ import ./palette
 import ./railway { Tram }
 import ./scene
 import ./shift { Action, Shift }
+import ./sitting { Sitting, unwrapped }
 import ./timetable { Trip, shift_end }
 import ./viaduct { Direction, Stop, all_places }
 import ./week { Day }
@@ -20,18 +19,13 @@ import ./week { Day }
 // It's tall enough for the longest call.
 const screen_size = (80, 50)
 
-fn screen_of(today: Shift, keys: Str = "") -> Text {
-  var state = on_duty(today), session = ui.Session.new(screen_size)
-  session.send_keys(keys)
-  render(edit session, edit state)
-}
-
 type Layer = marks | fittings | track | deck | arches
 
 type Picture { rows: List<List<Char>> }
 
 fn Picture.of(today: Shift, keys: Str = "") -> Picture {
-  Picture { rows: screen_of(today, keys).lines().map(line => line.pad_end(80).char_list()) }
+  screen = Sitting.on_duty(today, screen_size).press(keys)
+  Picture { rows: screen.lines().map(line => line.pad_end(80).char_list()) }
 }
 
 fn Picture.at(self, spot: Int, layer: Layer) -> Char {
@@ -368,7 +362,8 @@ fn stop_on(tram: ModelTram, stops_passed: Int) -> Str {
 
 // Returns the journal's words, from the last place where it says `start`.
 fn journal_from(today: Shift, start: Str) -> Text {
-  words = screen_of(today).lines()[18..screen_size.1 - 1].join(" ").words().list().join(" ")
+  screen = Sitting.on_duty(today, screen_size).screen()
+  words = unwrapped(screen.lines()[18..screen_size.1 - 1].join(" "))
   start + (words.split_text(start).last() else "")
 }
 
@@ -539,7 +534,7 @@ test "wherever she listens, she's told the same whether the sheds are full or em
 
 test "the printed timetable has the times that the trams are held to" (seed: u32, day: Day) {
   out = Outing.new(seed, day)
-  rows = screen_of(out.shift, "\t").lines().map(line => line.words().list().join(" "))
+  rows = Sitting.on_duty(out.shift, screen_size).press("\t").lines().map(line => unwrapped(line))
   for index, tram in out.model.trams {
     calls = List.filled_by(4, stop => "{clock(tram.printed_time(stop))} {stop_on(tram, stop)}")
     arrival = "{clock(tram.printed_time(3) + 6)} {stop_on(tram, 4)}"
@@ -549,7 +544,7 @@ test "the printed timetable has the times that the trams are held to" (seed: u32
 
 test "a row is faint just when she can place its tram nowhere but at its end, as after any call" {
   after_each_action(each(Day.all), (out, action) => {
-    faint = faint_trams(on_duty(out.shift))
+    faint = Sitting.on_duty(out.shift).faint_trams()
     for index, tram in out.model.trams {
       is_faint = faint.has(index + 1)
       expect tram.steps == 72 or not is_faint

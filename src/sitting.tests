@@ -1,7 +1,13 @@
 // The game with no terminal: how a test opens it, types into it and reads its screen.
 import extra/term_ui as ui
+import extra/tui { Frame }
 import ./app { App }
-import ./helpers { render }
+import ./helpers { shift_from_depot }
+import ./palette
+import ./railway { Tram }
+import ./shift { Shift }
+import ./viaduct { Place }
+import ./view
 
 pub const left = "\x1b[D"
 pub const right = "\x1b[C"
@@ -21,20 +27,40 @@ pub const long_call: Text = right + "w".repeat(149) + left + "t"
 // A game that's kept open between keys.
 pub data Sitting { state: App, session: ui.Session }
 
-pub fn Sitting.of(state: App) -> Sitting { Sitting { state, session: ui.Session.new((80, 24)) } }
+pub fn Sitting.of(state: App, size: (Int, Int) = (80, 24)) -> Sitting {
+  Sitting { state, session: ui.Session.new(size) }
+}
 
-// Starts Monday's shift, at 80 by 24.
+// Starts a week, and goes past Monday's briefing.
 pub fn Sitting.new(seed: u32 = 3) -> Sitting {
   var game = Sitting.of(App.new(seed))
   _ = game.press("\r")
   game
 }
 
-// Returns the text on the screen after these keys.
-pub fn Sitting.press(edit self, keys: Str) -> Text {
-  @session.send_keys(keys)
-  render(edit @session, edit @state)
+// Takes up this shift in place of Monday's, in the week of seed 1.
+pub fn Sitting.on_duty(today: Shift, size: (Int, Int) = (80, 24)) -> Sitting {
+  var state = App.new(1)
+  state.week.shift = today
+  state.go_on()
+  Sitting.of(state, size)
 }
+
+// Starts at the Depot, with just these trams, and one loose stone at step 7.
+pub fn Sitting.with_trams(trams: [Tram], size: (Int, Int) = (80, 24)) -> Sitting {
+  Sitting.on_duty(shift_from_depot(trams, [Place.on(:high, 7)]), size)
+}
+
+// Returns the screen after these keys, with its colors.
+fn Sitting.frame_after(edit self, keys: Str) -> Frame {
+  @session.send_keys(keys)
+  @session.render((edit provider) => with ui.View = edit provider { view.show(edit @state) })
+}
+
+// Returns the text on the screen after these keys.
+pub fn Sitting.press(edit self, keys: Str) -> Text { @frame_after(keys).text() }
+
+pub fn Sitting.screen(edit self) -> Text { @press("") }
 
 pub fn Sitting.press_after(edit self, pause: Duration, keys: Str) -> Text {
   @session.advance(pause)
@@ -43,13 +69,20 @@ pub fn Sitting.press_after(edit self, pause: Duration, keys: Str) -> Text {
 
 pub fn Sitting.resize(edit self, size: (Int, Int)) -> Text {
   @session.resize(size)
-  @press("")
+  @screen()
 }
 
 // Returns the text on the screen after this many fifths of a second with no key.
 pub fn Sitting.watch(edit self, beats: Int) -> Text {
   for _ in 0..beats { _ = @press_after(200ms, "") }
-  @press("")
+  @screen()
+}
+
+// Presses Tab in a copy of the game, and returns the numbers of the trams whose rows are faint.
+pub fn Sitting.faint_trams(self) -> List<Int> {
+  rows = Sitting.of(@state).frame_after("\t").runs()
+  faint = rows.flat_map(runs => runs.filter(run => run.style == palette.faint))
+  faint.filter_map(run => run.text.trim().strip_prefix("No. ")?.cut(' ').0.to_int()).sorted()
 }
 
 pub fn bottom_line(screen: Str) -> Text { "{screen.lines().last() else ""}".trim() }

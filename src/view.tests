@@ -1,6 +1,6 @@
 // A Session runs the view with no terminal.
 import random
-import ./helpers { faint_trams, on_duty, render, shift_from_depot, tram }
+import ./helpers { shift_from_depot, tram }
 import ./app { Leaflet, Page }
 import ./outing { Outing, after_each_action }
 import ./shift { Refusal }
@@ -12,15 +12,6 @@ import ./week { Day }
 import ./railway { Tram }
 import ./viaduct { Place, Section, Stop }
 
-const loose_stone = Place.on(:high, 7)
-
-// Returns the text on the screen after these keys are typed, in a shift that has just these trams.
-fn screen_after(keys: Str, trams: [Tram] = [], size: (Int, Int) = (80, 24)) -> Text {
-  var state = on_duty(shift_from_depot(trams, [loose_stone])), session = ui.Session.new(size)
-  session.send_keys(keys)
-  render(edit session, edit state)
-}
-
 const resting = "Resting. Any key stops it."
 
 // Presses r, and returns the text on the screen once the rest has ended by itself.
@@ -30,31 +21,26 @@ fn Sitting.rest(edit self) -> Text {
   screen
 }
 
-fn seed_3_after(keys: Str) -> Text {
-  var game = Sitting.new()
-  game.press(keys)
-}
-
 test "the arrows walk her along the viaduct, and down to the low line" {
-  expect position_of(screen_after(""), '@') == (3, 3)
-  expect position_of(screen_after(right.repeat(5)), '@') == (8, 3)
-  expect position_of(screen_after(right.repeat(36) + down), '@') == (40, 8)
+  expect position_of(Sitting.with_trams([]).screen(), '@') == (3, 3)
+  expect position_of(Sitting.with_trams([]).press(right.repeat(5)), '@') == (8, 3)
+  expect position_of(Sitting.with_trams([]).press(right.repeat(36) + down), '@') == (40, 8)
 }
 
 test "a tram that she stops is drawn behind her, and goes in the journal" {
-  screen = screen_after(right.repeat(8) + "w".repeat(11), [tram(:eastbound, 16)])
+  screen = Sitting.with_trams([tram(:eastbound, 16)]).press(right.repeat(8) + "w".repeat(11))
   expect screen.contains("■1►@") and screen.contains("6:19  Brakes shriek. No. 1 has to stop")
 }
 
 test "a tram's number reads from left to right, whichever way it's going" {
   later = List.filled(11, tram(:eastbound, 200))
-  expect screen_after("w", later + [tram(:eastbound, 0)]).contains("@12►")
-  expect screen_after("w".repeat(27), later + [tram(:westbound, 0)]).contains("◄12")
+  expect Sitting.with_trams(later + [tram(:eastbound, 0)]).press("w").contains("@12►")
+  expect Sitting.with_trams(later + [tram(:westbound, 0)]).press("w".repeat(27)).contains("◄12")
 }
 
 test "a tram that has met her head on isn't hidden by one at the stop behind it" {
   trams = [tram(:westbound, 0), tram(:eastbound, 0, [0, 30, 0, 0])]
-  screen = screen_after("w" + right.repeat(16) + "w".repeat(8), trams)
+  screen = Sitting.with_trams(trams).press("w" + right.repeat(16) + "w".repeat(8))
   expect screen.lines()[3].trim() == "@◄►■"
 }
 
@@ -78,7 +64,7 @@ test "a tram's number isn't shown while it's split between the lines" {
 test "a tram that's a step out of its shed only shows a number of one digit" {
   (earlier, shown) = each((8, "   9►@"), (11, "   ■►@"))
   trams = List.filled(earlier, tram(:eastbound, 200)) + [tram(:eastbound, 2)]
-  expect screen_after(right.repeat(2) + "w", trams).lines()[3] == shown
+  expect Sitting.with_trams(trams).press(right.repeat(2) + "w").lines()[3] == shown
 }
 
 test "a tram at a stop is just a nose while she walks where its body would be" {
@@ -92,57 +78,63 @@ test "a tram at a stop is just a nose while she walks where its body would be" {
 }
 
 test "a tram that leaves her platform says where it's going" {
-  expect screen_after("w", [tram(:eastbound, 0)]).contains("pulls out for Summit.")
+  expect Sitting.with_trams([tram(:eastbound, 0)]).press("w").contains("pulls out for Summit.")
 }
 
 test "ghosts show where an overdue tram might be, and not where it is" {
   for delay in [0, 9] {
-    screen = screen_after("w".repeat(4), [tram(:westbound, 0, [delay, 0, 0, 0])])
+    screen = Sitting.with_trams([tram(:westbound, 0, [delay, 0, 0, 0])]).press("w".repeat(4))
     expect screen.lines()[3].contains("  ‹  ‹  ‹  ‹") and not screen.contains("◄")
   }
 }
 
 test "an eastbound tram's ghosts point east" {
-  screen = screen_after("w".repeat(12), [tram(:eastbound, 0)])
+  screen = Sitting.with_trams([tram(:eastbound, 0)]).press("w".repeat(12))
   expect screen.lines()[3].contains("  ›  ›  ›  ›  ›")
 }
 
 test "where trams might be going either way, the ghost points both ways" {
   // No. 1 is really at step 45, heading east. For all that she knows, No. 2 could be there instead.
-  screen = screen_after("w".repeat(19), [tram(:eastbound, 0), tram(:westbound, 0)])
+  screen = Sitting.with_trams([tram(:eastbound, 0), tram(:westbound, 0)]).press("w".repeat(19))
   expect screen.lines()[3].char_list()[3 + 45] == '◊'
 }
 
 test "each alcove is marked, and the panel counts down her time to spare" {
   trams = [tram(:eastbound, 16)]
-  expect screen_after(right.repeat(8), trams).contains("← alcove    2 steps  safe, 7 to spare")
+  expect Sitting.with_trams(trams)
+    .press(right.repeat(8))
+    .contains("← alcove    2 steps  safe, 7 to spare")
 
-  screen = screen_after(right.repeat(8) + "w".repeat(7), trams)
+  screen = Sitting.with_trams(trams).press(right.repeat(8) + "w".repeat(7))
   expect screen.contains("← alcove    2 steps  safe, go NOW")
   expect screen.contains("→ alcove    4 steps  safe, go NOW")
   expect screen.lines()[1].starts_with(" Depot   ✓     ✓")
 
-  too_late = screen_after(right.repeat(8) + "w".repeat(8), trams)
+  too_late = Sitting.with_trams(trams).press(right.repeat(8) + "w".repeat(8))
   expect too_late.lines()[1].starts_with(" Depot   ×     ×") and not too_late.contains("safe")
 }
 
 test "near a stop she sees both its signals, and each shows its own section" {
   // This is between the junction and the mill from 6:17 to 6:21.
   trams = [tram(:westbound, 0)]
-  expect screen_after(right.repeat(16), trams).lines()[2].contains("○⌂○")
-  expect screen_after(right.repeat(17), trams).lines()[2].contains("○⌂●")
-  expect screen_after("w".repeat(17), trams).lines()[2].starts_with("   ⌂○    ∩     ∩    ╷⌂╷")
+  expect Sitting.with_trams(trams).press(right.repeat(16)).lines()[2].contains("○⌂○")
+  expect Sitting.with_trams(trams).press(right.repeat(17)).lines()[2].contains("○⌂●")
+  expect Sitting.with_trams(trams)
+    .press("w".repeat(17))
+    .lines()[2]
+    .starts_with("   ⌂○    ∩     ∩    ╷⌂╷")
 }
 
 test "listening tells her which side a tram is on, and roughly how far" {
   trams = [tram(:westbound, 0)]
-  expect screen_after("l", trams).contains("6:01  The rails are still.")
-  expect screen_after("w".repeat(25) + "l", trams)
+  expect Sitting.with_trams(trams).press("l").contains("6:01  The rails are still.")
+  expect Sitting.with_trams(trams)
+    .press("w".repeat(25) + "l")
     .contains("6:26  West: still.  East: humming, 7 to 12 steps off.")
 }
 
 test "still rails beside a shed don't say that there's no tram" {
-  screen = unwrapped(seed_3_after(right.repeat(2) + "w".repeat(13) + "l"))
+  screen = unwrapped(Sitting.new().press(right.repeat(2) + "w".repeat(13) + "l"))
   expect screen.contains(
     "6:16 The rails are still. No tram is out on the line within 18 steps. You can't hear into the Depot shed."
   )
@@ -150,24 +142,24 @@ test "still rails beside a shed don't say that there's no tram" {
 
 test "the rails mention a shed that's 18 steps off, but not one that's 19" {
   report = "West: humming, 7 to 12 steps off. East: still."
-  expect unwrapped(seed_3_after(right.repeat(18) + "l"))
+  expect unwrapped(Sitting.new().press(right.repeat(18) + "l"))
     .contains("6:19 {report} You can't hear into the Depot shed.")
 
-  further = unwrapped(seed_3_after(right.repeat(19) + "l"))
+  further = unwrapped(Sitting.new().press(right.repeat(19) + "l"))
   expect further.contains("6:20 {report}") and not further.contains("shed")
 }
 
 test "a report still names its shed once she has walked out of range" {
-  expect unwrapped(seed_3_after(right.repeat(18) + "l" + right)).contains("the Depot shed.")
+  expect unwrapped(Sitting.new().press(right.repeat(18) + "l" + right)).contains("the Depot shed.")
 }
 
 test "the help says that sheds are silent" {
-  expect screen_after("?").contains("Sheds are silent.")
+  expect Sitting.with_trams([]).press("?").contains("Sheds are silent.")
 }
 
 test "when the rails whisper on both sides, the journal keeps every word" {
   trams = [tram(:eastbound, 18), tram(:westbound, 0, [0, 0, 9, 0])]
-  lines = screen_after(right.repeat(18) + "l", trams).lines()
+  lines = Sitting.with_trams(trams).press(right.repeat(18) + "l").lines()
   expect lines[18]
     == "  6:19  West: whispering, 13 to 18 steps off.  East: whispering, 13 to 18 steps"
   expect lines[19] == "        off. You can't hear into the Depot shed."
@@ -176,7 +168,7 @@ test "when the rails whisper on both sides, the journal keeps every word" {
 test "the depot's longest report keeps every word" {
   later = List.filled(10, tram(:eastbound, 200))
   trams = later + [tram(:eastbound, 0), tram(:westbound, 0, [0, 6, 0, 0])]
-  lines = screen_after("w".repeat(14) + "t", trams, (80, 30)).lines()
+  lines = Sitting.with_trams(trams, size: (80, 30)).press("w".repeat(14) + "t").lines()
   expect lines[20] == "          No. 11 for Summit is at Junction, waiting for No. 12 to clear the"
   expect lines[21] == "        line."
 }
@@ -187,24 +179,28 @@ test "the depot's report is put into words" {
     tram(:westbound, 0),
     tram(:eastbound, 32, [5, 0, 0, 0]),
   ]
-  screen = screen_after("w".repeat(14) + "t", trams)
+  screen = Sitting.with_trams(trams).press("w".repeat(14) + "t")
   expect screen.contains("6:16  Depot here. This is all that's out or due:")
   expect screen.contains("No. 1 for Summit is 6 steps out of Mill, towards Junction.")
   expect screen.contains("No. 2 for Depot is at Junction, waiting for No. 1 to clear the line.")
   expect screen.contains("No. 3 for Summit is at Depot until 6:37, 5 late.")
 
-  expect screen_after("w".repeat(5) + "t", trams).contains("is at Chapel until 6:08, on time.")
-  expect screen_after("w".repeat(18) + "t", trams).contains("is at Junction, and ready to leave.")
-  expect screen_after("t", [tram(:eastbound, 32)]).contains("Nothing's out")
+  expect Sitting.with_trams(trams)
+    .press("w".repeat(5) + "t")
+    .contains("is at Chapel until 6:08, on time.")
+  expect Sitting.with_trams(trams)
+    .press("w".repeat(18) + "t")
+    .contains("is at Junction, and ready to leave.")
+  expect Sitting.with_trams([tram(:eastbound, 32)]).press("t").contains("Nothing's out")
 }
 
 test "a long call covers the panels until her next action" {
   trams = List.filled(9, tram(:eastbound, 16))
-  screen = screen_after("t", trams)
+  screen = Sitting.with_trams(trams).press("t")
   expect screen.contains("Depot here")
     and screen.contains("No. 9")
     and not screen.contains("SHELTER")
-  expect screen_after("tw", trams).contains("SHELTER")
+  expect Sitting.with_trams(trams).press("tw").contains("SHELTER")
 }
 
 test "Enter puts a long call away and brings it back, until her next action" {
@@ -255,9 +251,9 @@ test "Enter does nothing to a call that fits, which is then in full if the windo
 test "after a long call that ends the shift, Enter goes to the payslip" {
   trams = List.filled(9, tram(:eastbound, 240))
   keys = "w".repeat(236) + "t\rt"
-  screen = screen_after(keys, trams)
+  screen = Sitting.with_trams(trams).press(keys)
   expect not screen.contains("SHELTER") and bottom_line(screen).contains("the shift is over")
-  expect screen_after(keys + "\r", trams).contains("PAYSLIP")
+  expect Sitting.with_trams(trams).press(keys + "\r").contains("PAYSLIP")
 }
 
 // Checks the screen against one that's too tall for anything to be covered. It leaves any long call
@@ -286,7 +282,7 @@ fn expect_panels_within_reach(edit game: Sitting, rows: Int) {
 test "whatever hides any of the picture or the panels, Enter shows them whole for nothing" {
   after_each_action(each(Day.all), (out, _) => {
     if out.shift.is_over() { return }
-    var game = Sitting { state: on_duty(out.shift), session: ui.Session.new((80, 24)) }
+    var game = Sitting.on_duty(out.shift)
     expect_panels_within_reach(edit game, 24)
   })
 }
@@ -294,11 +290,7 @@ test "whatever hides any of the picture or the panels, Enter shows them whole fo
 test "calls of every length start in full and can be put away, at any height of window" {
   rows = each(24, 25, 30)
   trams = List.filled_by(16, i => tram(:eastbound, 20 + 2 * i, [60; 4]))
-  var game = Sitting {
-    state: on_duty(shift_from_depot(trams)),
-    session: ui.Session.new((80, rows)),
-  }
-
+  var game = Sitting.on_duty(shift_from_depot(trams), size: (80, rows))
   for _ in 0..trams.size + 2 {
     _ = game.press("t")
     expect_panels_within_reach(edit game, rows)
@@ -306,44 +298,44 @@ test "calls of every length start in full and can be put away, at any height of 
 }
 
 test "a call about all of Friday's trams is shown in full on the smallest screen" {
-  screen = screen_after("t", List.filled(16, tram(:eastbound, 16)))
+  screen = Sitting.with_trams(List.filled(16, tram(:eastbound, 16))).press("t")
   expect screen.count("for Summit is at Depot until 6:16, on time.") == 16
   expect screen.contains("Monday 6:02") and screen.contains("Depot here")
 }
 
 test "tapping marks the deck, and leads her to a loose stone" {
-  hollow = screen_after(right.repeat(5) + " ")
+  hollow = Sitting.with_trams([]).press(right.repeat(5) + " ")
   expect hollow.contains("█░░?███?░") and hollow.contains("Something's hollow, 2 steps away.")
 
-  found = screen_after(right.repeat(5) + " " + right.repeat(2) + " ")
+  found = Sitting.with_trams([]).press(right.repeat(5) + " " + right.repeat(2) + " ")
   expect found.contains("█░░░███X██░") and found.contains("Sounded 6/102   Found 1")
 }
 
 test "a refusal is shown until her next action" {
-  expect screen_after(down).contains("only fog that way")
-  expect not screen_after(down + right).contains("only fog that way")
+  expect Sitting.with_trams([]).press(down).contains("only fog that way")
+  expect not Sitting.with_trams([]).press(down + right).contains("only fog that way")
 }
 
 test "a shift ends at ten, and keys that are still held don't skip the payslip" {
-  expect screen_after("\r").contains("Monday 6:00")
-  expect screen_after("w".repeat(250)).contains("the shift is over. Press Enter.")
+  expect Sitting.with_trams([]).press("\r").contains("Monday 6:00")
+  expect Sitting.with_trams([]).press("w".repeat(250)).contains("the shift is over. Press Enter.")
 
-  payslip = screen_after("w".repeat(250) + "\rwww  ")
+  payslip = Sitting.with_trams([]).press("w".repeat(250) + "\rwww  ")
   expect payslip.contains("PAYSLIP: Monday") and payslip.contains("jolts over 1 loose stone that")
 }
 
 test "she can clock off early from a platform, once she has confirmed it" {
-  expect screen_after("c").contains("Clock off now?")
-  expect screen_after("cwn").contains("Monday 6:00")
-  expect screen_after(right + "cy").contains("only clock off from a platform")
+  expect Sitting.with_trams([]).press("c").contains("Clock off now?")
+  expect Sitting.with_trams([]).press("cwn").contains("Monday 6:00")
+  expect Sitting.with_trams([]).press(right + "cy").contains("only clock off from a platform")
 
-  payslip = screen_after(right.repeat(7) + " " + right.repeat(11) + "cy")
+  payslip = Sitting.with_trams([]).press(right.repeat(7) + " " + right.repeat(11) + "cy")
   expect payslip.contains("Crowns for the day                34") and payslip.contains("like silk")
 }
 
 test "the next day's briefing and picture show the slow orders" {
-  expect screen_after("cy\r").contains("Depot to Mill")
-  expect screen_after("cy\r\r").lines()[5].starts_with("   █▛▘ ▝▜█slow █")
+  expect Sitting.with_trams([]).press("cy\r").contains("Depot to Mill")
+  expect Sitting.with_trams([]).press("cy\r\r").lines()[5].starts_with("   █▛▘ ▝▜█slow █")
 }
 
 test "each slow order's board hangs under its own section" {
@@ -354,8 +346,8 @@ test "each slow order's board hangs under its own section" {
 }
 
 test "two trams that she keeps in the same minute are one fine, and one line in the journal" {
-  screen =
-    screen_after(right + "w".repeat(20), [tram(:eastbound, 0, [16, 0, 0, 0]), tram(:eastbound, 16)])
+  screen = Sitting.with_trams([tram(:eastbound, 0, [16, 0, 0, 0]), tram(:eastbound, 16)])
+    .press(right + "w".repeat(20))
   expect screen.lines()[0].ends_with("Stopped 1   Pay 18")
   expect screen.count("Brakes shriek") == 1 and screen.contains("6:17  Brakes shriek. No. 1")
 }
@@ -363,10 +355,13 @@ test "two trams that she keeps in the same minute are one fine, and one line in 
 test "a tram from each direction makes two fines, wherever they're shown" {
   trams = [tram(:westbound, 0), tram(:eastbound, 16)]
   keys = right + "w".repeat(239)
-  screen = screen_after(keys, trams)
+  screen = Sitting.with_trams(trams).press(keys)
   expect screen.lines()[0].ends_with("Stopped 2   Pay 6") and screen.count("Brakes shriek") == 2
-  expect screen_after(keys + "\r", trams).contains("2 trams forced to stop           -24")
-  expect screen_after(keys + "\r\r" + "\rcy\r".repeat(4), trams)
+  expect Sitting.with_trams(trams)
+    .press(keys + "\r")
+    .contains("2 trams forced to stop           -24")
+  expect Sitting.with_trams(trams)
+    .press(keys + "\r\r" + "\rcy\r".repeat(4))
     .contains("Monday     0 found, 2 stopped      6")
 }
 
@@ -386,23 +381,18 @@ test "keeping two trams at a stop is one fine, and one from the other way is a s
   }
 }
 
-fn mondays_briefing() -> Text {
-  var game = Sitting.of(App.new(3))
-  game.press("")
-}
-
 test "Monday's briefing says that one fine covers two trams that go the same way" {
-  expect unwrapped(mondays_briefing()).contains(
+  briefing = Sitting.of(App.new(3)).screen()
+  expect unwrapped(briefing).contains(
     "Forcing a tram to stop costs 12. Until you're next in shelter, that covers every tram going the same way."
   )
-  expect unwrapped(mondays_briefing().lines()[..23].join(" "))
+  expect unwrapped(briefing.lines()[..23].join(" "))
     .ends_with("You start at Depot, and work from 6:00 to 10:00.")
-  expect seed_3_after(right + "w".repeat(32)).lines()[0].ends_with("Stopped 1   Pay 18")
+  expect Sitting.new().press(right + "w".repeat(32)).lines()[0].ends_with("Stopped 1   Pay 18")
 }
 
 // Returns the figure that follows these words in the briefing.
-fn quoted(words: Str) -> Int {
-  briefing = unwrapped(mondays_briefing())
+fn quoted(briefing: Str, words: Str) -> Int {
   figure = briefing.cut_text("{words} ").1?.cut(' ').0.trim_suffix(".").to_int()
   figure else panic("the briefing has no figure after {words}")
 }
@@ -410,35 +400,38 @@ fn quoted(words: Str) -> Int {
 test "a player who goes by the briefing works out her pay exactly" {
   (eastbound, westbound, stones) = (each(0..4), each(0, 1), each(0, 1))
   trams = List.filled(eastbound, tram(:eastbound, 1)) + List.filled(westbound, tram(:westbound, 0))
-  var game = Sitting.of(on_duty(shift_from_depot(trams, List.filled(stones, Place.on(:high, 1)))))
+  var game = Sitting.on_duty(shift_from_depot(trams, List.filled(stones, Place.on(:high, 1))))
   header = "{game.press(right + " " + "w".repeat(40)).lines()[0]}"
 
   // She'd expect to pay for each tram, unless she's told otherwise.
-  is_shared = unwrapped(mondays_briefing()).contains("covers every tram going the same way")
+  briefing = unwrapped(Sitting.of(App.new(3)).screen())
+  is_shared = briefing.contains("covers every tram going the same way")
   fines = westbound + if is_shared { min(eastbound, 1) } else { eastbound }
-  pay = 6 * quoted("full speed earns") + stones * quoted("find earns") - fines * quoted("costs")
+  pay = 6 * quoted(briefing, "full speed earns")
+    + stones * quoted(briefing, "find earns")
+    - fines * quoted(briefing, "costs")
   expect header.ends_with("Pay {pay}")
 }
 
 test "once she has been back on the platform, keeping the next tram is a second fine" {
-  screen = seed_3_after(right + "w".repeat(16) + left + right + "w".repeat(14))
+  screen = Sitting.new().press(right + "w".repeat(16) + left + right + "w".repeat(14))
   expect screen.contains("6:17  Brakes shriek. No. 1")
     and screen.contains("6:33  Brakes shriek. No. 3")
   expect screen.lines()[0].ends_with("Stopped 2   Pay 6")
 }
 
 test "the week ends after Friday, with her pay and the seed" {
-  screen = screen_after("cy\r" + "\rcy\r".repeat(4))
+  screen = Sitting.with_trams([]).press("cy\r" + "\rcy\r".repeat(4))
   expect screen.contains("THE END OF THE WEEK") and screen.contains("--seed 1.")
   expect screen.contains("Friday     0 found, 0 stopped") and screen.contains("ticket office")
 }
 
 test "the panel lists the trams that may yet pass her, soonest first" {
   trams = [tram(:westbound, 0), tram(:eastbound, 16)]
-  lines = screen_after(right.repeat(6), trams).lines()
+  lines = Sitting.with_trams(trams).press(right.repeat(6)).lines()
   expect lines[13].contains("No. 2  › Summit   6:18   in 12 min")
   expect lines[14].contains("No. 1  ‹ Depot    6:28   in 22 min")
-  expect not screen_after(right.repeat(6) + "w".repeat(13), trams).contains("No. 2  ›")
+  expect not Sitting.with_trams(trams).press(right.repeat(6) + "w".repeat(13)).contains("No. 2  ›")
 }
 
 // Returns the rows of TO PASS HERE, with one space between words.
@@ -472,7 +465,7 @@ test "a call clears the list of trams that have already gone" {
 }
 
 test "at the end of a line, a tram in its shed isn't listed as here" {
-  screen = screen_after("w".repeat(30), [tram(:westbound, 0), tram(:eastbound, 48)])
+  screen = Sitting.with_trams([tram(:westbound, 0), tram(:eastbound, 48)]).press("w".repeat(30))
   expect screen.lines()[13].contains("No. 2  › Summit   6:48   in 18 min")
   expect not screen.contains("No. 1")
 }
@@ -480,25 +473,27 @@ test "at the end of a line, a tram in its shed isn't listed as here" {
 test "a tram that has pulled out into thick fog isn't listed as still to pass her" {
   // The red signal doesn't settle it, since that might be the overdue No. 1.
   trams = [tram(:eastbound, 0, [60, 0, 0, 0]), tram(:westbound, 32)]
-  var state = on_duty(Shift.new(trams, [], :summit, 2)), session = ui.Session.new((80, 24))
-  session.send_keys("w".repeat(33))
-  screen = render(edit session, edit state)
+  screen = Sitting.on_duty(Shift.new(trams, [], :summit, 2)).press("w".repeat(33))
   expect screen.contains("6:33  No. 2 rings its bell, and pulls out")
   expect not screen.contains("No. 2  ‹ Depot")
 }
 
 test "on a platform, the list says when a tram could leave, allowing for news of a delay" {
   trams = [tram(:eastbound, 16, [10, 0, 0, 0])]
-  expect screen_after("ww", trams).contains("No. 1  › Summit   6:16   in 14 min")
-  expect screen_after("t", trams).contains("No. 1  › Summit   6:16   in 24 min")
-  expect screen_after(right.repeat(18), trams).contains("No. 1  › Summit   6:24   in 6 min")
+  expect Sitting.with_trams(trams).press("ww").contains("No. 1  › Summit   6:16   in 14 min")
+  expect Sitting.with_trams(trams).press("t").contains("No. 1  › Summit   6:16   in 24 min")
+  expect Sitting.with_trams(trams)
+    .press(right.repeat(18))
+    .contains("No. 1  › Summit   6:24   in 6 min")
 }
 
 test "the timetable and the help open with no time passing, and any key closes them" {
-  expect screen_after("\t", [tram(:westbound, 16)])
+  expect Sitting.with_trams([tram(:westbound, 16)])
+    .press("\t")
     .contains("No. 1   6:16 Summit  6:24 Chapel  6:32 Junction  6:40 Mill    6:46 Depot")
-  expect screen_after("?").lines()[22].trim() == "ticks don't count on that, but you can."
-  expect screen_after(each("?w", "\t\t", "\t" + right)).contains("Monday 6:00")
+  expect Sitting.with_trams([]).press("?").lines()[22].trim()
+    == "ticks don't count on that, but you can."
+  expect Sitting.with_trams([]).press(each("?w", "\t\t", "\t" + right)).contains("Monday 6:00")
 }
 
 const faint_legend = "A faint row is a tram that you know has finished."
@@ -513,31 +508,33 @@ test "the timetable only fades a tram once she knows that it has finished" {
   ]
 
   for (keys, time, faint) in moments {
-    expect game.press(keys).contains("Monday {time}") and faint_trams(game.state) == faint
+    expect game.press(keys).contains("Monday {time}") and game.faint_trams() == faint
     expect game.press("\t").contains(faint_legend)
     _ = game.press("\t")
   }
 }
 
 test "the line about faint rows fits under Friday's 16 trams" {
-  screen = seed_3_after("cy\r\r".repeat(4) + "\t")
+  screen = Sitting.new().press("cy\r\r".repeat(4) + "\t")
   expect screen.count("No. ") == 16 and screen.lines()[21].trim() == faint_legend
 }
 
 test "any keys at all leave a screen that can be drawn" (seed: u32, choices: List<u8>) {
-  var state = App.new(seed), session = ui.Session.new((80, 24))
-  _ = render(edit session, edit state)
+  var game = Sitting.of(App.new(seed))
+  _ = game.screen()
   for choice in choices {
     // A leaflet takes any key, and so lists none.
-    events = session.active_events() + [:key(:enter, :plain)]
-    session.send_event(events[choice % events.size])
-    expect not render(edit session, edit state).is_blank()
+    events = game.session.active_events() + [:key(:enter, :plain)]
+    game.session.send_event(events[choice % events.size])
+    expect not game.screen().is_blank()
   }
 }
 
 test "a window that's too small says so" {
-  expect screen_after("", size: each((79, 24), (80, 23))).contains("Enlarge the window")
-  expect screen_after("q", size: (40, 10)).contains("Quit?")
+  expect Sitting.with_trams([], size: each((79, 24), (80, 23)))
+    .screen()
+    .contains("Enlarge the window")
+  expect Sitting.with_trams([], size: (40, 10)).press("q").contains("Quit?")
 }
 
 test "keys don't play the game while the window is too small, or afterwards" {
@@ -620,7 +617,7 @@ test "a closure keeps a tram at the Depot, and gives her longer to reach the alc
   expect closed.contains("6:02  Depot to Mill is closed until 6:32.\n  6:02  Depot here.")
   expect closed.contains("No. 1 for Quarry is at Depot until 6:16, on time.")
   expect closed.contains("→ alcove    6 steps  safe, 25 to spare")
-  expect seed_3_after("t").contains("→ alcove    6 steps  safe, 9 to spare")
+  expect Sitting.new().press("t").contains("→ alcove    6 steps  safe, 9 to spare")
   expect closed.contains("No. 1  › Quarry   6:16   in 30 min")
   expect closed.contains("No. 3  › Summit   6:32   in 30 min")
 
@@ -699,7 +696,7 @@ test "at the Junction she can close the low line, which leaves the other ways un
 
 test "cancelling, the fog and a small window cost nothing, and a call that ends at ten closes nothing" {
   var game = Sitting.new()
-  start = game.press("")
+  start = game.screen()
   expect game.press("b" + escape) == start
   expect bottom_line(game.press("b" + each(left, down, up))) == "There's only fog that way."
 
@@ -710,7 +707,7 @@ test "cancelling, the fog and a small window cost nothing, and a call that ends 
   expect game.resize((80, 24)) == start and start.contains("(3 left today)")
 
   late = game.press("w".repeat(238) + close_east)
-  expect late.contains("10:00  Depot here.") and late == seed_3_after("w".repeat(238) + "t")
+  expect late.contains("10:00  Depot here.") and late == Sitting.new().press("w".repeat(238) + "t")
 }
 
 test "she has one closure at a time, and three each day" {
@@ -729,25 +726,20 @@ test "she has one closure at a time, and three each day" {
 }
 
 test "a closure that's in force when she clocks off is gone by the morning" {
-  expect seed_3_after(close_east + "cy\r\r") == seed_3_after("cy\r\r")
+  expect Sitting.new().press(close_east + "cy\r\r") == Sitting.new().press("cy\r\r")
 }
 
 test "a closed board hangs in place of a slow one, until the section opens" {
   tuesday = "cy\r\rb" + left
-  var game = Sitting {
-    state: on_duty(shift_from_depot([], [Place.on(:low, 40), Place.on(:low, 60)])),
-    session: ui.Session.new((80, 24)),
-  }
-
+  var game = Sitting.on_duty(shift_from_depot([], [Place.on(:low, 40), Place.on(:low, 60)]))
   expect game.press(tuesday).lines()[10].ends_with("█slow █▛▘ ▝▜█▛▘ ▝▜█closed▛▘ ▝▜█")
   expect game.press(left + right).lines()[10].ends_with("█slow █▛▘ ▝▜█▛▘ ▝▜█slow █▛▘ ▝▜█")
 }
 
 test "the help and Monday's briefing explain closures" {
-  expect unwrapped(screen_after("?")).contains("(2 minutes, 3 a day). None enters for 30 minutes")
-
-  var state = App.new(3), session = ui.Session.new((80, 24))
-  expect unwrapped(render(edit session, edit state))
+  expect unwrapped(Sitting.with_trams([]).press("?"))
+    .contains("(2 minutes, 3 a day). None enters for 30 minutes")
+  expect unwrapped(Sitting.of(App.new(3)).screen())
     .contains("3 times a day. It stays closed for 30 minutes")
 }
 
@@ -772,7 +764,7 @@ test "in a window that's too small, q takes the place of the question of which w
   _ = game.resize((60, 20))
   expect game.press("q").contains("Quit?")
   _ = game.resize((80, 24))
-  expect game.press(right + "n") == seed_3_after("")
+  expect game.press(right + "n") == Sitting.new().screen()
 }
 
 test "a long call stays put away if she thinks better of a closure, and a new one starts in full" {
@@ -787,7 +779,7 @@ test "a long call stays put away if she thinks better of a closure, and a new on
 }
 
 test "a closure and a report of all of Friday's trams are shown in full on the smallest screen" {
-  screen = screen_after(close_east, List.filled(16, tram(:eastbound, 0)))
+  screen = Sitting.with_trams(List.filled(16, tram(:eastbound, 0))).press(close_east)
   expect screen.contains("6:01  No. 1 rings its bell") and screen.contains("No. 1 is still in it.")
   expect screen.count("for Summit is at Depot, waiting for your closure to end.") == 15
 }
@@ -798,9 +790,9 @@ test "a rest runs at five minutes a second until a tram pulls out, and another u
   for minute in 1..17 {
     expect screen.contains("Monday 6:{minute.zero_pad(2)}") and bottom_line(screen) == resting
     game.session.advance(199ms)
-    expect game.press("").lines()[0] == screen.lines()[0]
+    expect game.screen().lines()[0] == screen.lines()[0]
     game.session.advance(1ms)
-    screen = game.press("")
+    screen = game.screen()
   }
 
   expect screen.contains("6:17  No. 1 rings its bell, and pulls out for Quarry.")
@@ -867,9 +859,9 @@ test "a rest that starts just as another is stopped keeps its own time" {
   game.session.advance(150ms)
   expect game.press("xr").contains("Monday 6:02")
   game.session.advance(199ms)
-  expect game.press("").contains("Monday 6:02")
+  expect game.screen().contains("Monday 6:02")
   game.session.advance(1ms)
-  expect game.press("").contains("Monday 6:03")
+  expect game.screen().contains("Monday 6:03")
 }
 
 test "a paste, a change of focus or a larger window doesn't end a rest" {
@@ -940,12 +932,13 @@ test "in a window that's too small, q ends a rest and asks its question" {
 
 test "the bottom line offers a rest in shelter, and shelter on the open track" {
   (steps, offer) = each((0, "r rest"), (1, "s shelter"), (6, "r rest"))
-  expect bottom_line(seed_3_after(right.repeat(steps)))
+  expect bottom_line(Sitting.new().press(right.repeat(steps)))
     == "←→↓ walk  Space tap  l listen  t phone  w wait  {offer}  Tab times  ? help"
 }
 
 test "the help explains resting" {
-  expect screen_after("?")
+  expect Sitting.with_trams([])
+    .press("?")
     .contains("r      Rest in shelter until something happens. Any key stops it.")
 }
 
@@ -957,7 +950,7 @@ fn shows_row_turned_safe(before: Str, after: Str) -> Bool {
 
 // Rests in one game and presses w in another, whose screen says when the rest should end.
 fn expect_rest_to_match_waiting(today: Shift) {
-  var rested = Sitting.of(on_duty(today)), waited = Sitting.of(on_duty(today))
+  var rested = Sitting.on_duty(today), waited = Sitting.on_duty(today)
   var before = waited.press("\r")  // This puts away any call that covers the panel.
   var screen = rested.press("r")
   loop {
@@ -1066,7 +1059,7 @@ test "from r until half a second after any rest ends, one arrow changes nothing 
   lateness: Lateness,
   direction: Direction,
 ) {
-  var game = Sitting.of(on_duty(sheltering(seed, day, actions)))
+  var game = Sitting.on_duty(sheltering(seed, day, actions))
   var screen = game.press("r")
   for _ in 0..beats {
     if bottom_line(screen) == resting { screen = game.watch(1) }
@@ -1099,12 +1092,12 @@ test "just after a rest, any key but an arrow acts as it would later, and so doe
 }
 
 test "with no trams, one rest lasts the whole shift" {
-  var game = Sitting.of(on_duty(shift_from_depot([])))
+  var game = Sitting.on_duty(shift_from_depot([]))
   expect game.rest().contains("Monday 10:00")
 }
 
 test "a screen of any size can be drawn" (columns: u8, rows: u8) {
-  _ = screen_after("", size: (Int(columns), Int(rows)))
+  _ = Sitting.with_trams([], size: (Int(columns), Int(rows))).screen()
 }
 
 // A frame silently drops whatever doesn't fit. So these tests draw on one that's far too large, and
@@ -1208,7 +1201,7 @@ test "the header fits even if she stopped all 16 trams every other minute of the
 }
 
 test "every question and refusal fits" {
-  state = on_duty(shift_from_depot([]))
+  state = Sitting.with_trams([]).state
   for question in Question.all { expect_page_to_fit(App { ..state, question }) }
   for refusal in Refusal.all { expect_page_to_fit(App { ..state, notice: refusal.message }) }
 }
