@@ -3,7 +3,7 @@
 import ./app { App }
 import ./masonry { all_stones, tap_reach }
 import ./shift { Action, Shift }
-import ./sitting { Sitting }
+import ./sitting { Sitting, top_line }
 import ./viaduct { Direction, Place, Stop, junction_step }
 import ./week { Payslip, Week }
 
@@ -129,8 +129,7 @@ test "the header has room for all of a reckless player's debt" {
     }
 
     while not state.week.shift.is_over() { state.act(:wait) }
-    screen = Sitting.of(state).screen()
-    expect screen.lines()[0].words().last() == "{state.week.total_pay()}"
+    expect top_line(Sitting.of(state).screen()).words().last() == "{state.week.total_pay()}"
     state.week = state.week.next_day() else break
   }
 }

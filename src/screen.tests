@@ -11,25 +11,26 @@ import ./palette
 import ./railway { Tram }
 import ./scene
 import ./shift { Action, Shift }
-import ./sitting { Sitting, unwrapped }
+import ./sitting {
+  Layer, Sitting, high_line_row, journal_rows, low_line_row, panel_rows, unwrapped,
+}
 import ./timetable { Trip, shift_end }
 import ./viaduct { Direction, Stop, all_places }
 import ./week { Day }
 
-// It's tall enough for the longest call.
-const screen_size = (80, 50)
-
-type Layer = marks | fittings | track | deck | arches
+// The window is tall enough for the longest call, so nothing is ever covered.
+fn tall_screen(today: Shift, keys: Str = "") -> Text {
+  Sitting.on_duty(today, size: (80, 50)).press(keys)
+}
 
 type Picture { rows: List<List<Char>> }
 
 fn Picture.of(today: Shift, keys: Str = "") -> Picture {
-  screen = Sitting.on_duty(today, screen_size).press(keys)
-  Picture { rows: screen.lines().map(line => line.pad_end(80).char_list()) }
+  Picture { rows: tall_screen(today, keys).lines().map(line => line.pad_end(80).char_list()) }
 }
 
 fn Picture.at(self, spot: Int, layer: Layer) -> Char {
-  @rows[(if spot < low { 1 } else { 6 }) + Int(layer)][3 + spot % low]
+  @rows[(if spot < low { high_line_row } else { low_line_row }) + Int(layer)][3 + spot % low]
 }
 
 const all_spots: List<Int> = all_places().map(spot_of)
@@ -246,15 +247,14 @@ test "a shelter is only green if it's safe, and a lamp if it's clear" {
   })
 }
 
-table Arrow | glyph: Char | key: Str | direction: Direction {
-  left      | '←'         | "\x1b[D" | :west
-  right     | '→'         | "\x1b[C" | :east
-  down      | '↓'         | "\x1b[B" | :down
+table Arrow | glyph: Char | key: Str      | direction: Direction {
+  left      | '←'         | sitting.left  | :west
+  right     | '→'         | sitting.right | :east
+  down      | '↓'         | sitting.down  | :down
 }
 
-// Returns the words in each row of a panel, below its heading.
-fn Picture.panel(self, from: Size, to: Size, height: Size) -> List<List<Text>> {
-  rows = @rows[13..13 + height].map(row => row[from..to].map(cell => "{cell}").join(""))
+// Returns the words in each row that isn't blank.
+fn words_in(rows: [Text]) -> List<List<Text>> {
   rows.filter(row => not row.is_blank()).map(row => row.words().map(word => "{word}"))
 }
 
@@ -275,6 +275,10 @@ fn read_advice(words: [Text]) -> Advice {
   Advice { arrow, name: words[1], steps: number(words[2]), spare }
 }
 
+fn shown_advice(today: Shift) -> List<Advice> {
+  words_in(panel_rows(tall_screen(today), :shelter)[..3]).map(words => read_advice(words))
+}
+
 // Returns the arrows that take her all the way. The low line runs east from the foot of its ramp.
 fn Advice.arrows(self) -> List<Arrow> {
   [@arrow] + List.filled(@steps - 1, if @arrow == :down { Arrow.right } else { @arrow })
@@ -282,7 +286,7 @@ fn Advice.arrows(self) -> List<Arrow> {
 
 test "the panel leads to the nearest shelter each way, and a safe one keeps for its spare time" {
   after_each_action(each(Day.all), (out, _) => {
-    rows = Picture.of(out.shift).panel(0, 40, height: 3).map(words => read_advice(words))
+    rows = shown_advice(out.shift)
     for arrow in Arrow.all {
       has_track = next_to(out.model.inspector, arrow.direction) is not none
       expect rows.count(advice => advice.arrow == arrow) == if has_track { 1 } else { 0 }
@@ -310,7 +314,7 @@ test "the panel leads to the nearest shelter each way, and a safe one keeps for 
 
 test "at the Junction, each arrow in the panel is the key that leads to its shelter" {
   today = Shift.new([], [], :junction, 3)
-  rows = Picture.of(today).panel(0, 40, height: 3).map(words => read_advice(words))
+  rows = shown_advice(today)
   expect rows.map(advice => advice.arrow) == [:left, :right, :down]
   for row, alcove in [28, 44, low + 46] {
     keys = rows[row].arrows().map(arrow => arrow.key).join("")
@@ -319,7 +323,7 @@ test "at the Junction, each arrow in the panel is the key that leads to its shel
 }
 
 fn expect_list_to_warn_her(out: Outing) {
-  rows = Picture.of(out.shift).panel(40, 80, height: 4)
+  rows = words_in(panel_rows(tall_screen(out.shift), :to_pass_here))
   named = rows.filter(words => words[0] == "No.")
   counted = rows[named.size..].sum(words => number(words[1]))
   here = out.model.inspector
@@ -362,8 +366,7 @@ fn stop_on(tram: ModelTram, stops_passed: Int) -> Str {
 
 // Returns the journal's words, from the last place where it says `start`.
 fn journal_from(today: Shift, start: Str) -> Text {
-  screen = Sitting.on_duty(today, screen_size).screen()
-  words = unwrapped(screen.lines()[18..screen_size.1 - 1].join(" "))
+  words = unwrapped(journal_rows(tall_screen(today)).join(" "))
   start + (words.split_text(start).last() else "")
 }
 
@@ -421,13 +424,13 @@ test "the board and the panel show just the closure that's in force, or how many
   after_each_action(each(Day.all), (out, _) => {
     picture = Picture.of(out.shift)
     boards = all_spots.filter(spot => picture.at(spot, :arches) == 'c')
-    row = picture.rows[16][..40].map(cell => "{cell}").join("")
+    row = panel_rows(tall_screen(out.shift), :shelter)[3]
     if out.model.closures.last() is some((spot, until)) and out.model.is_closed(spot) {
       expect boards == [along_section(spot, 7)]
-      expect row.trim() == "{section_name(spot)} closed until {clock(until)}"
+      expect row == "{section_name(spot)} closed until {clock(until)}"
     } else {
       expect boards.is_empty()
-      expect row.trim() == "b closes a section ({3 - out.model.closures.size} left today)"
+      expect row == "b closes a section ({3 - out.model.closures.size} left today)"
     }
   })
 }
@@ -534,7 +537,7 @@ test "wherever she listens, she's told the same whether the sheds are full or em
 
 test "the printed timetable has the times that the trams are held to" (seed: u32, day: Day) {
   out = Outing.new(seed, day)
-  rows = Sitting.on_duty(out.shift, screen_size).press("\t").lines().map(line => unwrapped(line))
+  rows = tall_screen(out.shift, "\t").lines().map(line => unwrapped(line))
   for index, tram in out.model.trams {
     calls = List.filled_by(4, stop => "{clock(tram.printed_time(stop))} {stop_on(tram, stop)}")
     arrival = "{clock(tram.printed_time(3) + 6)} {stop_on(tram, 4)}"

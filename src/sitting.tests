@@ -85,7 +85,46 @@ pub fn Sitting.faint_trams(self) -> List<Int> {
   faint.filter_map(run => run.text.trim().strip_prefix("No. ")?.cut(' ').0.to_int()).sorted()
 }
 
+// The rows and columns below are the tests' own, so that a slip in the layout's can't be in both.
+
+pub fn top_line(screen: Str) -> Text { screen.lines()[0] }
+
 pub fn bottom_line(screen: Str) -> Text { "{screen.lines().last() else ""}".trim() }
+
+// The rows that each line of the viaduct is drawn in, from top to bottom.
+pub type Layer = marks | fittings | track | deck | arches
+
+pub const high_line_row = 1
+pub const low_line_row = 6
+
+pub fn high_line(screen: Str, layer: Layer) -> Text { screen.lines()[high_line_row + Int(layer)] }
+
+pub fn low_line(screen: Str, layer: Layer) -> Text { screen.lines()[low_line_row + Int(layer)] }
+
+pub table Panel | first_column: Size | end_column: Size {
+  shelter       | 1                  | 40
+  to_pass_here  | 41                 | 80
+}
+
+const first_panel_row = 13
+const rows_per_panel = 4
+
+// Returns the rows below a panel's heading. The last of SHELTER's is about closures.
+pub fn panel_rows(screen: Str, panel: Panel) -> List<Text> {
+  screen.lines()[first_panel_row..first_panel_row + rows_per_panel].map(line => {
+    cells = line.pad_end(80).char_list()[panel.first_column..panel.end_column]
+    cells.map(cell => "{cell}").join("").trim_end()
+  })
+}
+
+// A long call starts higher than this.
+pub const first_journal_row = 18
+
+// Returns the rows between the rule below the panels and the bottom line.
+pub fn journal_rows(screen: Str) -> List<Text> {
+  lines = screen.lines()
+  lines[first_journal_row..lines.size - 1].map(line => "{line}")
+}
 
 // Returns the text with its lines run together, and one space between words.
 pub fn unwrapped(screen: Str) -> Text { screen.words().list().join(" ") }

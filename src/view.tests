@@ -5,8 +5,9 @@ import ./app { Leaflet, Page }
 import ./outing { Outing, after_each_action }
 import ./shift { Refusal }
 import ./sitting {
-  Sitting, bottom_line, close_east, down, escape, left, long_call, modified_keys, position_of,
-  printable_keys, right, unwrapped, up,
+  Sitting, bottom_line, close_east, down, escape, first_journal_row, high_line, journal_rows, left,
+  long_call, low_line, modified_keys, panel_rows, position_of, printable_keys, right, top_line,
+  unwrapped, up,
 }
 import ./week { Day }
 import ./railway { Tram }
@@ -41,7 +42,7 @@ test "a tram's number reads from left to right, whichever way it's going" {
 test "a tram that has met her head on isn't hidden by one at the stop behind it" {
   trams = [tram(:westbound, 0), tram(:eastbound, 0, [0, 30, 0, 0])]
   screen = Sitting.with_trams(trams).press("w" + right.repeat(16) + "w".repeat(8))
-  expect screen.lines()[3].trim() == "@◄►■"
+  expect high_line(screen, :track).trim() == "@◄►■"
 }
 
 test "when she covers one digit of a tram's number, the other isn't shown" {
@@ -56,15 +57,16 @@ test "when she covers one digit of a tram's number, the other isn't shown" {
 
 test "a tram's number isn't shown while it's split between the lines" {
   var game = Sitting.new(2)
-  lines = game.press(right.repeat(36) + "w".repeat(186) + down + right.repeat(2)).lines()
-  expect lines[0].contains("Monday 9:45")
-  expect lines[3].char_list()[3 + 36] == '■' and lines[8].contains("■►@")
+  screen = game.press(right.repeat(36) + "w".repeat(186) + down + right.repeat(2))
+  expect top_line(screen).contains("Monday 9:45")
+  expect high_line(screen, :track).char_list()[3 + 36] == '■'
+  expect low_line(screen, :track).contains("■►@")
 }
 
 test "a tram that's a step out of its shed only shows a number of one digit" {
   (earlier, shown) = each((8, "   9►@"), (11, "   ■►@"))
   trams = List.filled(earlier, tram(:eastbound, 200)) + [tram(:eastbound, 2)]
-  expect Sitting.with_trams(trams).press(right.repeat(2) + "w").lines()[3] == shown
+  expect high_line(Sitting.with_trams(trams).press(right.repeat(2) + "w"), :track) == shown
 }
 
 test "a tram at a stop is just a nose while she walks where its body would be" {
@@ -72,7 +74,7 @@ test "a tram at a stop is just a nose while she walks where its body would be" {
   expect game.press(right.repeat(18) + "wwww").contains(" ■1@")
   for shown in ["  @►", " @ ►", " @■1►"] {
     screen = game.press(left)
-    expect screen.lines()[3].contains(shown) and screen.contains("Stopped 0")
+    expect high_line(screen, :track).contains(shown) and screen.contains("Stopped 0")
     expect bottom_line(screen).starts_with("←→↓ walk")
   }
 }
@@ -84,19 +86,19 @@ test "a tram that leaves her platform says where it's going" {
 test "ghosts show where an overdue tram might be, and not where it is" {
   for delay in [0, 9] {
     screen = Sitting.with_trams([tram(:westbound, 0, [delay, 0, 0, 0])]).press("w".repeat(4))
-    expect screen.lines()[3].contains("  ‹  ‹  ‹  ‹") and not screen.contains("◄")
+    expect high_line(screen, :track).contains("  ‹  ‹  ‹  ‹") and not screen.contains("◄")
   }
 }
 
 test "an eastbound tram's ghosts point east" {
   screen = Sitting.with_trams([tram(:eastbound, 0)]).press("w".repeat(12))
-  expect screen.lines()[3].contains("  ›  ›  ›  ›  ›")
+  expect high_line(screen, :track).contains("  ›  ›  ›  ›  ›")
 }
 
 test "where trams might be going either way, the ghost points both ways" {
   // No. 1 is really at step 45, heading east. For all that she knows, No. 2 could be there instead.
   screen = Sitting.with_trams([tram(:eastbound, 0), tram(:westbound, 0)]).press("w".repeat(19))
-  expect screen.lines()[3].char_list()[3 + 45] == '◊'
+  expect high_line(screen, :track).char_list()[3 + 45] == '◊'
 }
 
 test "each alcove is marked, and the panel counts down her time to spare" {
@@ -108,20 +110,19 @@ test "each alcove is marked, and the panel counts down her time to spare" {
   screen = Sitting.with_trams(trams).press(right.repeat(8) + "w".repeat(7))
   expect screen.contains("← alcove    2 steps  safe, go NOW")
   expect screen.contains("→ alcove    4 steps  safe, go NOW")
-  expect screen.lines()[1].starts_with(" Depot   ✓     ✓")
+  expect high_line(screen, :marks).starts_with(" Depot   ✓     ✓")
 
   too_late = Sitting.with_trams(trams).press(right.repeat(8) + "w".repeat(8))
-  expect too_late.lines()[1].starts_with(" Depot   ×     ×") and not too_late.contains("safe")
+  expect high_line(too_late, :marks).starts_with(" Depot   ×     ×")
+    and not too_late.contains("safe")
 }
 
 test "near a stop she sees both its signals, and each shows its own section" {
   // This is between the junction and the mill from 6:17 to 6:21.
   trams = [tram(:westbound, 0)]
-  expect Sitting.with_trams(trams).press(right.repeat(16)).lines()[2].contains("○⌂○")
-  expect Sitting.with_trams(trams).press(right.repeat(17)).lines()[2].contains("○⌂●")
-  expect Sitting.with_trams(trams)
-    .press("w".repeat(17))
-    .lines()[2]
+  expect high_line(Sitting.with_trams(trams).press(right.repeat(16)), :fittings).contains("○⌂○")
+  expect high_line(Sitting.with_trams(trams).press(right.repeat(17)), :fittings).contains("○⌂●")
+  expect high_line(Sitting.with_trams(trams).press("w".repeat(17)), :fittings)
     .starts_with("   ⌂○    ∩     ∩    ╷⌂╷")
 }
 
@@ -159,18 +160,18 @@ test "the help says that sheds are silent" {
 
 test "when the rails whisper on both sides, the journal keeps every word" {
   trams = [tram(:eastbound, 18), tram(:westbound, 0, [0, 0, 9, 0])]
-  lines = Sitting.with_trams(trams).press(right.repeat(18) + "l").lines()
-  expect lines[18]
+  lines = journal_rows(Sitting.with_trams(trams).press(right.repeat(18) + "l"))
+  expect lines[0]
     == "  6:19  West: whispering, 13 to 18 steps off.  East: whispering, 13 to 18 steps"
-  expect lines[19] == "        off. You can't hear into the Depot shed."
+  expect lines[1] == "        off. You can't hear into the Depot shed."
 }
 
 test "the depot's longest report keeps every word" {
   later = List.filled(10, tram(:eastbound, 200))
   trams = later + [tram(:eastbound, 0), tram(:westbound, 0, [0, 6, 0, 0])]
-  lines = Sitting.with_trams(trams, size: (80, 30)).press("w".repeat(14) + "t").lines()
-  expect lines[20] == "          No. 11 for Summit is at Junction, waiting for No. 12 to clear the"
-  expect lines[21] == "        line."
+  lines = journal_rows(Sitting.with_trams(trams, size: (80, 30)).press("w".repeat(14) + "t"))
+  expect lines[2] == "          No. 11 for Summit is at Junction, waiting for No. 12 to clear the"
+  expect lines[3] == "        line."
 }
 
 test "the depot's report is put into words" {
@@ -256,12 +257,14 @@ test "after a long call that ends the shift, Enter goes to the payslip" {
   expect Sitting.with_trams(trams).press(keys + "\r").contains("PAYSLIP")
 }
 
+fn above_journal(screen: Str) -> Text { screen.lines()[..first_journal_row].join("\n") }
+
 // Checks the screen against one that's too tall for anything to be covered. It leaves any long call
 // put away.
 fn expect_panels_within_reach(edit game: Sitting, rows: Int) {
-  tall = game.resize((80, 60)).lines().map(line => "{line}")
+  tall = game.resize((80, 60))
   first = game.resize((80, rows))
-  if first.lines()[..18].join("\n") == tall[..18].join("\n") {
+  if above_journal(first) == above_journal(tall) {
     expect not bottom_line(first).contains("call") and game.press("\r") == first
     return
   }
@@ -270,11 +273,11 @@ fn expect_panels_within_reach(edit game: Sitting, rows: Int) {
   for round in 0..2 {
     // The header is among these rows, so this also checks the time and her pay.
     away = game.press("\r")
-    expect away.lines()[..18].join("\n") == tall[..18].join("\n")
+    expect above_journal(away) == above_journal(tall)
     expect bottom_line(away) == "Enter brings the call back."
 
-    journal_lines = tall[18..59].filter(line => not line.is_blank())
-    expect away.lines()[18..rows - 1].join("\n") == journal_lines.last_items(rows - 19).join("\n")
+    written = journal_rows(tall).filter(line => not line.is_blank())
+    expect journal_rows(away) == written.last_items(rows - 1 - first_journal_row)
     if round == 0 { expect game.press("\r") == first }
   }
 }
@@ -335,7 +338,7 @@ test "she can clock off early from a platform, once she has confirmed it" {
 
 test "the next day's briefing and picture show the slow orders" {
   expect Sitting.with_trams([]).press("cy\r").contains("Depot to Mill")
-  expect Sitting.with_trams([]).press("cy\r\r").lines()[5].starts_with("   █▛▘ ▝▜█slow █")
+  expect high_line(Sitting.with_trams([]).press("cy\r\r"), :arches).starts_with("   █▛▘ ▝▜█slow █")
 }
 
 test "each slow order's board hangs under its own section" {
@@ -348,7 +351,7 @@ test "each slow order's board hangs under its own section" {
 test "two trams that she keeps in the same minute are one fine, and one line in the journal" {
   screen = Sitting.with_trams([tram(:eastbound, 0, [16, 0, 0, 0]), tram(:eastbound, 16)])
     .press(right + "w".repeat(20))
-  expect screen.lines()[0].ends_with("Stopped 1   Pay 18")
+  expect top_line(screen).ends_with("Stopped 1   Pay 18")
   expect screen.count("Brakes shriek") == 1 and screen.contains("6:17  Brakes shriek. No. 1")
 }
 
@@ -356,7 +359,7 @@ test "a tram from each direction makes two fines, wherever they're shown" {
   trams = [tram(:westbound, 0), tram(:eastbound, 16)]
   keys = right + "w".repeat(239)
   screen = Sitting.with_trams(trams).press(keys)
-  expect screen.lines()[0].ends_with("Stopped 2   Pay 6") and screen.count("Brakes shriek") == 2
+  expect top_line(screen).ends_with("Stopped 2   Pay 6") and screen.count("Brakes shriek") == 2
   expect Sitting.with_trams(trams)
     .press(keys + "\r")
     .contains("2 trams forced to stop           -24")
@@ -376,7 +379,7 @@ test "keeping two trams at a stop is one fine, and one from the other way is a s
       else => "Stopped 2   Pay 6"
     }
 
-    expect screen.lines()[0].ends_with(counts) and not screen.contains("No. 3 has to stop")
+    expect top_line(screen).ends_with(counts) and not screen.contains("No. 3 has to stop")
     expect minute != 52 or screen.contains("6:52  Brakes shriek. No. 2 has to stop")
   }
 }
@@ -388,7 +391,7 @@ test "Monday's briefing says that one fine covers two trams that go the same way
   )
   expect unwrapped(briefing.lines()[..23].join(" "))
     .ends_with("You start at Depot, and work from 6:00 to 10:00.")
-  expect Sitting.new().press(right + "w".repeat(32)).lines()[0].ends_with("Stopped 1   Pay 18")
+  expect top_line(Sitting.new().press(right + "w".repeat(32))).ends_with("Stopped 1   Pay 18")
 }
 
 // Returns the figure that follows these words in the briefing.
@@ -401,7 +404,7 @@ test "a player who goes by the briefing works out her pay exactly" {
   (eastbound, westbound, stones) = (each(0..4), each(0, 1), each(0, 1))
   trams = List.filled(eastbound, tram(:eastbound, 1)) + List.filled(westbound, tram(:westbound, 0))
   var game = Sitting.on_duty(shift_from_depot(trams, List.filled(stones, Place.on(:high, 1))))
-  header = "{game.press(right + " " + "w".repeat(40)).lines()[0]}"
+  header = top_line(game.press(right + " " + "w".repeat(40)))
 
   // She'd expect to pay for each tram, unless she's told otherwise.
   briefing = unwrapped(Sitting.of(App.new(3)).screen())
@@ -417,7 +420,7 @@ test "once she has been back on the platform, keeping the next tram is a second 
   screen = Sitting.new().press(right + "w".repeat(16) + left + right + "w".repeat(14))
   expect screen.contains("6:17  Brakes shriek. No. 1")
     and screen.contains("6:33  Brakes shriek. No. 3")
-  expect screen.lines()[0].ends_with("Stopped 2   Pay 6")
+  expect top_line(screen).ends_with("Stopped 2   Pay 6")
 }
 
 test "the week ends after Friday, with her pay and the seed" {
@@ -428,21 +431,17 @@ test "the week ends after Friday, with her pay and the seed" {
 
 test "the panel lists the trams that may yet pass her, soonest first" {
   trams = [tram(:westbound, 0), tram(:eastbound, 16)]
-  lines = Sitting.with_trams(trams).press(right.repeat(6)).lines()
-  expect lines[13].contains("No. 2  › Summit   6:18   in 12 min")
-  expect lines[14].contains("No. 1  ‹ Depot    6:28   in 22 min")
+  rows = panel_rows(Sitting.with_trams(trams).press(right.repeat(6)), :to_pass_here)
+  expect rows[0].contains("No. 2  › Summit   6:18   in 12 min")
+  expect rows[1].contains("No. 1  ‹ Depot    6:28   in 22 min")
   expect not Sitting.with_trams(trams).press(right.repeat(6) + "w".repeat(13)).contains("No. 2  ›")
 }
 
-// Returns the rows of TO PASS HERE, with one space between words.
-fn listed(screen: Str) -> List<Text> {
-  screen.lines()[13..17]
-    .map(line => unwrapped(line.char_list()[40..].map(cell => "{cell}").join("")))
-}
-
-// Returns the same with just the number of each tram, as in "2, 4, 6, 8".
+// Returns TO PASS HERE with just the number of each tram, as in "2, 4, 6, 8".
 fn listed_numbers(screen: Str) -> Text {
-  listed(screen).map(row => "{row.strip_prefix("No. ")?.cut(' ').0 else row}").join(", ")
+  panel_rows(screen, :to_pass_here)
+    .map(row => "{row.strip_prefix("No. ")?.cut(' ').0 else row}")
+    .join(", ")
 }
 
 // On Tuesday of seed 18, these keys take her to the Junction at 9:10, with little news of the
@@ -454,9 +453,9 @@ test "when more than four trams could pass within 15 minutes, the list counts th
   screen = game.press(long_wait)
   expect screen.contains("Tuesday 9:10")
   expect listed_numbers(screen) == "2, 4, 6, and 3 more within 15 min"
-  expect listed(screen)[..3].all(row => row.ends_with("in 5 min"))
+  expect panel_rows(screen, :to_pass_here)[..3].all(row => row.ends_with("in 5 min"))
   expect listed_numbers(game.press("wwww")) == "9, 10, 2, and 3 more within 15 min"
-  expect listed(game.press("w"))[3] == "and 4 more within 15 min"
+  expect panel_rows(game.press("w"), :to_pass_here)[3] == "and 4 more within 15 min"
 }
 
 test "a call clears the list of trams that have already gone" {
@@ -466,7 +465,7 @@ test "a call clears the list of trams that have already gone" {
 
 test "at the end of a line, a tram in its shed isn't listed as here" {
   screen = Sitting.with_trams([tram(:westbound, 0), tram(:eastbound, 48)]).press("w".repeat(30))
-  expect screen.lines()[13].contains("No. 2  › Summit   6:48   in 18 min")
+  expect panel_rows(screen, :to_pass_here)[0].contains("No. 2  › Summit   6:48   in 18 min")
   expect not screen.contains("No. 1")
 }
 
@@ -613,7 +612,7 @@ test "a closure keeps a tram at the Depot, and gives her longer to reach the alc
   expect bottom_line(game.press("b")) == which_way
 
   closed = game.press(right)
-  expect closed.contains("Monday 6:02") and closed.lines()[0].ends_with("Pay 30")
+  expect closed.contains("Monday 6:02") and top_line(closed).ends_with("Pay 30")
   expect closed.contains("6:02  Depot to Mill is closed until 6:32.\n  6:02  Depot here.")
   expect closed.contains("No. 1 for Quarry is at Depot until 6:16, on time.")
   expect closed.contains("→ alcove    6 steps  safe, 25 to spare")
@@ -624,7 +623,7 @@ test "a closure keeps a tram at the Depot, and gives her longer to reach the alc
   later = game.press("w".repeat(16) + "t")
   expect later.contains("Monday 6:20") and later.contains("safe, 7 to spare")
   expect later.contains("No. 1 for Quarry is at Depot, waiting for your closure to end.")
-  expect later.lines()[2].starts_with("   ⌂○")
+  expect high_line(later, :fittings).starts_with("   ⌂○")
 }
 
 test "a tram that waits a step from her is no fine until the minute after the closure ends" {
@@ -634,11 +633,11 @@ test "a tram that waits a step from her is no fine until the minute after the cl
   expect open.contains("6:32  Depot to Mill is open again.")
   expect open.contains("← Depot     1 step   safe, go NOW")
   expect open.contains("b closes a section (2 left today)")
-    and not open.lines()[5].contains("closed")
+    and not high_line(open, :arches).contains("closed")
 
   fined = game.press("w")
   expect fined.contains("6:33  Brakes shriek. No. 1") and fined.count("open again") == 1
-  expect fined.lines()[0].ends_with("Stopped 1   Pay 18")
+  expect top_line(fined).ends_with("Stopped 1   Pay 18")
 }
 
 test "stepping onto the far platform lets a tram in that same minute" {
@@ -658,12 +657,13 @@ test "she's told of a tram that's still in the section, and gets no tick until i
   var game = Sitting.new()
   call = game.press("w".repeat(15) + close_east)
   expect call.contains("6:17  Depot to Mill is closed until 6:47. No. 1 is still in it.")
-  expect call.lines()[2].starts_with("   ⌂●")
+  expect high_line(call, :fittings).starts_with("   ⌂●")
   expect game.press("\r").contains("→ alcove    6 steps  not sure of it")
 
   later = game.press("wwwww")
   expect later.contains("Monday 6:22") and position_of(later, '►') == (3 + 18, 3)
-  expect later.lines()[2].starts_with("   ⌂○") and later.contains("6 steps  safe, 20 to spare")
+  expect high_line(later, :fittings).starts_with("   ⌂○")
+    and later.contains("6 steps  safe, 20 to spare")
 }
 
 test "trams wait at both ends, which gives her time in the open section beyond" {
@@ -691,7 +691,7 @@ test "at the Junction she can close the low line, which leaves the other ways un
   panels = game.press("\r")
   expect panels.contains("Monday 6:40") and panels.count("not sure of it") == 2
   expect panels.contains("↓ alcove   10 steps  safe, 23 to spare")
-  expect panels.lines()[16].starts_with(" Junction to Kiln closed until 7:10")
+  expect panel_rows(panels, :shelter)[3] == "Junction to Kiln closed until 7:10"
 }
 
 test "cancelling, the fog and a small window cost nothing, and a call that ends at ten closes nothing" {
@@ -732,8 +732,8 @@ test "a closure that's in force when she clocks off is gone by the morning" {
 test "a closed board hangs in place of a slow one, until the section opens" {
   tuesday = "cy\r\rb" + left
   var game = Sitting.on_duty(shift_from_depot([], [Place.on(:low, 40), Place.on(:low, 60)]))
-  expect game.press(tuesday).lines()[10].ends_with("█slow █▛▘ ▝▜█▛▘ ▝▜█closed▛▘ ▝▜█")
-  expect game.press(left + right).lines()[10].ends_with("█slow █▛▘ ▝▜█▛▘ ▝▜█slow █▛▘ ▝▜█")
+  expect low_line(game.press(tuesday), :arches).ends_with("█slow █▛▘ ▝▜█▛▘ ▝▜█closed▛▘ ▝▜█")
+  expect low_line(game.press(left + right), :arches).ends_with("█slow █▛▘ ▝▜█▛▘ ▝▜█slow █▛▘ ▝▜█")
 }
 
 test "the help and Monday's briefing explain closures" {
@@ -790,7 +790,7 @@ test "a rest runs at five minutes a second until a tram pulls out, and another u
   for minute in 1..17 {
     expect screen.contains("Monday 6:{minute.zero_pad(2)}") and bottom_line(screen) == resting
     game.session.advance(199ms)
-    expect game.screen().lines()[0] == screen.lines()[0]
+    expect top_line(game.screen()) == top_line(screen)
     game.session.advance(1ms)
     screen = game.screen()
   }
@@ -800,7 +800,7 @@ test "a rest runs at five minutes a second until a tram pulls out, and another u
 
   again = game.rest()
   expect again.contains("Monday 6:19") and again.contains("→ alcove    6 steps  safe, 8 to spare")
-  expect again.lines()[18..] == screen.lines()[18..]
+  expect again.lines()[first_journal_row..] == screen.lines()[first_journal_row..]
 }
 
 test "in an alcove, a rest ends as a tram passes, and another when the second row is safe" {
@@ -824,7 +824,7 @@ test "a rest ends when her closure runs out, and the tram that it held costs her
 
   passed = game.rest()
   expect passed.contains("Monday 6:35") and passed.contains("6:35  No. 1 rattles past")
-  expect passed.lines()[0].ends_with("Stopped 0   Pay 30")
+  expect top_line(passed).ends_with("Stopped 0   Pay 30")
 }
 
 test "a rest uncovers the panels after a long call" {
@@ -943,9 +943,8 @@ test "the help explains resting" {
 }
 
 fn shows_row_turned_safe(before: Str, after: Str) -> Bool {
-  [13, 14, 15].any(row => {
-    before.lines()[row].contains("not sure of it") and after.lines()[row].contains("safe,")
-  })
+  (earlier, later) = (panel_rows(before, :shelter), panel_rows(after, :shelter))
+  [0, 1, 2].any(row => earlier[row].contains("not sure of it") and later[row].contains("safe,"))
 }
 
 // Rests in one game and presses w in another, whose screen says when the rest should end.
@@ -956,7 +955,7 @@ fn expect_rest_to_match_waiting(today: Shift) {
   loop {
     after = waited.press("w")
     now = clock_time(waited.state.week.shift.now())
-    has_news = after.lines()[18..23].any(line => line.trim().starts_with(now))
+    has_news = journal_rows(after).any(line => line.trim().starts_with(now))
     if has_news or shows_row_turned_safe(before, after) or now == "10:00" {
       expect screen == after and rested.watch(1) == waited.watch(1)
       return
@@ -994,10 +993,10 @@ test "an arrow that's just too late to stop a rest doesn't walk her, but a secon
   var game = Sitting.after_closure()
   stayed = game.press_after(100ms, right)
   expect stayed.contains("Monday 6:32") and stayed.contains("on Depot platform")
-  expect stayed.lines()[0].ends_with("Stopped 0   Pay 30") and bottom_line(stayed) == just_ended
+  expect top_line(stayed).ends_with("Stopped 0   Pay 30") and bottom_line(stayed) == just_ended
 
   walked = game.press(right)
-  expect walked.contains("Monday 6:33") and walked.lines()[0].ends_with("Stopped 1   Pay 18")
+  expect walked.contains("Monday 6:33") and top_line(walked).ends_with("Stopped 1   Pay 18")
 }
 
 test "two arrows that arrive together just after a rest walk her one step" {
