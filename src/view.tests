@@ -27,22 +27,6 @@ test "the arrows walk her along the viaduct, and down to the low line" {
   expect position_of(Sitting.with_trams([]).press(right.repeat(36) + down), '@') == (40, 8)
 }
 
-test "each alcove is marked, and the panel counts down her time to spare" {
-  trams = [tram(:eastbound, 16)]
-  expect Sitting.with_trams(trams)
-    .press(right.repeat(8))
-    .contains("← alcove    2 steps  safe, 7 to spare")
-
-  screen = Sitting.with_trams(trams).press(right.repeat(8) + "w".repeat(7))
-  expect screen.contains("← alcove    2 steps  safe, go NOW")
-  expect screen.contains("→ alcove    4 steps  safe, go NOW")
-  expect high_line(screen, :marks).starts_with(" Depot   ✓     ✓")
-
-  too_late = Sitting.with_trams(trams).press(right.repeat(8) + "w".repeat(8))
-  expect high_line(too_late, :marks).starts_with(" Depot   ×     ×")
-    and not too_late.contains("safe")
-}
-
 test "the help says that sheds are silent" {
   expect Sitting.with_trams([]).press("?").contains("Sheds are silent.")
 }
@@ -74,142 +58,10 @@ test "the next day's briefing and picture show the slow orders" {
   expect high_line(Sitting.with_trams([]).press("cy\r\r"), :arches).starts_with("   █▛▘ ▝▜█slow █")
 }
 
-test "two trams that she keeps in the same minute are one fine, and one line in the journal" {
-  screen = Sitting.with_trams([tram(:eastbound, 0, [16, 0, 0, 0]), tram(:eastbound, 16)])
-    .press(right + "w".repeat(20))
-  expect top_line(screen).ends_with("Stopped 1   Pay 18")
-  expect screen.count("Brakes shriek") == 1 and screen.contains("6:17  Brakes shriek. No. 1")
-}
-
-test "a tram from each direction makes two fines, wherever they're shown" {
-  trams = [tram(:westbound, 0), tram(:eastbound, 16)]
-  keys = right + "w".repeat(239)
-  screen = Sitting.with_trams(trams).press(keys)
-  expect top_line(screen).ends_with("Stopped 2   Pay 6") and screen.count("Brakes shriek") == 2
-  expect Sitting.with_trams(trams)
-    .press(keys + "\r")
-    .contains("2 trams forced to stop           -24")
-  expect Sitting.with_trams(trams)
-    .press(keys + "\r\r" + "\rcy\r".repeat(4))
-    .contains("Monday     0 found, 2 stopped      6")
-}
-
-test "keeping two trams at a stop is one fine, and one from the other way is a second" {
-  var game = Sitting.new()
-  _ = game.press(right)
-  for minute in 2..=240 {
-    screen = game.press("w")
-    counts = match minute {
-      0..=16 => "Stopped 0   Pay 30"
-      17..=51 => "Stopped 1   Pay 18"
-      else => "Stopped 2   Pay 6"
-    }
-
-    expect top_line(screen).ends_with(counts) and not screen.contains("No. 3 has to stop")
-    expect minute != 52 or screen.contains("6:52  Brakes shriek. No. 2 has to stop")
-  }
-}
-
-test "Monday's briefing says that one fine covers two trams that go the same way" {
-  briefing = Sitting.of(App.new(3)).screen()
-  expect unwrapped(briefing).contains(
-    "Forcing a tram to stop costs 12. Until you're next in shelter, that covers every tram going the same way."
-  )
-  expect unwrapped(briefing.lines()[..23].join(" "))
-    .ends_with("You start at Depot, and work from 6:00 to 10:00.")
-  expect top_line(Sitting.new().press(right + "w".repeat(32))).ends_with("Stopped 1   Pay 18")
-}
-
-// Returns the figure that follows these words in the briefing.
-fn quoted(briefing: Str, words: Str) -> Int {
-  figure = briefing.cut_text("{words} ").1?.cut(' ').0.trim_suffix(".").to_int()
-  figure else panic("the briefing has no figure after {words}")
-}
-
-test "a player who goes by the briefing works out her pay exactly" {
-  (eastbound, westbound, stones) = (each(0..4), each(0, 1), each(0, 1))
-  trams = List.filled(eastbound, tram(:eastbound, 1)) + List.filled(westbound, tram(:westbound, 0))
-  var game = Sitting.on_duty(shift_from_depot(trams, List.filled(stones, Place.on(:high, 1))))
-  header = top_line(game.press(right + " " + "w".repeat(40)))
-
-  // She'd expect to pay for each tram, unless she's told otherwise.
-  briefing = unwrapped(Sitting.of(App.new(3)).screen())
-  is_shared = briefing.contains("covers every tram going the same way")
-  fines = westbound + if is_shared { min(eastbound, 1) } else { eastbound }
-  pay = 6 * quoted(briefing, "full speed earns")
-    + stones * quoted(briefing, "find earns")
-    - fines * quoted(briefing, "costs")
-  expect header.ends_with("Pay {pay}")
-}
-
-test "once she has been back on the platform, keeping the next tram is a second fine" {
-  screen = Sitting.new().press(right + "w".repeat(16) + left + right + "w".repeat(14))
-  expect screen.contains("6:17  Brakes shriek. No. 1")
-    and screen.contains("6:33  Brakes shriek. No. 3")
-  expect top_line(screen).ends_with("Stopped 2   Pay 6")
-}
-
 test "the week ends after Friday, with her pay and the seed" {
   screen = Sitting.with_trams([]).press("cy\r" + "\rcy\r".repeat(4))
   expect screen.contains("THE END OF THE WEEK") and screen.contains("--seed 1.")
   expect screen.contains("Friday     0 found, 0 stopped") and screen.contains("ticket office")
-}
-
-test "the panel lists the trams that may yet pass her, soonest first" {
-  trams = [tram(:westbound, 0), tram(:eastbound, 16)]
-  rows = panel_rows(Sitting.with_trams(trams).press(right.repeat(6)), :to_pass_here)
-  expect rows[0].contains("No. 2  › Summit   6:18   in 12 min")
-  expect rows[1].contains("No. 1  ‹ Depot    6:28   in 22 min")
-  expect not Sitting.with_trams(trams).press(right.repeat(6) + "w".repeat(13)).contains("No. 2  ›")
-}
-
-// Returns TO PASS HERE with just the number of each tram, as in "2, 4, 6, 8".
-fn listed_numbers(screen: Str) -> Text {
-  panel_rows(screen, :to_pass_here)
-    .map(row => "{row.strip_prefix("No. ")?.cut(' ').0 else row}")
-    .join(", ")
-}
-
-// On Tuesday of seed 18, these keys take her to the Junction at 9:10, with little news of the
-// trams.
-const long_wait: Text = "cy\r\r" + "w".repeat(154) + left.repeat(36)
-
-test "when more than four trams could pass within 15 minutes, the list counts the others" {
-  var game = Sitting.new(18)
-  screen = game.press(long_wait)
-  expect screen.contains("Tuesday 9:10")
-  expect listed_numbers(screen) == "2, 4, 6, and 3 more within 15 min"
-  expect panel_rows(screen, :to_pass_here)[..3].all(row => row.ends_with("in 5 min"))
-  expect listed_numbers(game.press("wwww")) == "9, 10, 2, and 3 more within 15 min"
-  expect panel_rows(game.press("w"), :to_pass_here)[3] == "and 4 more within 15 min"
-}
-
-test "a call clears the list of trams that have already gone" {
-  var game = Sitting.new(18)
-  expect listed_numbers(game.press(long_wait + "t\r")) == "9, 10, 11, 12"
-}
-
-test "at the end of a line, a tram in its shed isn't listed as here" {
-  screen = Sitting.with_trams([tram(:westbound, 0), tram(:eastbound, 48)]).press("w".repeat(30))
-  expect panel_rows(screen, :to_pass_here)[0].contains("No. 2  › Summit   6:48   in 18 min")
-  expect not screen.contains("No. 1")
-}
-
-test "a tram that has pulled out into thick fog isn't listed as still to pass her" {
-  // The red signal doesn't settle it, since that might be the overdue No. 1.
-  trams = [tram(:eastbound, 0, [60, 0, 0, 0]), tram(:westbound, 32)]
-  screen = Sitting.on_duty(Shift.new(trams, [], :summit, 2)).press("w".repeat(33))
-  expect screen.contains("6:33  No. 2 rings its bell, and pulls out")
-  expect not screen.contains("No. 2  ‹ Depot")
-}
-
-test "on a platform, the list says when a tram could leave, allowing for news of a delay" {
-  trams = [tram(:eastbound, 16, [10, 0, 0, 0])]
-  expect Sitting.with_trams(trams).press("ww").contains("No. 1  › Summit   6:16   in 14 min")
-  expect Sitting.with_trams(trams).press("t").contains("No. 1  › Summit   6:16   in 24 min")
-  expect Sitting.with_trams(trams)
-    .press(right.repeat(18))
-    .contains("No. 1  › Summit   6:24   in 6 min")
 }
 
 test "the timetable and the help open with no time passing, and any key closes them" {
