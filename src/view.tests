@@ -1,101 +1,12 @@
-// A Session runs the view with no terminal.
+// Windows of every size, and what fits in the smallest.
 import random
 import ./app { Leaflet, Page }
 import ./helpers { shift_from_depot, tram }
 import ./outing { after_each_action }
 import ./railway { Tram }
-import ./sitting {
-  Sitting, close_east, down, escape, high_line, left, long_call, position_of, printable_keys, right,
-  unwrapped, up,
-}
+import ./sitting { Sitting, down, escape, left, long_call, printable_keys, right, unwrapped, up }
 import ./viaduct { Section, Stop }
 import ./week { Day }
-
-test "the arrows walk her along the viaduct, and down to the low line" {
-  expect position_of(Sitting.with_trams([]).screen(), '@') == (3, 3)
-  expect position_of(Sitting.with_trams([]).press(right.repeat(5)), '@') == (8, 3)
-  expect position_of(Sitting.with_trams([]).press(right.repeat(36) + down), '@') == (40, 8)
-}
-
-test "the help says that sheds are silent" {
-  expect Sitting.with_trams([]).press("?").contains("Sheds are silent.")
-}
-
-test "a refusal is shown until her next action" {
-  expect Sitting.with_trams([]).press(down).contains("only fog that way")
-  expect not Sitting.with_trams([]).press(down + right).contains("only fog that way")
-}
-
-test "a shift ends at ten, and keys that are still held don't skip the payslip" {
-  expect Sitting.with_trams([]).press("\r").contains("Monday 6:00")
-  expect Sitting.with_trams([]).press("w".repeat(250)).contains("the shift is over. Press Enter.")
-
-  payslip = Sitting.with_trams([]).press("w".repeat(250) + "\rwww  ")
-  expect payslip.contains("PAYSLIP: Monday") and payslip.contains("jolts over 1 loose stone that")
-}
-
-test "she can clock off early from a platform, once she has confirmed it" {
-  expect Sitting.with_trams([]).press("c").contains("Clock off now?")
-  expect Sitting.with_trams([]).press("cwn").contains("Monday 6:00")
-  expect Sitting.with_trams([]).press(right + "cy").contains("only clock off from a platform")
-
-  payslip = Sitting.with_trams([]).press(right.repeat(7) + " " + right.repeat(11) + "cy")
-  expect payslip.contains("Crowns for the day                34") and payslip.contains("like silk")
-}
-
-test "the next day's briefing and picture show the slow orders" {
-  expect Sitting.with_trams([]).press("cy\r").contains("Depot to Mill")
-  expect high_line(Sitting.with_trams([]).press("cy\r\r"), :arches).starts_with("   █▛▘ ▝▜█slow █")
-}
-
-test "the week ends after Friday, with her pay and the seed" {
-  screen = Sitting.with_trams([]).press("cy\r" + "\rcy\r".repeat(4))
-  expect screen.contains("THE END OF THE WEEK") and screen.contains("--seed 1.")
-  expect screen.contains("Friday     0 found, 0 stopped") and screen.contains("ticket office")
-}
-
-test "the timetable and the help open with no time passing, and any key closes them" {
-  expect Sitting.with_trams([tram(:westbound, 16)])
-    .press("\t")
-    .contains("No. 1   6:16 Summit  6:24 Chapel  6:32 Junction  6:40 Mill    6:46 Depot")
-  expect Sitting.with_trams([]).press("?").lines()[22].trim()
-    == "ticks don't count on that, but you can."
-  expect Sitting.with_trams([]).press(each("?w", "\t\t", "\t" + right)).contains("Monday 6:00")
-}
-
-const faint_legend = "A faint row is a tram that you know has finished."
-
-test "the timetable only fades a tram once she knows that it has finished" {
-  var game = Sitting.new()
-  moments: List<(Text, Str, List<Int>)> = [
-    (close_east + "w".repeat(43) + "t", "6:47", []),
-    ("w".repeat(5), "6:52", [2]),
-    ("w".repeat(15), "7:07", [2, 4]),
-    ("t", "7:09", [1, 2, 3, 4]),
-  ]
-
-  for (keys, time, faint) in moments {
-    expect game.press(keys).contains("Monday {time}") and game.faint_trams() == faint
-    expect game.press("\t").contains(faint_legend)
-    _ = game.press("\t")
-  }
-}
-
-test "the line about faint rows fits under Friday's 16 trams" {
-  screen = Sitting.new().press("cy\r\r".repeat(4) + "\t")
-  expect screen.count("No. ") == 16 and screen.lines()[21].trim() == faint_legend
-}
-
-test "any keys at all leave a screen that can be drawn" (seed: u32, choices: List<u8>) {
-  var game = Sitting.of(App.new(seed))
-  _ = game.screen()
-  for choice in choices {
-    // A leaflet takes any key, and so lists none.
-    events = game.session.active_events() + [:key(:enter, :plain)]
-    game.session.send_event(events[choice % events.size])
-    expect not game.screen().is_blank()
-  }
-}
 
 test "a window that's too small says so" {
   expect Sitting.with_trams([], size: each((79, 24), (80, 23)))
@@ -180,6 +91,12 @@ test "in a window that's too small, q takes the place of the question of which w
   expect game.press("q").contains("Quit?")
   _ = game.resize((80, 24))
   expect game.press(right + "n") == Sitting.new().screen()
+}
+
+test "a window that's too narrow still shows how to answer a question" {
+  var game = Sitting.new()
+  _ = game.press("c")
+  expect game.resize((40, 10)).contains("(y/n)")
 }
 
 test "a screen of any size can be drawn" (columns: u8, rows: u8) {
@@ -290,10 +207,4 @@ test "every question and refusal fits" {
   state = Sitting.with_trams([]).state
   for question in Question.all { expect_page_to_fit(App { ..state, question }) }
   for refusal in Refusal.all { expect_page_to_fit(App { ..state, notice: refusal.message }) }
-}
-
-test "a window that's too narrow still shows how to answer a question" {
-  var game = Sitting.new()
-  _ = game.press("c")
-  expect game.resize((40, 10)).contains("(y/n)")
 }

@@ -1,0 +1,42 @@
+// Walking, refusals and the end of a shift. Rests, closures and long calls have their own files.
+import ./app { App }
+import ./sitting { Sitting, down, position_of, right }
+
+test "the arrows walk her along the viaduct, and down to the low line" {
+  expect position_of(Sitting.with_trams([]).screen(), '@') == (3, 3)
+  expect position_of(Sitting.with_trams([]).press(right.repeat(5)), '@') == (8, 3)
+  expect position_of(Sitting.with_trams([]).press(right.repeat(36) + down), '@') == (40, 8)
+}
+
+test "a refusal is shown until her next action" {
+  expect Sitting.with_trams([]).press(down).contains("only fog that way")
+  expect not Sitting.with_trams([]).press(down + right).contains("only fog that way")
+}
+
+test "a shift ends at ten, and keys that are still held don't skip the payslip" {
+  expect Sitting.with_trams([]).press("\r").contains("Monday 6:00")
+  expect Sitting.with_trams([]).press("w".repeat(250)).contains("the shift is over. Press Enter.")
+
+  payslip = Sitting.with_trams([]).press("w".repeat(250) + "\rwww  ")
+  expect payslip.contains("PAYSLIP: Monday") and payslip.contains("jolts over 1 loose stone that")
+}
+
+test "she can clock off early from a platform, once she has confirmed it" {
+  expect Sitting.with_trams([]).press("c").contains("Clock off now?")
+  expect Sitting.with_trams([]).press("cwn").contains("Monday 6:00")
+  expect Sitting.with_trams([]).press(right + "cy").contains("only clock off from a platform")
+
+  payslip = Sitting.with_trams([]).press(right.repeat(7) + " " + right.repeat(11) + "cy")
+  expect payslip.contains("Crowns for the day                34") and payslip.contains("like silk")
+}
+
+test "any keys at all leave a screen that can be drawn" (seed: u32, choices: List<u8>) {
+  var game = Sitting.of(App.new(seed))
+  _ = game.screen()
+  for choice in choices {
+    // A leaflet takes any key, and so lists none.
+    events = game.session.active_events() + [:key(:enter, :plain)]
+    game.session.send_event(events[choice % events.size])
+    expect not game.screen().is_blank()
+  }
+}
