@@ -1,6 +1,6 @@
 // The journal's words for passing trams, the rails and the depot's reports.
 import ./helpers { tram }
-import ./sitting { Sitting, journal_rows, right, unwrapped }
+import ./sitting { Sitting, journal_rows, low_line, position_of, right, unwrapped }
 
 test "a tram that leaves her platform says where it's going" {
   expect Sitting.with_trams([tram(:eastbound, 0)]).press("w").contains("pulls out for Summit.")
@@ -12,6 +12,13 @@ test "listening tells her which side a tram is on, and roughly how far" {
   expect Sitting.with_trams(trams)
     .press("w".repeat(25) + "l")
     .contains("6:26  West: still.  East: humming, 7 to 12 steps off.")
+}
+
+test "a tram on the other branch is to the west, even when it's drawn to her right" {
+  screen = Sitting.new(274).press(right.repeat(38) + "l")
+  expect position_of(screen, '@') == (3 + 38, 3)
+  expect low_line(screen, :track).char_list()[3 + 43..3 + 46] == "■1►".char_list()
+  expect screen.contains("6:39  West: humming, 7 to 12 steps off.  East: still.")
 }
 
 test "still rails beside a shed don't say that there's no tram" {

@@ -1,11 +1,20 @@
 // Walking, refusals and the end of a shift. Rests, closures and long calls have their own files.
 import ./app { App }
-import ./sitting { Sitting, down, position_of, right }
+import ./sitting { Sitting, bottom_line, down, left, position_of, right, up }
 
 test "the arrows walk her along the viaduct, and down to the low line" {
   expect position_of(Sitting.with_trams([]).screen(), '@') == (3, 3)
   expect position_of(Sitting.with_trams([]).press(right.repeat(5)), '@') == (8, 3)
   expect position_of(Sitting.with_trams([]).press(right.repeat(36) + down), '@') == (40, 8)
+}
+
+test "↑ leads back from the low line to the Junction, and no further" {
+  var game = Sitting.new(274)
+  back = game.press(right.repeat(36) + down + up)
+  expect back.contains("Monday 6:38") and back.contains("on Junction platform")
+
+  refused = game.press(up)
+  expect refused.contains("Monday 6:38") and bottom_line(refused) == "There's only fog that way."
 }
 
 test "a refusal is shown until her next action" {
@@ -19,6 +28,13 @@ test "a shift ends at ten, and keys that are still held don't skip the payslip" 
 
   payslip = Sitting.with_trams([]).press("w".repeat(250) + "\rwww  ")
   expect payslip.contains("PAYSLIP: Monday") and payslip.contains("jolts over 1 loose stone that")
+}
+
+test "after ten, every key that's refused but b leaves the hooter's words, even on the open track" {
+  var game = Sitting.new()
+  hooter = game.press(right + "w".repeat(239))
+  expect bottom_line(game.press("b")) == "The shift is over. Press Enter."
+  expect game.press(each(left, " ", "l", "t", "w", "r", "s", "c")) == hooter
 }
 
 test "she can clock off early from a platform, once she has confirmed it" {

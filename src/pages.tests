@@ -1,6 +1,6 @@
 // The pages of text: the briefing, the timetable, the help and her pay.
 import ./helpers { tram }
-import ./sitting { Sitting, close_east, high_line, right }
+import ./sitting { Sitting, close_east, high_line, right, unwrapped }
 
 test "the next day's briefing and picture show the slow orders" {
   expect Sitting.with_trams([]).press("cy\r").contains("Depot to Mill")
@@ -41,6 +41,23 @@ test "the timetable only fades a tram once she knows that it has finished" {
 test "the line about faint rows fits under Friday's 16 trams" {
   screen = Sitting.new().press("cy\r\r".repeat(4) + "\t")
   expect screen.count("No. ") == 16 and screen.lines()[21].trim() == faint_legend
+}
+
+test "if she clocks off at once each day, the fog thickens and her wage runs out" {
+  var game = Sitting.new()
+  var screen = game.press("cy\r")
+  for (steps, start) in [(4, "Quarry"), (3, "Summit"), (3, "Depot"), (2, "Quarry")] {
+    expect screen.contains("You can see {steps} steps.")
+      and screen.contains("You start at {start},")
+    screen = game.press("\rcy\r")
+  }
+
+  for day in Day.all {
+    crowns = [30, 15, 5, 0, 0][Int(day)]
+    expect unwrapped(screen).contains("{day.title} 0 found, 0 stopped {crowns} ")
+  }
+
+  expect unwrapped(screen).contains("Crowns for the week 50 The company wonders")
 }
 
 test "the week ends after Friday, with her pay and the seed" {

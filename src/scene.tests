@@ -1,7 +1,7 @@
 // What the picture shows: trams and their numbers, ghosts, signals, stones and boards.
 import ./helpers { shift_from_depot, tram }
 import ./sitting {
-  Sitting, bottom_line, down, high_line, left, low_line, position_of, right, top_line,
+  Sitting, bottom_line, down, high_line, journal_rows, left, low_line, position_of, right, top_line,
 }
 
 test "a tram that she stops is drawn behind her, and goes in the journal" {
@@ -55,6 +55,14 @@ test "a tram that's a step out of its shed only shows a number of one digit" {
   expect high_line(Sitting.with_trams(trams).press(right.repeat(2) + "w"), :track) == shown
 }
 
+test "two whole numbers that touch both stay" {
+  screen = Sitting.new(23).press("cy\r\r" + "t".repeat(90))
+  expect top_line(screen).contains("Tuesday 9:00")
+  expect screen.contains("No. 9 for Summit is 2 steps out of Junction, towards Chapel.")
+  expect screen.contains("No. 10 for Depot is 2 steps out of Junction, towards Mill.")
+  expect high_line(screen, :track).char_list()[3 + 34..3 + 39] == "◄109►".char_list()
+}
+
 test "ghosts show where an overdue tram might be, and not where it is" {
   for delay in [0, 9] {
     screen = Sitting.with_trams([tram(:westbound, 0, [delay, 0, 0, 0])]).press("w".repeat(4))
@@ -88,6 +96,28 @@ test "tapping marks the deck, and leads her to a loose stone" {
 
   found = Sitting.with_trams([]).press(right.repeat(5) + " " + right.repeat(2) + " ")
   expect found.contains("█░░░███X██░") and found.contains("Sounded 6/102   Found 1")
+}
+
+test "when one echo is two stones, chalking one puts the other back to untested" {
+  var game = Sitting.new(91)
+  expect high_line(game.press(right.repeat(5) + " "), :deck).starts_with("   █░░?███?░")
+
+  first = game.press(right.repeat(2) + " ")
+  expect first.contains("6:09  Clunk! A loose stone. You chalk it for the masons.")
+  expect high_line(first, :deck).starts_with("   █░░░███X")
+
+  second = game.press(left.repeat(4) + " ")
+  expect top_line(second).contains("Monday 6:14")
+    and high_line(second, :deck).char_list()[3 + 3] == 'X'
+  expect top_line(second).ends_with("Found 2   Stopped 0   Pay 38")
+}
+
+test "a tap that finds one stone can give an echo of the next" {
+  screen = Sitting.new(109).press((right + " ").repeat(5))
+  expect journal_rows(screen).last()
+    == "  6:10  Clunk! You chalk a loose stone, and there's another 1 step away."
+  expect high_line(screen, :deck).starts_with("   █████X?░")
+  expect top_line(screen).ends_with("Sounded 5/102   Found 1   Stopped 0   Pay 34")
 }
 
 test "each slow order's board hangs under its own section" {

@@ -4,9 +4,23 @@ import ./app { Leaflet, Page }
 import ./helpers { shift_from_depot, tram }
 import ./outing { after_each_action }
 import ./railway { Tram }
-import ./sitting { Sitting, down, escape, left, long_call, printable_keys, right, unwrapped, up }
+import ./sitting {
+  Sitting, bottom_line, down, escape, first_journal_row, left, long_call, position_of,
+  printable_keys, right, unwrapped, up,
+}
 import ./viaduct { Section, Stop }
 import ./week { Day }
+
+test "in a larger window the game is centered, with the keys on the last row" {
+  var game = Sitting.new()
+  smallest = game.screen()
+  large = game.resize((101, 30))
+  expect position_of(large, '@') == (13, 3) and large.lines().size == 30
+  expect bottom_line(large) == bottom_line(smallest)
+  for row, line in smallest.lines()[..first_journal_row] {
+    expect large.lines()[row] == if line.is_empty() { "" } else { " ".repeat(10) + line }
+  }
+}
 
 test "a window that's too small says so" {
   expect Sitting.with_trams([], size: each((79, 24), (80, 23)))

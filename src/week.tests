@@ -1,6 +1,8 @@
+import ./app { App }
 import ./helpers { repeat, shift_from_depot, tram }
 import ./model { Model }
 import ./railway { Railway }
+import ./sitting { Sitting, unwrapped }
 import ./timetable { Trip }
 
 // Returns a Monday on which she has chalked one of two loose stones, and stopped a tram.
@@ -25,6 +27,33 @@ test "she's paid for fast sections and for stones, and fined for stopping a tram
 
 test "fines can take a day's pay below nothing" {
   expect Payslip { day: :monday, fast_sections: 6, stones_found: 0, forced_stops: 3 }.total() == -6
+}
+
+// Returns a week whose earlier pay, with today's wage of 30, comes to `crowns`.
+fn week_paying(crowns: Int) -> Week {
+  earned = crowns - 30 + 12 * 10
+  fast_sections = earned % 4
+  stones_found = (earned - 5 * fast_sections) / 4
+  slip = Payslip { day: :monday, fast_sections, stones_found, forced_stops: 10 }
+  Week { ..Week.new(1), earlier_payslips: [slip] }
+}
+
+test "the verdict on the last page goes by the week's pay" {
+  verdicts: List<(List<Int>, Str)> = [
+    ([286], "Flawless."),
+    ([285, 270], "You're made Chief Inspector"),
+    ([269, 240], "A sound week's work."),
+    ([239, 180], "The viaduct is still standing"),
+    ([179, 0], "The company wonders"),
+    ([-1], "You owe the company money."),
+  ]
+
+  for (amounts, verdict) in verdicts {
+    for crowns in amounts {
+      screen = Sitting.of(App { seed: 1, week: week_paying(crowns), page: :end_of_week }).screen()
+      expect unwrapped(screen).contains("Crowns for the week {crowns} {verdict}")
+    }
+  }
 }
 
 test "a missed stone is still loose tomorrow, and its section earns nothing" {
