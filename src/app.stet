@@ -1,5 +1,6 @@
 // The state of the interface, and what the player can do to it.
 import ./panels
+import ./refusals { Refusal }
 import ./shift { Action, Shift }
 import ./week { Week }
 
@@ -28,7 +29,7 @@ pub data App {
   page: Page = :briefing,
   leaflet: Leaflet? = none,  // covers the page while it's open
   question: Question? = none,
-  notice: Text? = none,            // why the last key did nothing
+  refusal: Refusal? = none,        // why the last key did nothing
   is_call_put_away: Bool = false,  // until her next action
   resting: Resting = :no,
 }
@@ -39,10 +40,9 @@ pub fn App.act(edit self, action: Action) {
   // Nothing that she does today changes today's speeds, not even finding the stone.
   claim if (old @week).keeps_slow_orders() { @week.keeps_slow_orders() }
 
-  @notice = none
+  @refusal = none
   @week.shift.act(action) catch refusal {
-    // The hooter has already told her that the shift is over.
-    if refusal != :shift_over { @notice = refusal.message }
+    @refusal = refusal
     return
   }
 
@@ -57,7 +57,7 @@ pub fn App.rest(edit self, now: Duration) {
   claim @week.shift.place == old @week.shift.place
 
   if not @week.shift.place.is_shelter() and not @week.shift.is_over() {
-    @notice = "You can only rest in shelter."
+    @refusal = :not_in_shelter
     return
   }
 
@@ -95,7 +95,7 @@ pub fn App.leave_rest(edit self, is_arrow: Bool, now: Duration) -> Bool {
   claim identical(@week, old @week)
 
   is_too_late = is_arrow and @resting is :just_ended(at) and now - at <= reaction_time
-  if is_too_late { @notice = "Your rest had just ended. Press again to walk." }
+  if is_too_late { @refusal = :rest_just_ended }
   @resting = :no
   is_too_late
 }
@@ -105,18 +105,18 @@ pub fn App.switch_call(edit self) {
   // No time passes, and no pay changes.
   claim identical(@week, old @week)
 
-  (@is_call_put_away, @notice) = (not @is_call_put_away, none)
+  (@is_call_put_away, @refusal) = (not @is_call_put_away, none)
 }
 
 pub fn App.ask(edit self, question: Question) {
   // In a window that's too small, q asks its question even during a rest.
   @resting = :no
   if question == :clock_off and not @week.shift.place.is_stop() {
-    @notice = "You can only clock off from a platform."
+    @refusal = :not_on_platform
   } else if question == :close_section and @week.shift.closure_refusal() is some(refusal) {
-    @notice = refusal.message
+    @refusal = refusal
   } else {
-    (@question, @notice) = (question, none)
+    (@question, @refusal) = (question, none)
   }
 }
 
@@ -132,5 +132,5 @@ pub fn App.go_on(edit self) {
     :end_of_week => {}
   }
 
-  @notice = none
+  @refusal = none
 }

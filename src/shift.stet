@@ -4,6 +4,7 @@ import ./fines { Tally, brakes_tell_the_tally, count_directions }
 import ./masonry { Masonry, Tap }
 import ./railway { Railway, Tram, are_legal_moves, in_force, none_entered, ran_if_free }
 import ./reckoning { Reckoning }
+import ./refusals { Refusal }
 import ./senses { Signal, Sound }
 import ./shelter { Shelter, Way, stays_clear, waiting_is_safe }
 import ./timetable { Closure, Heading, ShiftTime, Trip, shift_end }
@@ -17,17 +18,6 @@ pub type Action =
   | listen
   | telephone
   | close(Direction)
-
-pub table Refusal   | message: Str {
-  shift_over        | "The shift is over."
-  no_track          | "There's only fog that way."
-  tram_in_the_way   | "There's a tram in the way."
-  already_sheltered | "You're already in shelter."
-  no_safe_shelter   | "You can't be sure of any shelter. Choose a way, and hope."
-  no_telephone      | "The telephones are on the platforms."
-  already_closed    | "You already have a section closed."
-  no_closures_left  | "The depot won't close any more today."
-}
 
 // Trams are named by their positions in the timetable.
 pub type Event =
@@ -89,7 +79,7 @@ pub fn Shift.closures_left(self) -> Size { @railway.closures_left }
 
 // Returns why she can't have a section closed now, or none if she can.
 pub fn Shift.closure_refusal(self) -> Refusal? {
-  if @is_over() { return :shift_over }
+  if @is_over() { return :too_late_to_close }
   if not @place.is_stop() { return :no_telephone }
   if @closure() is not none { return :already_closed }
   if @closures_left() == 0 { :no_closures_left } else { none }

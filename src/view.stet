@@ -7,8 +7,9 @@ import ./masonry { all_stones }
 import ./pages
 import ./palette
 import ./panels
+import ./refusals { Refusal }
 import ./scene
-import ./shift { Refusal, Shift }
+import ./shift { Shift }
 import ./timetable { ShiftTime, clock_time, shift_end }
 import ./viaduct { Direction }
 import ./week { Payslip, Week }
@@ -193,9 +194,9 @@ fn status_line(app: App, rows: Size) -> Run {
   }
 
   if app.page == :on_duty and app.week.shift.is_over() {
-    refusal = Refusal.shift_over.message
-    news = if app.notice == refusal { refusal } else { "The hooter sounds, and the shift is over." }
-    return Run { text: "{news} Press Enter.", style: palette.warning }
+    // The hooter is the answer to every key but b.
+    news: Refusal = if app.refusal == :too_late_to_close { :too_late_to_close } else { :shift_over }
+    return Run { text: "{news.message} Press Enter.", style: palette.warning }
   }
 
   if can_switch_call(app, rows) {
@@ -205,14 +206,14 @@ fn status_line(app: App, rows: Size) -> Run {
       "Enter puts the call away."
     }
 
-    if app.notice is some(notice) {
-      return Run { text: "{notice} {hint}", style: palette.danger }
+    if app.refusal is some(refusal) {
+      return Run { text: "{refusal.message} {hint}", style: palette.danger }
     }
 
     return Run { text: hint, style: palette.plain }
   }
 
-  if app.notice is some(notice) { return Run { text: notice, style: palette.danger } }
+  if app.refusal is some(refusal) { return Run { text: refusal.message, style: palette.danger } }
   shelter_key = if app.week.shift.place.is_shelter() { "r rest" } else { "s shelter" }
   keys = match app.page {
     :briefing => "Enter start work  Tab timetable  ? help  q quit"

@@ -52,7 +52,7 @@ test "in a window that's too small, she can quit from the help, or leave it open
   expect game.session.has_quit()
 }
 
-// The keys that lead to each page, with and without a leaflet, a notice or a long call on it.
+// The keys that lead to each page, with and without a leaflet, a refusal or a long call on it.
 fn each_way_in() -> Text {
   page =
     each("", right + down, long_call, "w".repeat(240), "cy", "cy\r", "cy\r" + "\rcy\r".repeat(4))
@@ -220,5 +220,5 @@ test "the header fits even if she stopped all 16 trams every other minute of the
 test "every question and refusal fits" {
   state = Sitting.with_trams([]).state
   for question in Question.all { expect_page_to_fit(App { ..state, question }) }
-  for refusal in Refusal.all { expect_page_to_fit(App { ..state, notice: refusal.message }) }
+  for refusal in Refusal.all { expect_page_to_fit(App { ..state, refusal }) }
 }
