@@ -9,11 +9,31 @@ pub type Page = briefing | on_duty | payslip | end_of_week
 // She can read these at any point, and it takes no time.
 pub type Leaflet = timetable | help
 
-// These can't be undone, so the player is asked first.
-pub table Question | prompt: Str {
-  clock_off        | "Clock off now? Any loose stones that are left will slow the trams. (y/n)"
-  quit             | "Quit? The week isn't saved. (y/n)"
-  close_section    | "Close which way? (an arrow, or Esc)"
+// These can't be undone, so the player is asked first, and answers yes or no.
+pub table Leaving | prompt: Str {
+  clock_off       | "Clock off now? Any loose stones that are left will slow the trams. (y/n)"
+  quit            | "Quit? The week isn't saved. (y/n)"
+}
+
+// Only one is on show at a time, and n or Esc cancels it.
+pub type Question =
+  | confirm(Leaving)
+  | close_which_way  // an arrow answers it
+
+pub fn Question.prompt(self) -> Str {
+  match self {
+    :confirm(leaving) => leaving.prompt
+    :close_which_way => "Close which way? (an arrow, or Esc)"
+  }
+}
+
+// Returns why it can't be asked now, or none if it can.
+fn Question.refusal(self, today: Shift) -> Refusal? {
+  match self {
+    :confirm(:clock_off) => if today.place.is_stop() { none } else { :not_on_platform }
+    :confirm(:quit) => none
+    :close_which_way => today.closure_refusal()
+  }
 }
 
 // A rest that has ended by itself is remembered until her next key, which may have been meant to
@@ -111,13 +131,8 @@ pub fn App.switch_call(edit self) {
 pub fn App.ask(edit self, question: Question) {
   // In a window that's too small, q asks its question even during a rest.
   @resting = :no
-  if question == :clock_off and not @week.shift.place.is_stop() {
-    @refusal = :not_on_platform
-  } else if question == :close_section and @week.shift.closure_refusal() is some(refusal) {
-    @refusal = refusal
-  } else {
-    (@question, @refusal) = (question, none)
-  }
+  @refusal = question.refusal(@week.shift)
+  if @refusal is none { @question = question }
 }
 
 // Goes on to whatever follows this page. A shift is only left this way once its time is up.

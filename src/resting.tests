@@ -1,6 +1,6 @@
 // Resting, as the player does it: its pace, what ends it, and an arrow that comes just too late.
 import extra/tui
-import ./app { Question }
+import ./app { Leaving }
 import ./helpers { shift_from_depot }
 import ./outing { Outing, after_each_action }
 import ./shift { Shift }
@@ -179,7 +179,7 @@ test "in a window that's too small, q ends a rest and asks its question" {
   expect game.press("q").contains("Quit?")
 
   _ = game.resize((80, 24))
-  expect bottom_line(game.watch(25)) == Question.quit.prompt
+  expect bottom_line(game.watch(25)) == Leaving.quit.prompt
   expect bottom_line(game.press("n")).starts_with("←→↓ walk")
   expect game.watch(25).contains("Monday 6:01")
 }

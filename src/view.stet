@@ -1,7 +1,7 @@
 // What the screen shows, and what each key does.
 import extra/term_ui as ui
 import extra/tui { Frame, Run }
-import ./app { App, Question }
+import ./app { App, Leaving, Question }
 import ./journal
 import ./masonry { all_stones }
 import ./pages
@@ -44,11 +44,6 @@ pub fn show(edit app: App) {
 fn handle_keys(edit app: App, rows: Size) {
   if app.resting == :yes { return handle_rest(edit app) }
   if app.resting is :just_ended(_) { catch_late_arrow(edit app) }
-  if app.question == :close_section and pressed_arrow() is some(direction) {
-    app.question = none
-    return app.act(:close(direction))
-  }
-
   if app.question is some(question) { return handle_answer(edit app, question) }
   if app.leaflet is not none { return close_leaflet_at_any_key(edit app) }
   if app.page == :on_duty { handle_work(edit app) }
@@ -69,12 +64,13 @@ fn can_switch_call(app: App, rows: Size) -> Bool {
   newest.size > rows - 1 - journal_row
 }
 
-// She can't see the game, so all that she can do is quit, or answer the question that's on show.
+// She can't see the game, so all that she can do is quit, cancel a question or say yes to one.
 fn handle_keys_while_too_small(edit app: App) {
   // No time passes, and no pay changes.
   claim identical(app.week, old app.week)
 
-  if app.question is some(question) { handle_answer(edit app, question) }
+  if app.question is not none { handle_cancel(edit app) }
+  if app.question is some(:confirm(leaving)) { handle_yes(edit app, leaving) }
   handle_quit(edit app)
 
   // This would suspend the program if nothing took it.
@@ -83,7 +79,7 @@ fn handle_keys_while_too_small(edit app: App) {
 
 fn handle_quit(edit app: App) {
   if ui.is_pressed(:char('q')) {
-    if app.page == :end_of_week { ui.quit() } else { app.ask(:quit) }
+    if app.page == :end_of_week { ui.quit() } else { app.ask(:confirm(:quit)) }
   }
 }
 
@@ -99,11 +95,11 @@ fn handle_work(edit app: App) {
   if ui.is_pressed(:char(' ')) { app.act(:tap) }
   if ui.is_pressed(:char('l')) { app.act(:listen) }
   if ui.is_pressed(:char('t')) { app.act(:telephone) }
-  if ui.is_pressed(:char('b')) { app.ask(:close_section) }
+  if ui.is_pressed(:char('b')) { app.ask(:close_which_way) }
   if ui.is_pressed(:char('w')) { app.act(:wait) }
   if ui.is_pressed(:char('r')) { app.rest(ui.elapsed()) }
   if ui.is_pressed(:char('s')) { app.act(:take_shelter) }
-  if ui.is_pressed(:char('c')) { app.ask(:clock_off) }
+  if ui.is_pressed(:char('c')) { app.ask(:confirm(:clock_off)) }
 }
 
 fn handle_rest(edit app: App) {
@@ -137,16 +133,30 @@ fn close_leaflet_at_any_key(edit app: App) {
 }
 
 fn handle_answer(edit app: App, question: Question) {
-  if ui.is_pressed(:char('n')) or ui.is_pressed(:escape) { app.question = none }
-  if ui.is_pressed(:char('y')) {
-    match question {
-      :clock_off => app.page = :payslip
-      :quit => ui.quit()
-      :close_section => return  // It takes an arrow.
-    }
-
-    app.question = none
+  handle_cancel(edit app)
+  match question {
+    :confirm(leaving) => handle_yes(edit app, leaving)
+    :close_which_way => handle_which_way(edit app)
   }
+}
+
+fn handle_cancel(edit app: App) {
+  if ui.is_pressed(:char('n')) or ui.is_pressed(:escape) { app.question = none }
+}
+
+fn handle_yes(edit app: App, leaving: Leaving) {
+  if not ui.is_pressed(:char('y')) { return }
+  app.question = none
+  match leaving {
+    :clock_off => app.page = :payslip
+    :quit => ui.quit()
+  }
+}
+
+fn handle_which_way(edit app: App) {
+  direction = pressed_arrow() else return
+  app.question = none
+  app.act(:close(direction))
 }
 
 // A question can still be answered, so it has the first claim on the rows.
@@ -184,7 +194,10 @@ fn draw_page(edit page: Frame, app: App, drift: Int) {
 }
 
 fn status_line(app: App, rows: Size) -> Run {
-  if app.question is some(question) { return Run { text: question.prompt, style: palette.warning } }
+  if app.question is some(question) {
+    return Run { text: question.prompt(), style: palette.warning }
+  }
+
   if app.leaflet is not none {
     return Run { text: "Press any key to go back.", style: palette.faint }
   }

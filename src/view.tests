@@ -88,7 +88,7 @@ test "a question is still on show when the window shrinks, and answering takes n
   var game = Sitting.new()
   _ = game.press("wc")
   expect unwrapped(game.resize(each((60, 20), (40, 2), (200, 1))))
-    .contains(Question.clock_off.prompt)
+    .contains(Leaving.clock_off.prompt)
 
   // The y after a q is an answer to "Quit?", and mustn't clock her off.
   (keys, page) = each(("y", Page.payslip), ("n", Page.on_duty), ("qy", Page.on_duty))
@@ -219,6 +219,7 @@ test "the header fits even if she stopped all 16 trams every other minute of the
 
 test "every question and refusal fits" {
   state = Sitting.with_trams([]).state
-  for question in Question.all { expect_page_to_fit(App { ..state, question }) }
+  questions = Leaving.all.map(leaving => Question.confirm(leaving)) + [Question.close_which_way]
+  for question in questions { expect_page_to_fit(App { ..state, question }) }
   for refusal in Refusal.all { expect_page_to_fit(App { ..state, refusal }) }
 }
