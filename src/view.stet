@@ -21,6 +21,7 @@ const header_gap = 3
 const panel_row = 1 + scene.height + 1
 const panel_width = 39
 const journal_row = panel_row + panels.height + 1
+const journal_width = width - 1
 const highest_journal_row = 2  // below the header and a rule
 const fog_beat = 500ms
 const rest_beat = 200ms  // for each minute of a rest
@@ -54,14 +55,6 @@ fn handle_keys(edit app: App, rows: Size) {
   }
 
   handle_quit(edit app)
-}
-
-// Whether her latest call is too long for the journal's usual space, while there's work to do. No
-// other news is ever that long.
-fn can_switch_call(app: App, rows: Size) -> Bool {
-  if app.page != :on_duty or app.week.shift.is_over() { return false }
-  (_, newest) = journal.lines(app.week.shift, width - 1, 0)
-  newest.size > rows - 1 - journal_row
 }
 
 // She can't see the game, so all that she can do is quit, cancel a question or say yes to one.
@@ -289,15 +282,26 @@ fn header(slip: Payslip, now: ShiftTime, sounded: Size, pay: Int) -> List<Run> {
   clock + counts.map(count => Run { ..count, text: gap + count.text })
 }
 
+// Returns the row where the journal has to start if all of her latest action's lines are to show.
+fn journal_top(newest_lines: Size, rows: Size) -> Size {
+  max(min(journal_row, rows - 1 - newest_lines), highest_journal_row)
+}
+
+// Whether her latest call is too long for the journal's usual space, while there's work to do. No
+// other news is ever that long.
+fn can_switch_call(app: App, rows: Size) -> Bool {
+  if app.page != :on_duty or app.week.shift.is_over() { return false }
+  (_, newest) = journal.lines(app.week.shift, journal_width, 0)
+  journal_top(newest.size, rows) < journal_row
+}
+
 // Shows as many of the latest lines as there's room for. A long call covers the panels, and then
 // the picture, until she puts it away or takes her next action.
 fn draw_journal(edit page: Frame, today: Shift, is_call_put_away: Bool = false) {
-  (older, newest) = journal.lines(today, width - 1, page.rows - journal_row)
-  end = page.rows - 1
-  top_in_full = max(min(journal_row, end - newest.size), highest_journal_row)
-  top = if is_call_put_away { journal_row } else { top_in_full }
+  (older, newest) = journal.lines(today, journal_width, page.rows - journal_row)
+  top = if is_call_put_away { journal_row } else { journal_top(newest.size, page.rows) }
   page.put(1, top - 1, "─".repeat(width - 2), palette.fog)
-  draw_inset(edit page, (0, top), (width, end - top), (edit inset) => {
+  draw_inset(edit page, (0, top), (width, page.rows - 1 - top), (edit inset) => {
     for row, line in (older + newest).last_items(inset.rows) {
       inset.put(1, row, line.text, line.style)
     }
