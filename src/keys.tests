@@ -1,5 +1,4 @@
 // Walking, refusals and the end of a shift. Rests, closures and long calls have their own files.
-import ./app { App }
 import ./sitting { Sitting, bottom_line, down, left, position_of, right, up }
 
 test "the arrows walk her along the viaduct, and down to the low line" {
