@@ -161,7 +161,7 @@ pub fn Shift.act(edit self, action: Action) {
     :take_shelter => @take_shelter()
     :tap => @tap()
     :listen => @listen()
-    :telephone => @telephone(none)
+    :telephone => @telephone()
     :close(direction) => @close(direction)
   }
 
@@ -245,40 +245,53 @@ fn Shift.listen(edit self) {
   @record(:listened(west, east, senses.shed_in_earshot(@place)))
 }
 
-// Asks for the section that a step in this direction would take her into.
-fn Shift.close(edit self, direction: Direction) {
-  if @closure_refusal() is some(refusal) { fail refusal }
-  section = @place.neighbor(direction)?.section() else fail Refusal.no_track
-  @telephone(section)
+fn Shift.telephone(edit self) {
+  // What she's told is true at the moment when she hangs up.
+  claim if succeeds { @ends_with_true_report() }
+
+  if not @place.is_stop() { fail Refusal.no_telephone }
+  @stand_through_call()
+  @hear_report()
 }
 
-fn Shift.telephone(edit self, to_close: Section?) {
-  proved require to_close is none or @closure_refusal() is none
+// Calls to ask for the section that a step in this direction would take her into.
+fn Shift.close(edit self, direction: Direction) {
+  // The usual report is true when she hangs up, as it is after any call.
+  claim if succeeds { @ends_with_true_report() }
 
-  // What she's told is true at the moment when she hangs up.
-  claim if succeeds {
-    @journal.last()?.event is some(:telephoned(reports)) and depot.are_true(reports, @railway)
-  }
-
-  // So is the news of which tram, if any, is still in a section that she has closed.
-  claim if succeeds and to_close is not none and not @is_over() {
+  // So is the news of which tram, if any, is still in the section.
+  spec asked_for = (old @place).neighbor(direction)?.section()
+  claim if succeeds and not @is_over() {
     @journal.get(@journal.size - 2)?.event is some(:section_closed(closure, occupant))
       and closure == @closure()
       and every i in 0..@railway.trams.size {
-        (occupant == i) == (@railway.trams[i].section() == to_close)
+        (occupant == i) == (@railway.trams[i].section() == asked_for)
       }
   }
 
-  if not @place.is_stop() { fail Refusal.no_telephone }
-  for _ in 0..depot.call_minutes {
-    if not @is_over() { @stand() }
-  }
-
-  if to_close is some(section) and not @is_over() {
+  if @closure_refusal() is some(refusal) { fail refusal }
+  section = @place.neighbor(direction)?.section() else fail Refusal.no_track
+  @stand_through_call()
+  if not @is_over() {
     closure = @railway.close(section)
     @record(:section_closed(closure, @railway.occupant(section)))
   }
 
+  @hear_report()
+}
+
+spec fn Shift.ends_with_true_report(self) -> Bool {
+  @journal.last()?.event is some(:telephoned(reports)) and depot.are_true(reports, @railway)
+}
+
+// The hooter cuts a call short.
+fn Shift.stand_through_call(edit self) {
+  for _ in 0..depot.call_minutes {
+    if not @is_over() { @stand() }
+  }
+}
+
+fn Shift.hear_report(edit self) {
   reports = depot.report(@railway)
   @reckoning.learn(depot.clues(reports))
   @record(:telephoned(reports))
