@@ -34,14 +34,22 @@ spec fn has_to_stop(before: Railway, after: Railway, i: Int, place: Place) -> Bo
     and before.trams[i].would_hit(place)
 }
 
+// Whether a minute that she spends at `place` could take the trams from `before` to `after`. In
+// shelter, all that matters is that none of them brakes.
+pub spec fn has_run_a_minute(before: Railway, after: Railway, place: Place) -> Bool {
+  after.trams.size == before.trams.size and every i in 0..after.trams.size {
+    after.trams[i].trip == before.trams[i].trip
+      and if place.is_shelter() {
+        after.trams[i].brakes == :off
+      } else {
+        ran_if_free(before.trams, after.trams, i, before.now, before.closure, place)
+      }
+  }
+}
+
 // A minute on the open track adds just the directions of the trams that then have their brakes on.
 pub proof fn brakes_tell_the_tally(tally: Tally, before: Railway, after: Railway, place: Place) {
-  require after.trams.size == before.trams.size
-  require every i in 0..after.trams.size {
-    obstacle: Place? = if place.is_shelter() { none } else { place }
-    ran_if_free(before.trams, after.trams, i, before.now, before.closure, obstacle)
-      and after.trams[i].trip == before.trams[i].trip
-  }
+  require has_run_a_minute(before, after, place)
 
   claim every heading: Heading {
     is_braking = any tram in after.trams { tram.brakes == :on and tram.trip.heading == heading }

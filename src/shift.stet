@@ -1,6 +1,6 @@
 // One day's work on the viaduct. Nothing moves until the inspector does something.
 import ./depot { Report }
-import ./fines { Tally, brakes_tell_the_tally, count_directions }
+import ./fines { Tally, brakes_tell_the_tally, count_directions, has_run_a_minute }
 import ./masonry { Masonry, Tap }
 import ./railway { Railway, Tram, are_legal_moves, in_force, none_entered, ran_if_free }
 import ./reckoning { Reckoning }
@@ -391,31 +391,53 @@ fn Shift.pass_minute(edit self, next: Place) {
 
   claim @closure() == in_force(closure, @now()) and @closures_left() == old @closures_left()
 
-  closure_before = @closure()
+  before = copy @railway
+  @move_to(next)
+  @run_trams()
+  fined = @charge_fines(before)
+  @record_minute(before, fined)
+  @look_around()
+}
+
+// Stepping onto a platform ends her closure.
+fn Shift.move_to(edit self, next: Place) {
+  proved require next.is_shelter() or every tram in @railway.trams { tram.place() != next }
+
   if next != @place and next.is_stop() { @railway.reopen() }
   @place = next
-  before = copy @railway.trams
+}
+
+// Runs the trams for a minute, and her reckoning of them.
+fn Shift.run_trams(edit self) {
   obstacle = obstacle_at(@place)
   @reckoning.advance(@railway.now, @railway.closure, obstacle)
-  spec start = @railway
   @railway.advance(obstacle)
 
   // Her reckoning has allowed for every move that the trams could have made.
   prove @reckoning.allows(@railway.trams)
+}
+
+// Fines her for the minute since `before`, and returns the trams that the fines are for.
+fn Shift.charge_fines(edit self, before: Railway) -> List<Size> {
+  proved require has_run_a_minute(before, @railway, @place)
 
   if @place.is_shelter() { @fined_headings.clear() }
   fined = newly_stopped(@railway.trams, edit @fined_headings)
   @forced_stops += fined.size
 
   // Going by the brakes comes to the same as going by the rule.
-  proof brakes_tell_the_tally(@tally, start, @railway, next)
-  @tally = proof_only(@tally.after_minute(old @railway, @railway, next))
+  proof brakes_tell_the_tally(@tally, before, @railway, @place)
+  @tally = proof_only(@tally.after_minute(before, @railway, @place))
+  fined
+}
 
-  if closure_before is some(ended) and @closure() is none {
+// Writes the minute since `before` in the journal.
+fn Shift.record_minute(edit self, before: Railway, fined: [Size]) {
+  if before.closure is some(ended) and @closure() is none {
     @record(:section_reopened(ended.section))
   }
 
-  for event in what_happened(before, @railway.trams, @place, fined) {
+  for event in what_happened(before.trams, @railway.trams, @place, fined) {
     // She knows where this tram is even if it's in its shed, or already lost in the fog.
     if event is :tram_passed(i) | :tram_left_platform(i) | :tram_forced_to_stop(i) {
       @reckoning.learn([:tram_at(i, @railway.trams[i].progress)])
@@ -423,8 +445,6 @@ fn Shift.pass_minute(edit self, next: Place) {
 
     @record(event)
   }
-
-  @look_around()
 }
 
 fn Shift.look_around(edit self) {
