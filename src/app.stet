@@ -1,5 +1,4 @@
 // The state of the interface, and what the player can do to it.
-import ./panels
 import ./refusals { Refusal }
 import ./shift { Action, Shift }
 import ./week { Week }
@@ -101,9 +100,10 @@ fn ends_rest(before: Shift, after: Shift) -> Bool {
   after.is_over() or after.journal.size > before.journal.size or has_row_turned_safe(before, after)
 }
 
+// The SHELTER panel has a row for the nearest shelter each way.
 fn has_row_turned_safe(before: Shift, after: Shift) -> Bool {
-  earlier = panels.listed_shelters(before)
-  panels.listed_shelters(after).any(row => {
+  earlier = before.nearest_shelters()
+  after.nearest_shelters().any(row => {
     row.is_safe() and earlier.any(was => was.way == row.way and not was.is_safe())
   })
 }

@@ -7,7 +7,7 @@ import ./scene { heading_mark }
 import ./shelter { Shelter, Way }
 import ./shift { Shift }
 import ./timetable { clock_time }
-import ./viaduct { Direction, Place, junction_step, last_step }
+import ./viaduct { Direction, Place, last_step }
 
 pub const height = 5
 
@@ -26,22 +26,10 @@ pub fn draw_shelters(edit frame: Frame, today: Shift) {
   frame.put(0, 0, "SHELTER  ", palette.heading)
   frame.append(footing(today.place), palette.plain)
 
-  for row, shelter in listed_shelters(today) { frame.put_row(0, 1 + row, shelter_row(shelter)) }
+  for row, shelter in today.nearest_shelters() { frame.put_row(0, 1 + row, shelter_row(shelter)) }
 
   closures = closure_row(today)
   frame.put(0, height - 1, closures.text, closures.style)
-}
-
-// Returns the shelters that get a row, which are the nearest in each direction.
-pub fn listed_shelters(today: Shift) -> List<Shelter> {
-  claim every shelter in result { shelter.is_true(today.place, today.truth()) }
-
-  var listed = List<Shelter>()
-  for shelter in today.shelters() {
-    if not listed.any(nearer => arrow(nearer.way) == arrow(shelter.way)) { listed.push(shelter) }
-  }
-
-  listed
 }
 
 fn closure_row(today: Shift) -> Run {
@@ -80,8 +68,12 @@ fn arrow(way: Way) -> Str {
       and next.distance(way.end()) == way.steps() - 1
   }
 
-  if way.to < way.from { return "←" }
-  if way.line == :low and way.from == junction_step { "↓" } else { "→" }
+  match way.direction() {
+    :west => "←"
+    :east => "→"
+    :down => "↓"
+    :up => "↑"
+  }
 }
 
 spec fn meaning_of(shown: Str) -> Direction? {

@@ -2,7 +2,7 @@
 import ./railway { Railway, Tram, are_legal_moves, beaten_tram_runs_free, in_force, stays_beaten }
 import ./reckoning { Reckoning }
 import ./timetable { Closure, ShiftTime, shift_end }
-import ./viaduct { Line, Place, Section, Step, section_length }
+import ./viaduct { Direction, Line, Place, Section, Step, junction_step, section_length }
 
 // A walk in one direction along one line.
 pub data Way { line: Line, from: Step, to: Step }
@@ -12,6 +12,12 @@ pub fn Way.steps(self) -> Int { (@to - @from).abs() }
 pub fn Way.start(self) -> Place { Place.on(@line, @from) }
 
 pub fn Way.end(self) -> Place { Place.on(@line, @to) }
+
+// Returns the direction of its first step.
+pub fn Way.direction(self) -> Direction {
+  if @to < @from { return :west }
+  if @line == :low and @from == junction_step { :down } else { :east }
+}
 
 pub fn Way.passes(self, step: Step) -> Bool { min(@from, @to) <= step <= max(@from, @to) }
 

@@ -106,6 +106,19 @@ pub fn Shift.shelters(self) -> List<Shelter> {
   shelter.survey(@place, @reckoning, @now(), @closure())
 }
 
+// Returns the nearest shelter in each direction.
+pub fn Shift.nearest_shelters(self) -> List<Shelter> {
+  claim every found in result { found.is_true(@place, @railway) }
+
+  var nearest = List<Shelter>()
+  for found in @shelters() {
+    direction = found.way.direction()
+    if not nearest.any(nearer => nearer.way.direction() == direction) { nearest.push(found) }
+  }
+
+  nearest
+}
+
 // An action that's refused takes no time.
 pub fn Shift.act(edit self, action: Action) {
   claim if fails { identical(self, old self) }
