@@ -83,7 +83,7 @@ test "the list names or counts each tram that could pass within 15 minutes, and 
     draw_approaching(edit frame, out.shift)
     rows = frame.text().trim_end().lines()[1..].map(row => "{row}")
 
-    reckoned = approaches(out.shift)
+    reckoned = approaches.reckon(out.shift)
     soon = reckoned.count(approach => approach.earliest - out.shift.now() <= 15)
     named = reckoned.first_items(if soon > 4 { 3 } else { 4 })
     for row, approach in named { expect rows[row].starts_with("No. {approach.index + 1} ") }
