@@ -71,7 +71,7 @@ pub fn App.act(edit self, action: Action) {
 // Passes a minute of a rest, whether it's the first or a later one.
 pub fn App.rest(edit self, now: Duration) {
   // Wherever she tries it, resting never costs her a fine or moves her.
-  claim @week.shift.forced_stops == old @week.shift.forced_stops
+  claim @week.shift.fine_count == old @week.shift.fine_count
   claim @week.total_pay() == (old @week).total_pay()
   claim @week.shift.place == old @week.shift.place
 

@@ -53,9 +53,9 @@ pub fn reckon(today: Shift) -> List<Approach> {
     due = tram.trip.due_at(here)
 
     // A tram passes a platform when it leaves, which may be well after it arrives.
-    is_call = today.place.is_stop() and here < last_step
+    waits_here = today.place.is_stop() and here < last_step
     departure = tram.trip.earliest_departure(here, tram.held_until, today.closure())
-    earliest = if is_call { max(arrival, departure) } else { arrival }
+    earliest = if waits_here { max(arrival, departure) } else { arrival }
     found.push(Approach { index, due, earliest })
   }
 

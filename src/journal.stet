@@ -7,7 +7,7 @@ import ./senses { Sound }
 import ./shift { Entry, Event, Shift }
 import ./timetable { Closure, Trip, clock_time, next_stop }
 import ./viaduct { Stop, section_length }
-import ./week { fine_per_stop }
+import ./week { crowns_per_fine }
 
 const time_width = 7
 
@@ -47,7 +47,7 @@ fn describe(event: Event, today: Shift) -> List<Run> {
       [Run { text: "{tram_name(index)} rings its bell, and pulls out for {destination.title}." }]
     }
     :tram_forced_to_stop(index) => {
-      fine = "you're fined {fine_per_stop}"
+      fine = "you're fined {crowns_per_fine}"
       text = "Brakes shriek. {tram_name(index)} has to stop, and {fine}. Get to shelter!"
       [Run { text, style: palette.danger }]
     }

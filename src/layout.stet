@@ -140,11 +140,11 @@ fn header(slip: Payslip, now: ShiftTime, sounded: Size, pay: Int) -> List<Run> {
     Run { text: " until {clock_time(shift_end)}", style: palette.faint },
   ]
 
-  stopped_style = if slip.forced_stops > 0 { palette.danger } else { palette.plain }
+  stopped_style = if slip.fine_count > 0 { palette.danger } else { palette.plain }
   counts = [
     Run { text: "Sounded {sounded}/{all_stones().size}" },
     Run { text: "Found {slip.stones_found}" },
-    Run { text: "Stopped {slip.forced_stops}", style: stopped_style },
+    Run { text: "Stopped {slip.fine_count}", style: stopped_style },
     Run { text: "Pay {pay}" },
   ]
 

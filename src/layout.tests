@@ -101,7 +101,7 @@ test "every page and leaflet fits, as the slow orders pile up" (seed: u32) {
 }
 
 test "the header fits even if she stopped all 16 trams every other minute of the week" {
-  slip = Payslip { day: each(Day.all), fast_sections: 0, stones_found: 34, forced_stops: 16 * 120 }
+  slip = Payslip { day: each(Day.all), fast_sections: 0, stones_found: 34, fine_count: 16 * 120 }
   runs = header(slip, shift_end, 102, 5 * slip.total())
   expect tui.row_width(runs) < width and runs[runs.size - 1].text.trim() == "Pay -114520"
 }

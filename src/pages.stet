@@ -9,7 +9,7 @@ import ./senses
 import ./shift { Shift }
 import ./timetable { Heading, clock_time, full_speed, shift_end, shift_start, slow_speed }
 import ./viaduct { Section, last_step, section_length }
-import ./week { Day, Week, bounty_per_stone, fine_per_stop, wage_per_fast_section }
+import ./week { Day, Week, bounty_per_stone, crowns_per_fine, wage_per_fast_section }
 
 fn heading(text: Str) -> Run { Run { text, style: palette.heading } }
 
@@ -42,7 +42,7 @@ const introduction: Text = """
 const terms_of_pay: Text = """
   Each loose stone that you find earns {bounty_per_stone} crowns.
   Each section that trams can take at full speed earns {wage_per_fast_section} a day.
-  Forcing a tram to stop costs {fine_per_stop}. Until you're next in shelter, that covers
+  Forcing a tram to stop costs {crowns_per_fine}. Until you're next in shelter, that covers
   every tram going the same way.
   """
 
@@ -134,7 +134,7 @@ pub fn payslip(current: Week) -> List<Run> {
     gap,
     account("{slip.fast_sections.with_noun("section", "sections")} at full speed", slip.wage()),
     account("{slip.stones_found.with_noun("loose stone", "loose stones")} found", slip.bounty()),
-    account("{slip.forced_stops.with_noun("tram", "trams")} forced to stop", -slip.fines()),
+    account("{slip.fine_count.with_noun("tram", "trams")} forced to stop", -slip.fines()),
     Run { ..account("Crowns for the day", slip.total()), style: palette.heading },
     gap,
   ]
@@ -171,7 +171,7 @@ table verdict(crowns: Int) -> Str {
 pub fn end_of_week(current: Week, seed: u32) -> List<Run> {
   days = current.payslips().map(slip => {
     account(
-      "{slip.day.title.pad_end(11)}{slip.stones_found} found, {slip.forced_stops} stopped",
+      "{slip.day.title.pad_end(11)}{slip.stones_found} found, {slip.fine_count} stopped",
       slip.total(),
     )
   })

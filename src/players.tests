@@ -102,7 +102,7 @@ fn pay_for_five_weeks(player: Player) -> Int {
 
 test "a player who keeps to the ticks is never fined" {
   payslips = play_week(each(Player.by_the_book, Player.attentive), u32(each(0..4)))
-  expect payslips.all(payslip => payslip.forced_stops == 0)
+  expect payslips.all(payslip => payslip.fine_count == 0)
 }
 
 test "ignoring the trams ends in debt, and the rails and the telephone earn their minutes" {

@@ -279,7 +279,7 @@ test "an arrow just after a rest that ends at ten leaves the hooter's words" {
 }
 
 fn standing(today: Shift) -> (ShiftTime, Place, Size) {
-  (today.now(), today.place, today.forced_stops)
+  (today.now(), today.place, today.fine_count)
 }
 
 test "just after a rest, any key but an arrow acts as it would later, and so does the next arrow" {

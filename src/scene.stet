@@ -59,6 +59,7 @@ pub fn draw(edit frame: Frame, shift: Shift, slow_sections: [Section], drift: In
     if shift.closure()?.section == section {
       draw_board(edit frame, section, "closed", palette.heading)
     } else if slow_sections.has(section) {
+      // The space blanks the last cell of the arch, which would be left hanging beside the word.
       draw_board(edit frame, section, "slow ", palette.ghost)
     }
   }

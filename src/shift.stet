@@ -38,7 +38,7 @@ pub type Shift {
   pub readonly masonry: Masonry,
   pub readonly visibility: Int,  // how many steps she can see
   pub readonly place: Place,
-  pub readonly forced_stops: Size = 0,
+  pub readonly fine_count: Size = 0,
   fined_headings: List<Heading> = [],  // since she was last in shelter
   pub readonly journal: List<Entry> = [],
   pub readonly first_new_entry: Size = 0,  // where her latest action's entries begin
@@ -50,7 +50,7 @@ pub type Shift {
   claim @reckoning.allows(@railway.trams)
   // Between one shelter and the next she's fined once for each direction in which a tram has to
   // stop, and at no other time.
-  claim @forced_stops == @tally.fines()
+  claim @fine_count == @tally.fines()
   claim every heading: Heading { @fined_headings.has(heading) == @tally.stopped.has(heading) }
 
 pub fn Shift.new(trams: [Tram], loose: [Place], start: Stop, visibility: Int) -> Shift {
@@ -191,7 +191,7 @@ pub spec fn keeps_spare_time(before: Shift, after: Shift) -> Bool {
     every set_off: Int {
       if before.can_wait(way, set_off) {
         way.is_clear(after.railway.trams, after.now(), after.closure(), set_off)
-          and after.forced_stops == before.forced_stops
+          and after.fine_count == before.fine_count
       }
     }
   }
@@ -208,7 +208,7 @@ spec fn Shift.can_wait(self, way: Way, set_off: Int) -> Bool {
 pub spec fn keeps_ways_clear(before: Shift, after: Shift, next: Place) -> Bool {
   every way: Way {
     if way.from != way.to and before.can_set_off(way) and way.rest().start() == next {
-      after.can_set_off(way.rest()) and after.forced_stops == before.forced_stops
+      after.can_set_off(way.rest()) and after.fine_count == before.fine_count
     }
   }
 }
@@ -227,8 +227,7 @@ fn Shift.stand(edit self) {
   prove every way: Way {
     every set_off: Int {
       if (old self).can_wait(way, set_off) {
-        way.is_clear(@railway.trams, @now(), @closure(), set_off)
-          and @forced_stops == old @forced_stops
+        way.is_clear(@railway.trams, @now(), @closure(), set_off) and @fine_count == old @fine_count
       }
     }
   } by {
@@ -312,7 +311,7 @@ fn Shift.hear_report(edit self) {
 
 // Walks to the nearest shelter that's marked safe.
 fn Shift.take_shelter(edit self) {
-  claim @forced_stops == old @forced_stops
+  claim @fine_count == old @fine_count
   claim if succeeds { @place.is_shelter() or @is_over() }
 
   if @place.is_shelter() { fail Refusal.already_sheltered }
@@ -326,7 +325,7 @@ fn Shift.follow(edit self, way: Way) {
 
   // Nothing blocks her, and no tram has to stop for her.
   claim succeeds and (@place == way.end() or @is_over())
-  claim @forced_stops == old @forced_stops
+  claim @fine_count == old @fine_count
   claim have_same_trips(old @railway.trams, @railway.trams)
 
   // A closure may end on the way, but none begins.
@@ -363,7 +362,7 @@ fn Shift.step_to(edit self, next: Place) {
   @pass_minute(next)
   prove every way: Way {
     if way.from != way.to and (old self).can_set_off(way) and way.rest().start() == next {
-      @can_set_off(way.rest()) and @forced_stops == old @forced_stops
+      @can_set_off(way.rest()) and @fine_count == old @fine_count
     }
   } by {
     stays_clear(
@@ -392,9 +391,7 @@ fn Shift.pass_minute(edit self, next: Place) {
   claim @tally == (old @tally).after_minute(old @railway, @railway, next)
   claim @place == next and @now() == old @now() + 1
   claim are_legal_moves(old @railway.trams, @railway.trams, old @now(), closure, obstacle_at(next))
-  claim if every tram in @railway.trams { tram.brakes == :off } {
-    @forced_stops == old @forced_stops
-  }
+  claim if every tram in @railway.trams { tram.brakes == :off } { @fine_count == old @fine_count }
 
   // A closure keeps trams out until its time is up or she steps onto a platform, and no longer.
   claim none_entered(closure, old @railway.trams, @railway.trams)
@@ -436,7 +433,7 @@ fn Shift.charge_fines(edit self, before: Railway) -> List<Size> {
 
   if @place.is_shelter() { @fined_headings.clear() }
   fined = newly_stopped(@railway.trams, edit @fined_headings)
-  @forced_stops += fined.size
+  @fine_count += fined.size
 
   // Going by the brakes comes to the same as going by the rule.
   proof brakes_tell_the_tally(@tally, before, @railway, @place)

@@ -18,7 +18,7 @@ test "a tram passes her in an alcove" {
   var today = shift_from_depot([tram(:eastbound, 16)])
   repeat(edit today, :walk(:east), 6)
   repeat(edit today, :wait, 20)
-  expect events(today) == [:tram_passed(0)] and today.forced_stops == 0
+  expect events(today) == [:tram_passed(0)] and today.fine_count == 0
 }
 
 test "on open track she stops a tram, which counts once however long it follows her" {
@@ -27,7 +27,7 @@ test "on open track she stops a tram, which counts once however long it follows 
   repeat(edit today, :wait, 20)
   expect today.act(:walk(:west)) fails :tram_in_the_way
   repeat(edit today, :walk(:east), 4)
-  expect events(today) == [:tram_forced_to_stop(0), :tram_passed(0)] and today.forced_stops == 1
+  expect events(today) == [:tram_forced_to_stop(0), :tram_passed(0)] and today.fine_count == 1
 }
 
 test "stepping out in front of the same tram again is another fine" {
@@ -35,18 +35,18 @@ test "stepping out in front of the same tram again is another fine" {
   repeat(edit today, :walk(:east), 17)
   repeat(edit today, :wait, 10)
   today.act(:walk(:east))
-  expect today.forced_stops == 1
+  expect today.fine_count == 1
   today.act(:walk(:east))
-  expect today.forced_stops == 2
+  expect today.fine_count == 2
 }
 
 test "keeping a tram at its stop is a fine, but only once it could have left" {
   var today = shift_from_depot([tram(:eastbound, 16, [4, 0, 0, 0])])
   today.act(:walk(:east))
   repeat(edit today, :wait, 19)
-  expect today.forced_stops == 0
+  expect today.fine_count == 0
   repeat(edit today, :wait, each(1, 30))
-  expect today.forced_stops == 1
+  expect today.fine_count == 1
 }
 
 test "a tram that she keeps at a stop is still one fine after another takes its section" {
@@ -54,14 +54,14 @@ test "a tram that she keeps at a stop is still one fine after another takes its 
   today.act(:walk(:east))
   repeat(edit today, :wait, 60)
   expect events(today) == [:tram_forced_to_stop(0), :tram_forced_to_stop(1)]
-  expect today.forced_stops == 2
+  expect today.fine_count == 2
 }
 
 test "she pays once for a queue of trams, whether or not the first has left its stop" {
   var today = shift_from_depot([tram(:eastbound, 16), tram(:eastbound, 32)])
   repeat(edit today, :walk(:east), each(1, 2))
   repeat(edit today, :wait, 60)
-  expect today.forced_stops == 1 and events(today) == [:tram_forced_to_stop(0)]
+  expect today.fine_count == 1 and events(today) == [:tram_forced_to_stop(0)]
 }
 
 test "it's still one fine if the tram that follows her out isn't the one that she kept" {
@@ -71,7 +71,7 @@ test "it's still one fine if the tram that follows her out isn't the one that sh
   repeat(edit today, :wait, 19)
   repeat(edit today, :walk(:east), 3)
   expect today.railway.trams.map(moving => moving.progress) == [3, 0]
-  expect today.forced_stops == 1 and events(today) == [:tram_forced_to_stop(1)]
+  expect today.fine_count == 1 and events(today) == [:tram_forced_to_stop(1)]
 }
 
 test "she can take shelter at the last safe moment, but no later" {
@@ -85,7 +85,7 @@ test "she can take shelter at the last safe moment, but no later" {
   expect dawdled.act(:take_shelter) fails :no_safe_shelter
 
   today.act(:take_shelter)
-  expect today.place.step == 6 and today.now() == shift_start + 17 and today.forced_stops == 0
+  expect today.place.step == 6 and today.now() == shift_start + 17 and today.fine_count == 0
 }
 
 test "out of sight of the signals, the fog hides a tram until it's close" {
@@ -188,7 +188,7 @@ test "s ends a closure if it takes her to a platform, but not to an alcove" {
   repeat(edit today, :walk(:west), 4)
   today.act(:take_shelter)
   expect events(today)[2..] == [:section_reopened(:depot_mill), :tram_left_platform(0)]
-  expect today.closure() is none and today.forced_stops == 0
+  expect today.closure() is none and today.fine_count == 0
 }
 
 test "a section reopens once, even if she steps onto a platform just as its time is up" {
@@ -206,7 +206,7 @@ test "she's fined for stopping a tram that was in the section when it was closed
   today.act(:close(:east))
   today.act(:walk(:east))
   repeat(edit today, :wait, 4)
-  expect events(today)[0] is :section_closed(_, some(0)) and today.forced_stops == 1
+  expect events(today)[0] is :section_closed(_, some(0)) and today.fine_count == 1
 }
 
 test "a closure may run past ten, but a call that ends at ten closes nothing" {
@@ -275,7 +275,7 @@ test "trams keep to the rules and signals tell the truth, whatever she does" (se
     }
   }
 
-  expect today.forced_stops == events(today).count(event => event is :tram_forced_to_stop(_))
+  expect today.fine_count == events(today).count(event => event is :tram_forced_to_stop(_))
 }
 
 test "she's sure of the place of any tram that the journal has just named" (
@@ -329,7 +329,7 @@ test "she can use up her spare time and still reach any ticked shelter unharmed"
     if today.now() + spare + chosen.way.steps() > shift_end { continue }
 
     later = cut_it_fine(today, chosen.way, spare)
-    expect later.place == chosen.way.end() and later.forced_stops == today.forced_stops
+    expect later.place == chosen.way.end() and later.fine_count == today.fine_count
   }
 }
 
@@ -340,7 +340,7 @@ test "the clock, the trams and her fines agree with a plain model all day" (seed
     expect (Int(out.shift.now()), spot_of(out.shift.place)) == (out.model.now, out.model.inspector)
     expect out.shift.railway.trams.map(moving => spot_of(moving.place()))
       == out.model.trams.map(moving => moving.spot())
-    expect out.shift.forced_stops == out.model.fines
+    expect out.shift.fine_count == out.model.fines
     expect out.shift.closures_left() == 3 - out.model.closures.size
   }
 
@@ -372,7 +372,7 @@ test "loitering by a stop as trams queue, she pays and is told once for each dir
         if event is :tram_forced_to_stop(i) { today.trip(i).heading } else { none }
       })
 
-      expect today.forced_stops == plain.fines and named.size == plain.fines
+      expect today.fine_count == plain.fines and named.size == plain.fines
       expect named.last_items(plain.paid_for.size) == plain.paid_for
     }
   }

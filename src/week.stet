@@ -18,20 +18,20 @@ pub table Day | title: Str | start: Stop | visibility: Int | trips_each_way: Tri
 // Pay is in crowns.
 pub const wage_per_fast_section = 5
 pub const bounty_per_stone = 4
-pub const fine_per_stop = 12
+pub const crowns_per_fine = 12
 
 pub data Payslip {
   day: Day,
   fast_sections: Size,  // those that had no slow order
   stones_found: Size,
-  forced_stops: Size,
+  fine_count: Size,  // one fine can cover several trams that go the same way
 }
 
 pub fn Payslip.wage(self) -> Int { wage_per_fast_section * @fast_sections }
 
 pub fn Payslip.bounty(self) -> Int { bounty_per_stone * @stones_found }
 
-pub fn Payslip.fines(self) -> Int { fine_per_stop * @forced_stops }
+pub fn Payslip.fines(self) -> Int { crowns_per_fine * @fine_count }
 
 // This can be negative, so that there's never a day on which stopping a tram is free.
 pub fn Payslip.total(self) -> Int { @wage() + @bounty() - @fines() }
@@ -96,13 +96,13 @@ pub fn sections_with(stones: [Place]) -> List<Section> {
 
 // Returns today's pay so far.
 pub fn Week.payslip(self) -> Payslip {
-  claim result.forced_stops == @shift.forced_stops
+  claim result.fine_count == @shift.fine_count
 
   Payslip {
     day: @day,
     fast_sections: Section.all.count(section => not @slow_sections.has(section)),
     stones_found: @shift.masonry.chalked.size,
-    forced_stops: @shift.forced_stops,
+    fine_count: @shift.fine_count,
   }
 }
 
@@ -111,7 +111,7 @@ pub fn Week.payslips(self) -> List<Payslip> { @earlier_payslips + [@payslip()] }
 pub fn Week.total_pay(self) -> Int {
   // Each of today's fines takes 12 crowns off what she has earned, however little that is.
   spec earlier = @earlier_payslips.sum(payslip => payslip.total())
-  claim result == earlier + @payslip().wage() + @payslip().bounty() - 12 * @shift.forced_stops
+  claim result == earlier + @payslip().wage() + @payslip().bounty() - 12 * @shift.fine_count
 
   @payslips().sum(payslip => payslip.total())
 }
@@ -136,8 +136,7 @@ pub fn Week.next_day(self) -> Week? {
 
   // Today's fines are neither forgiven nor charged again.
   claim if result is some(tomorrow) {
-    tomorrow.earlier_payslips == @earlier_payslips + [@payslip()]
-      and tomorrow.shift.forced_stops == 0
+    tomorrow.earlier_payslips == @earlier_payslips + [@payslip()] and tomorrow.shift.fine_count == 0
   }
 
   day = try Day.all.get(Int(@day) + 1)

@@ -26,7 +26,7 @@ test "she's paid for fast sections and for stones, and fined for stopping a tram
 }
 
 test "fines can take a day's pay below nothing" {
-  expect Payslip { day: :monday, fast_sections: 6, stones_found: 0, forced_stops: 3 }.total() == -6
+  expect Payslip { day: :monday, fast_sections: 6, stones_found: 0, fine_count: 3 }.total() == -6
 }
 
 // Returns a week whose earlier pay, with today's wage of 30, comes to `crowns`.
@@ -34,7 +34,7 @@ fn week_paying(crowns: Int) -> Week {
   earned = crowns - 30 + 12 * 10
   fast_sections = earned % 4
   stones_found = (earned - 5 * fast_sections) / 4
-  slip = Payslip { day: :monday, fast_sections, stones_found, forced_stops: 10 }
+  slip = Payslip { day: :monday, fast_sections, stones_found, fine_count: 10 }
   Week { ..Week.new(1), earlier_payslips: [slip] }
 }
 
