@@ -1,11 +1,12 @@
 // Puts the events of a shift into words.
 import extra/tui { Run }
+import ./closures { Closure }
 import ./depot { Report }
 import ./masonry { Tap }
 import ./palette
 import ./senses { Sound }
 import ./shift { Entry, Event, Shift }
-import ./timetable { Closure, Trip, clock_time, next_stop }
+import ./timetable { Trip, clock_time, next_stop }
 import ./viaduct { Stop, section_length }
 import ./week { crowns_per_fine }
 

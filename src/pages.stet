@@ -1,10 +1,10 @@
 // The pages of text: the briefing, the timetable, the help and her pay.
 import extra/tui { Run }
+import ./closures { closure_minutes, closures_per_day }
 import ./depot
 import ./journal { tram_name }
 import ./masonry
 import ./palette
-import ./railway { closure_minutes, closures_per_day }
 import ./senses
 import ./shift { Shift }
 import ./timetable { Heading, clock_time, full_speed, shift_end, shift_start, slow_speed }

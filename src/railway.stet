@@ -1,13 +1,11 @@
 // Where the trams really are, and how they move.
 import random { Rng }
+import ./closures { Closure, closure_minutes, closures_per_day, in_force }
 import ./timetable {
-  Closure, Minute, Progress, ShiftTime, Trip, delay_never_helps, is_at_stop, legs_per_trip,
+  Minute, Progress, ShiftTime, Trip, delay_never_helps, is_at_stop, legs_per_trip,
   lapsed_closure_delays_none, running_never_gains, shift_end,
 }
 import ./viaduct { Place, Section, last_step, section_length }
-
-pub const closure_minutes = 30
-pub const closures_per_day = 3
 
 // Minutes lost at a stop, to passengers or to the fog.
 pub type Delay = Int where 0 <= it <= 60
@@ -161,10 +159,6 @@ pub fn Railway.advance(edit self, obstacle: Place?) {
 
   @now += 1
   if @closure is some(closed) and closed.until <= @now { @closure = none }
-}
-
-pub spec fn in_force(closure: Closure?, now: Int) -> Closure? {
-  if closure is some(closed) and now < closed.until { closure } else { none }
 }
 
 // Whether any tram that's in the closed section was there before.

@@ -1,8 +1,9 @@
 // Where the trams might be, for all that the inspector knows. This is worked out from the
 // timetable, her closure and her clues alone, and the real trams only appear in claims.
+import ./closures { Closure }
 import ./railway { Railway, Tram, is_legal_move }
 import ./senses { Clue, Zone }
-import ./timetable { Closure, Minute, Progress, ShiftTime, Trip, delay_never_helps, is_at_stop }
+import ./timetable { Minute, Progress, ShiftTime, Trip, delay_never_helps, is_at_stop }
 import ./viaduct { Place }
 
 pub data Whereabouts {

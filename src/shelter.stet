@@ -1,7 +1,8 @@
 // Which alcoves and platforms the inspector is sure to reach ahead of every tram.
-import ./railway { Railway, Tram, are_legal_moves, beaten_tram_runs_free, in_force, stays_beaten }
+import ./closures { Closure, in_force }
+import ./railway { Railway, Tram, are_legal_moves, beaten_tram_runs_free, stays_beaten }
 import ./reckoning { Reckoning }
-import ./timetable { Closure, ShiftTime, shift_end }
+import ./timetable { ShiftTime, shift_end }
 import ./viaduct { Direction, Line, Place, Section, Step, junction_step, section_length }
 
 // A walk in one direction along one line.

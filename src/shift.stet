@@ -1,13 +1,14 @@
 // One day's work on the viaduct. Nothing moves until the inspector does something.
+import ./closures { Closure, in_force }
 import ./depot { Report }
 import ./fines { Tally, brakes_tell_the_tally, count_directions, has_run_a_minute }
 import ./masonry { Masonry, Tap }
-import ./railway { Railway, Tram, are_legal_moves, in_force, none_entered, ran_if_free }
+import ./railway { Railway, Tram, are_legal_moves, none_entered, ran_if_free }
 import ./reckoning { Reckoning }
 import ./refusals { Refusal }
 import ./senses { Signal, Sound }
 import ./shelter { Shelter, Way, stays_clear, waiting_is_safe }
-import ./timetable { Closure, Heading, ShiftTime, Trip, shift_end }
+import ./timetable { Heading, ShiftTime, Trip, shift_end }
 import ./viaduct { Direction, Place, Section, Stop }
 
 pub type Action =

@@ -1,5 +1,6 @@
-// What's printed for the day: the trips, their times, and the sections where trams must go slowly.
+// The day's trips: their printed times, their speeds, and the earliest that a tram could arrive.
 import random { Rng }
+import ./closures { Closure }
 import ./viaduct { Line, Place, Section, Step, Stop, junction_step, last_step, section_length }
 
 // Times are minutes since midnight. The inspector takes one step in a minute.
@@ -32,9 +33,6 @@ pub data Trip {
   start: ShiftTime,
   is_slow: [Bool; legs_per_trip] = [false; legs_per_trip],  // for each section, in the order run
 }
-
-// No tram may enter this section before `until`. It isn't printed, and changes no printed time.
-pub data Closure { section: Section, until: Minute }
 
 pub fn is_at_stop(progress: Progress) -> Bool { progress % section_length == 0 }
 
