@@ -1,4 +1,4 @@
-import ./helpers { after_minutes, tram }
+import ./helpers { railway_after, tram }
 import ./timetable { shift_start }
 
 // The first is six minutes late leaving the mill, and holds up the second at the junction.
@@ -8,7 +8,7 @@ fn statuses_after(minutes: Int) -> List<Status> {
     tram(:westbound, 0),
     tram(:eastbound, 32, [5, 0, 0, 0]),
   ]
-  report(after_minutes(trams, minutes)).map(told => told.status)
+  report(railway_after(trams, minutes)).map(told => told.status)
 }
 
 test "the depot says what each tram is doing" {
@@ -19,7 +19,7 @@ test "the depot says what each tram is doing" {
 }
 
 test "a closure is the reason for any tram that it keeps, once that tram's own time has come" {
-  var truth = after_minutes([tram(:eastbound, 0), tram(:eastbound, 0), tram(:eastbound, 16)], 1)
+  var truth = railway_after([tram(:eastbound, 0), tram(:eastbound, 0), tram(:eastbound, 16)], 1)
   _ = truth.close(:depot_mill)
   expect report(truth).map(told => told.status)
     == [:running, :waiting_for_closure, :held_until(shift_start + 16)]

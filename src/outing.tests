@@ -1,11 +1,12 @@
 // Whole days, played in the game and in the model at once, by an inspector who roams all three arms
 // of the viaduct and often gets in a tram's way.
 import random { Rng }
+import ./helpers { late_trams }
 import ./masonry { all_stones }
 import ./model { Model, direction_to, is_platform, is_shelter, spot_of }
 import ./railway { Tram }
 import ./shift { Action, Shift }
-import ./timetable { Heading, Trip, plan_trips, shift_start }
+import ./timetable { Heading, Trip, shift_start }
 import ./viaduct { Direction, Line, Stop }
 import ./week { Day }
 
@@ -21,8 +22,7 @@ pub data Outing {
 pub fn Outing.new(seed: u32, day: Day, has_closures: Bool = false) -> Outing {
   var rng = random.new(seed)
   missed = rng.sample(all_stones(), Int(day))
-  trips = plan_trips(edit rng, day.trips_each_way, week.sections_with(missed))
-  trams = trips.map(trip => Tram.running_late(trip, day.worst_delay, edit rng))
+  trams = late_trams(edit rng, day.trips_each_way, day.worst_delay, week.sections_with(missed))
   shift = Shift.new(trams, missed, day.start, day.visibility)
   Outing {
     shift,

@@ -39,7 +39,7 @@ fn next_tap(today: Shift, route: [Place]) -> Place? {
   )
 }
 
-fn direction_to(from: Place, to: Place) -> Direction {
+fn step_toward(from: Place, to: Place) -> Direction {
   Direction.all.first_where(direction => {
     from.neighbor(direction) is some(next) and next.distance(to) < from.distance(to)
   }) else panic("the viaduct is all joined up")
@@ -60,7 +60,7 @@ fn is_prudent(today: Shift, action: Action, goal: Place) -> Bool {
 }
 
 fn choose(player: Player, today: Shift, goal: Place, last: Action) -> Action {
-  wanted: Action = if today.place == goal { :tap } else { :walk(direction_to(today.place, goal)) }
+  wanted: Action = if today.place == goal { :tap } else { :walk(step_toward(today.place, goal)) }
   if player == :reckless or is_prudent(today, wanted, goal) { return wanted }
   if player == :attentive
       and is_prudent(today, :listen, goal)

@@ -4,7 +4,7 @@ import ./viaduct { Line, Section, Stop }
 
 const eastbound = Trip { line: :high, heading: :eastbound, start: shift_start + 16 }
 
-fn after_minutes(trips: [Trip], minutes: Int) -> Reckoning {
+fn reckoning_after(trips: [Trip], minutes: Int) -> Reckoning {
   var reckoning = Reckoning.new(trips)
   for minute in 0..minutes { reckoning.advance(shift_start + minute, none, none) }
   reckoning
@@ -15,36 +15,36 @@ fn positions(reckoning: Reckoning, index: Size = 0) -> List<Progress> {
 }
 
 test "a tram can't have left before its time, and may have left at any time since" {
-  expect positions(after_minutes([eastbound], 16)) == [0]
-  expect positions(after_minutes([eastbound], 19)) == [0, 3, 6, 9]
-  expect positions(after_minutes([eastbound], 24)) == [0, 3, 6, 9, 12, 15, 18]
+  expect positions(reckoning_after([eastbound], 16)) == [0]
+  expect positions(reckoning_after([eastbound], 19)) == [0, 3, 6, 9]
+  expect positions(reckoning_after([eastbound], 24)) == [0, 3, 6, 9, 12, 15, 18]
 }
 
 test "she rules out what she can see is empty, but not a tram in its shed" {
-  var reckoning = after_minutes([eastbound], 19)
+  var reckoning = reckoning_after([eastbound], 19)
   reckoning.learn([:tram_outside(0, :around(Stop.depot.place(), 6))])
   expect positions(reckoning) == [0, 9]
 }
 
 test "a clear signal rules out its section" {
-  var reckoning = after_minutes([eastbound], 24)
+  var reckoning = reckoning_after([eastbound], 24)
   reckoning.learn([:no_tram_in(:section(:depot_mill))])
   expect positions(reckoning) == [0, 18]
 }
 
 test "a red signal places a tram, unless it could be either of two" {
   red = [Clue.some_tram_in(:section(:depot_mill))]
-  var one_overdue = after_minutes([eastbound], 19)
+  var one_overdue = reckoning_after([eastbound], 19)
   one_overdue.learn(red)
   expect positions(one_overdue) == [3, 6, 9]
 
-  var two_overdue = after_minutes([eastbound, eastbound], 19)
+  var two_overdue = reckoning_after([eastbound, eastbound], 19)
   two_overdue.learn(red)
   expect positions(two_overdue, each(0, 1)) == [0, 3, 6, 9]
 }
 
 test "once she has seen a tram, she can follow it as far as the next stop" {
-  var reckoning = after_minutes([eastbound], 21)
+  var reckoning = reckoning_after([eastbound], 21)
   reckoning.learn([:tram_at(0, 12)])
   for minute in 21..24 { reckoning.advance(shift_start + minute, none, none) }
   expect reckoning.trams[0].certain() == 18
@@ -54,10 +54,10 @@ test "once she has seen a tram, she can follow it as far as the next stop" {
 
 test "the earliest arrival follows the timetable until a tram is overdue" {
   mill = Stop.mill.place()
-  expect after_minutes([eastbound], 0).trams[0].earliest_at(mill, shift_start, none)
+  expect reckoning_after([eastbound], 0).trams[0].earliest_at(mill, shift_start, none)
     == shift_start + 22
 
-  var reckoning = after_minutes([eastbound], 30)
+  var reckoning = reckoning_after([eastbound], 30)
   reckoning.learn([:tram_outside(0, :around(mill, 12))])
 
   // The nearest that it can be is 15 steps away.
@@ -65,7 +65,7 @@ test "the earliest arrival follows the timetable until a tram is overdue" {
 }
 
 test "a tram can't arrive where it has already been, or on the other branch" {
-  var reckoning = after_minutes([eastbound], 21)
+  var reckoning = reckoning_after([eastbound], 21)
   reckoning.learn([:tram_at(0, 12)])
   place = each(Place.on(:high, 11), Stop.kiln.place())
   expect reckoning.trams[0].earliest_at(place, shift_start + 21, none) is none

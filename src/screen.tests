@@ -416,7 +416,7 @@ fn along_section(inside: Int, steps: Int) -> Int {
   model.spot_on(inside > low, inside % low / 18 * 18 + steps)
 }
 
-fn section_name(inside: Int) -> Text {
+fn section_title(inside: Int) -> Text {
   [0, 18].filter_map(steps => stop_name(along_section(inside, steps))).join(" to ")
 }
 
@@ -427,7 +427,7 @@ test "the board and the panel show just the closure that's in force, or how many
     row = panel_rows(tall_screen(out.shift), :shelter)[3]
     if out.model.closures.last() is some((spot, until)) and out.model.is_closed(spot) {
       expect boards == [along_section(spot, 7)]
-      expect row == "{section_name(spot)} closed until {clock(until)}"
+      expect row == "{section_title(spot)} closed until {clock(until)}"
     } else {
       expect boards.is_empty()
       expect row == "b closes a section ({3 - out.model.closures.size} left today)"
@@ -449,7 +449,7 @@ test "the journal gives a closure's end and any tram that's inside, just before 
     if action is not :close(_) or out.model.is_over() { return }
     (spot, until) = out.model.closures.last() else panic("she has closed one")
     now = clock(out.model.now)
-    start = "{now} {section_name(spot)} is closed"
+    start = "{now} {section_title(spot)} is closed"
     inside = out.model.occupant(spot).map(index => " No. {index + 1} is still in it.") else ""
     expect journal_from(out.shift, start)
       .starts_with("{start} until {clock(until)}.{inside} {now} Depot here.")
@@ -466,7 +466,7 @@ test "the journal says once that each section is open again, first in the minute
     _ = out.go_on()
     (spot, until) = before.closures.last() else continue
     if before.is_closed(spot) and not out.model.is_closed(spot) {
-      expected.push("{clock(min(until, out.model.now))}  {section_name(spot)} is open again.")
+      expected.push("{clock(min(until, out.model.now))}  {section_title(spot)} is open again.")
     }
   }
 

@@ -1,8 +1,8 @@
-import ./helpers { after_minutes, tram }
+import ./helpers { railway_after, tram }
 
 test "the rails grow louder as a tram comes nearer" {
   // It's at step 3.
-  truth = after_minutes([tram(:eastbound, 0)], 1)
+  truth = railway_after([tram(:eastbound, 0)], 1)
   expect [22, 21, 16, 15, 10, 9].map(step => listen(truth, Place.on(:high, step), :west).loudness)
     == [none, :whispering, :whispering, :humming, :humming, :ringing]
   expect listen(truth, Place.on(:high, 9), :east).loudness is none
@@ -10,14 +10,14 @@ test "the rails grow louder as a tram comes nearer" {
 
 test "a tram on the other branch is heard from the junction's side" {
   // It's at step 45 of the high line.
-  truth = after_minutes([tram(:eastbound, 0)], 19)
+  truth = railway_after([tram(:eastbound, 0)], 19)
   expect listen(truth, Place.on(:low, 38), :west).loudness == :humming
   expect listen(truth, Place.on(:low, 38), :east).loudness is none
   expect listen(truth, Place.on(:high, 34), :east).loudness == :humming
 }
 
 test "a tram in its shed makes no sound" {
-  truth = after_minutes([tram(:eastbound, 16)], 1)
+  truth = railway_after([tram(:eastbound, 16)], 1)
   expect listen(truth, Place.on(:high, 2), :west).loudness is none
 }
 

@@ -1,5 +1,5 @@
 import random { Rng }
-import ./helpers { repeat, shift_from_depot, tram }
+import ./helpers { late_trams, repeat, shift_from_depot, tram }
 import ./model { Model, direction_to, spot_of }
 import ./outing { Outing }
 import ./timetable { shift_start }
@@ -242,8 +242,8 @@ fn wander(edit rng: Rng) -> List<Action> {
   List.filled(rng.between(1, 9), Action.walk(Direction.all[rng.below(4)]))
 }
 
-// Names the section at a step, as in "low 3", or returns none at a stop.
-fn section_name(is_low: Bool, step: Int) -> Text? {
+// Returns a key for the section at a step, such as "low 3", or none at a stop.
+fn section_key(is_low: Bool, step: Int) -> Text? {
   if step % 18 == 0 { return none }
   "{if is_low and step > 36 { "low" } else { "high" }} {step / 18}"
 }
@@ -251,7 +251,7 @@ fn section_name(is_low: Bool, step: Int) -> Text? {
 fn occupied_sections(today: Shift) -> List<Text> {
   today.railway.trams.filter_map(moving => {
     step = if moving.trip.heading == :eastbound { moving.progress } else { 72 - moving.progress }
-    section_name(moving.trip.line == :low, step)
+    section_key(moving.trip.line == :low, step)
   })
 }
 
@@ -269,8 +269,8 @@ test "trams keep to the rules and signals tell the truth, whatever she does" (se
       }
 
       for signal in today.signals() {
-        name = section_name(signal.post.line == :low, signal.post.step)
-        expect (signal.aspect == :occupied) == occupied.any(other => other == name)
+        key = section_key(signal.post.line == :low, signal.post.step)
+        expect (signal.aspect == :occupied) == occupied.any(other => other == key)
       }
     }
   }
@@ -284,8 +284,7 @@ test "she's sure of the place of any tram that the journal has just named" (
 ) {
   // Friday has the thickest fog, and with no slow orders its trams are soonest lost in it.
   var rng = random.new(seed)
-  trips = timetable.plan_trips(edit rng, Day.friday.trips_each_way, [])
-  trams = trips.map(trip => Tram.running_late(trip, Day.friday.worst_delay, edit rng))
+  trams = late_trams(edit rng, Day.friday.trips_each_way, Day.friday.worst_delay)
   var today = Shift.new(trams, [], start, Day.friday.visibility)
   while not today.is_over() {
     for action in wander(edit rng) {
@@ -359,8 +358,7 @@ test "loitering by a stop as trams queue, she pays and is told once for each dir
 ) {
   start = each(Stop.all)
   var rng = random.new(seed)
-  trips = timetable.plan_trips(edit rng, Day.friday.trips_each_way, [])
-  trams = trips.map(trip => Tram.running_late(trip, 60, edit rng))
+  trams = late_trams(edit rng, Day.friday.trips_each_way, worst: 60)
   var today = Shift.new(trams, [], start, 3), plain = Model.new(trams, start.place(), [])
   while not today.is_over() {
     for action in loiter(edit rng, start, today.place) {
