@@ -7,7 +7,7 @@ import ./model { Model, direction_to, is_platform, is_shelter, spot_of }
 import ./railway { Tram }
 import ./shift { Action, Shift }
 import ./timetable { Heading, Trip, shift_start }
-import ./viaduct { Direction, Line, Stop }
+import ./viaduct { Direction, Line, Place, Stop }
 import ./week { Day }
 
 pub data Outing {
@@ -15,22 +15,26 @@ pub data Outing {
   model: Model,
   rng: Rng,
   has_closures: Bool,
-  goal: Stop,
+  goal: Stop = :junction,
   plan: List<Action> = [],
+}
+
+// `today` has just begun with these trams, and `missed` has the stones that are slowing them.
+pub fn Outing.of(
+  today: Shift,
+  trams: [Tram],
+  missed: [Place],
+  rng: Rng,
+  has_closures: Bool,
+) -> Outing {
+  Outing { shift: today, model: Model.new(trams, today.place, missed), rng, has_closures }
 }
 
 pub fn Outing.new(seed: u32, day: Day, has_closures: Bool = false) -> Outing {
   var rng = random.new(seed)
   missed = rng.sample(all_stones(), Int(day))
   trams = late_trams(edit rng, day.trips_each_way, day.worst_delay, week.sections_with(missed))
-  shift = Shift.new(trams, missed, day.start, day.visibility)
-  Outing {
-    shift,
-    model: Model.new(trams, day.start.place(), missed),
-    rng,
-    has_closures,
-    goal: :junction,
-  }
+  Outing.of(Shift.new(trams, missed, day.start, day.visibility), trams, missed, rng, has_closures)
 }
 
 // A day with no fog, on which 16 trams start at any old time, so that they crowd at the stops.
@@ -45,13 +49,7 @@ pub fn Outing.crowded(seed: u32) -> Outing {
   }
 
   start = Stop.all[rng.below(Stop.all.size)]
-  Outing {
-    shift: Shift.new(trams, missed, start, 100),
-    model: Model.new(trams, start.place(), missed),
-    rng,
-    has_closures: true,
-    goal: :junction,
-  }
+  Outing.of(Shift.new(trams, missed, start, 100), trams, missed, rng, has_closures: true)
 }
 
 // Takes her next action in both, and returns it, or none if the game refused it.
@@ -94,24 +92,23 @@ fn Outing.choose(edit self) -> List<Action> {
   List.filled(@rng.between(1, 9), Action.walk(direction))
 }
 
+// Plays the rest of the day, and shows `inspect` each action that the game accepts.
+pub fn Outing.play(edit self, inspect: fn(Outing, Action)) {
+  while not @model.is_over() {
+    if @go_on() is some(action) { inspect(self, action) }
+  }
+}
+
 // Plays this day three times with no closures and twice with them, with the same seeds in every
 // run.
 pub fn after_each_action(day: Day, inspect: fn(Outing, Action)) {
   for round in 0..5 {
-    var out = Outing.new(u32(5 * round + Int(day)), day, has_closures: round >= 3)
-    while not out.model.is_over() {
-      if out.go_on() is some(action) { inspect(out, action) }
-    }
+    Outing.new(u32(5 * round + Int(day)), day, has_closures: round >= 3).play(inspect)
   }
 }
 
-// The same, for some crowded days.
-pub fn after_each_action_in_a_crowd(inspect: fn(Outing)) {
-  var out = Outing.crowded(u32(each(0..20)))
-  while not out.model.is_over() {
-    if out.go_on() is not none { inspect(out) }
-  }
-}
+// The test that calls this runs once for each of these days.
+pub fn each_crowded_day() -> Outing { Outing.crowded(u32(each(0..20))) }
 
 test "the outings close every section, with trams both inside and kept waiting" {
   var closed = Set<viaduct.Section>(), inside = 0, waiting = 0

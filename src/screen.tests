@@ -6,7 +6,7 @@ import ./model {
   Model, ModelTram, direction_to, is_alcove, is_platform, is_shelter, low, next_to, spot_of,
   steps_between, stop_name,
 }
-import ./outing { Outing, after_each_action, after_each_action_in_a_crowd }
+import ./outing { Outing, after_each_action, each_crowded_day }
 import ./palette
 import ./railway { Tram }
 import ./scene
@@ -142,7 +142,7 @@ test "each digit on the track is part of the whole number of a tram that's reall
 }
 
 test "no tram shows a part of its number, however they crowd together" {
-  after_each_action_in_a_crowd(out => expect_only_whole_numbers(out))
+  each_crowded_day().play((out, _) => expect_only_whole_numbers(out))
 }
 
 // Returns the tram whose body can be seen at a spot.
@@ -172,7 +172,7 @@ fn expected_track(truth: Model, spot: Int) -> Char {
 }
 
 test "with no fog, every cell of the track is as it should be, and she's never inside a tram" {
-  after_each_action_in_a_crowd(out => {
+  each_crowded_day().play((out, _) => {
     picture = Picture.of(out.shift)
     for spot in all_spots {
       expect picture.at(spot, :track) == expected_track(out.model, spot)
@@ -355,7 +355,7 @@ test "no tram passes her sooner than the list says, or without being named or co
 }
 
 test "the list leaves out no tram that's about to pass, even on a crowded day" {
-  after_each_action_in_a_crowd(out => expect_list_to_warn_her(out))
+  each_crowded_day().play((out, _) => expect_list_to_warn_her(out))
 }
 
 fn clock(minute: Int) -> Text { "{minute / 60}:{minute % 60 / 10}{minute % 10}" }

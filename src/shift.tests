@@ -225,21 +225,16 @@ test "a closure may run past ten, but a call that ends at ten closes nothing" {
 // The tests below wander through real days, and check the brief's rules from its own words. They
 // use plain step counts, and none of the helpers that the claims rely on.
 
-fn real_shift(seed: u32, day: Day) -> Shift {
-  var current = Week.new(seed)
+// Returns a day of a real week, in which she has tapped nothing so far.
+fn real_outing(seed: u32, day: Day) -> Outing {
+  var current = Week.new(seed), missed = List<Place>()
   while current.day != day {
+    missed = current.shift.masonry.loose
     current = current.next_day() else panic("there's a day after this")
   }
 
-  current.shift
-}
-
-// Takes a few steps in one direction, or does something else. It often gets in a tram's way.
-fn wander(edit rng: Rng) -> List<Action> {
-  if rng.chance(0.1) { return [:close(Direction.all[rng.below(4)])] }
-  others: List<Action> = [:wait, :tap, :listen, :telephone, :take_shelter]
-  if rng.chance(0.5) { return [others[rng.below(others.size)]] }
-  List.filled(rng.between(1, 9), Action.walk(Direction.all[rng.below(4)]))
+  trams = current.shift.railway.trams
+  Outing.of(current.shift, trams, missed, random.new(seed), has_closures: true)
 }
 
 // Returns a key for the section at a step, such as "low 3", or none at a stop.
@@ -256,26 +251,24 @@ fn occupied_sections(today: Shift) -> List<Text> {
 }
 
 test "trams keep to the rules and signals tell the truth, whatever she does" (seed: u32, day: Day) {
-  var today = real_shift(seed, day), rng = random.new(seed)
-  while not today.is_over() {
-    for action in wander(edit rng) {
-      today.act(action) catch _ { break }
-
-      occupied = occupied_sections(today)
-      expect Set.of(occupied).size == occupied.size
-      for moving in today.railway.trams {
-        stops_left = (moving.progress + 17) / 18
-        expect stops_left == 0 or today.now() > moving.trip.start + 8 * (stops_left - 1)
-      }
-
-      for signal in today.signals() {
-        key = section_key(signal.post.line == :low, signal.post.step)
-        expect (signal.aspect == :occupied) == occupied.any(other => other == key)
-      }
+  var whole_day = real_outing(seed, day)
+  whole_day.play((out, _) => {
+    today = out.shift
+    occupied = occupied_sections(today)
+    expect Set.of(occupied).size == occupied.size
+    for moving in today.railway.trams {
+      stops_left = (moving.progress + 17) / 18
+      expect stops_left == 0 or today.now() > moving.trip.start + 8 * (stops_left - 1)
     }
-  }
 
-  expect today.fine_count == events(today).count(event => event is :tram_forced_to_stop(_))
+    for signal in today.signals() {
+      key = section_key(signal.post.line == :low, signal.post.step)
+      expect (signal.aspect == :occupied) == occupied.any(other => other == key)
+    }
+  })
+
+  expect whole_day.shift.fine_count
+    == events(whole_day.shift).count(event => event is :tram_forced_to_stop(_))
 }
 
 test "she's sure of the place of any tram that the journal has just named" (
@@ -285,19 +278,16 @@ test "she's sure of the place of any tram that the journal has just named" (
   // Friday has the thickest fog, and with no slow orders its trams are soonest lost in it.
   var rng = random.new(seed)
   trams = late_trams(edit rng, Day.friday.trips_each_way, Day.friday.worst_delay)
-  var today = Shift.new(trams, [], start, Day.friday.visibility)
-  while not today.is_over() {
-    for action in wander(edit rng) {
-      today.act(action) catch _ { break }
-
-      for entry in today.journal[today.first_new_entry..] {
-        if entry.time == today.now()
-            and entry.event is :tram_passed(i) | :tram_left_platform(i) | :tram_forced_to_stop(i) {
-          expect today.reckoning.trams[i].certain() == today.railway.trams[i].progress
-        }
+  morning = Shift.new(trams, [], start, Day.friday.visibility)
+  Outing.of(morning, trams, [], rng, has_closures: true).play((out, _) => {
+    today = out.shift
+    for entry in today.journal[today.first_new_entry..] {
+      if entry.time == today.now()
+          and entry.event is :tram_passed(i) | :tram_left_platform(i) | :tram_forced_to_stop(i) {
+        expect today.reckoning.trams[i].certain() == today.railway.trams[i].progress
       }
     }
-  }
+  })
 }
 
 // Waits for all of the spare time, and then walks to the shelter with the arrow keys.
@@ -317,19 +307,16 @@ test "she can use up her spare time and still reach any ticked shelter unharmed"
   seed: u32,
   day: Day,
 ) {
-  var today = real_shift(seed, day), rng = random.new(seed)
-  while not today.is_over() {
-    for action in wander(edit rng) {
-      today.act(action) catch _ { break }
-    }
-
-    chosen = rng.choice(today.shelters().filter(found => found.is_safe())) else continue
+  var rng = random.new(seed)
+  real_outing(seed, day).play((out, _) => {
+    today = out.shift
+    chosen = rng.choice(today.shelters().filter(found => found.is_safe())) else return
     spare = chosen.spare else panic("it's safe")
-    if today.now() + spare + chosen.way.steps() > shift_end { continue }
+    if today.now() + spare + chosen.way.steps() > shift_end { return }
 
     later = cut_it_fine(today, chosen.way, spare)
     expect later.place == chosen.way.end() and later.fine_count == today.fine_count
-  }
+  })
 }
 
 test "the clock, the trams and her fines agree with a plain model all day" (seed: u32, day: Day) {
