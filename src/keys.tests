@@ -1,5 +1,18 @@
 // Walking, refusals and the end of a shift. Rests, closures and long calls have their own files.
-import ./sitting { Sitting, bottom_line, down, left, position_of, right, up }
+import ./sitting { Sitting, bottom_line, down, left, panel_rows, position_of, right, top_line, up }
+
+test "the example in README.md plays as it says" {
+  var game = Sitting.new(91)
+  shown = game.press(right.repeat(5) + " " + right.repeat(2) + " " + right.repeat(3) + " ")
+  expect top_line(shown)
+    == " Monday 6:13 until 10:00   Sounded 9/102   Found 1   Stopped 0   Pay 34"
+  expect panel_rows(shown, :to_pass_here)[0] == "No. 2  › Quarry   6:20   in 7 min"
+  expect game.press("s").contains("in an alcove")
+
+  _ = game.press("r")
+  rested = game.watch(100)
+  expect rested.contains("No. 2 rattles past") and top_line(rested).ends_with("Pay 34")
+}
 
 test "the arrows walk her along the viaduct, and down to the low line" {
   expect position_of(Sitting.with_trams([]).screen(), '@') == (3, 3)
