@@ -10,8 +10,8 @@
    each direction in which I've stopped or kept a tram, and no other.
 6. A stone that rang true is never loose, and a loose one that I miss slows tomorrow's trams.
 7. What the rails tell me is true, and never gives away whether a shed has a tram in it.
-8. No time passes and no pay changes while the game knows that the window is too small, or when I put
-   a call away or bring it back.
+8. No time passes and no pay changes while the game knows that the window is too small, or when I
+   put a call away or bring it back.
 9. No tram enters a section while it's closed, and a closure never holds a tram after it has ended.
 10. I never have two sections closed at once, or more than three closures in a day.
 11. A rest leaves the game exactly as that many presses of w would, and never costs me a fine.
@@ -23,8 +23,9 @@
 These are the ones that neither SPEC.md nor README.md gives.
 
 **Time**
-- A week is played in one sitting, and nothing is saved. A seed gives the same timetables, delays and
-  loose stones however she plays. If a stone that's to come loose is loose already, another does.
+- A week is played in one sitting, and nothing is saved. A seed gives the same timetables, delays
+  and loose stones however she plays. If a stone that's to come loose is loose already, another
+  does.
 - In each minute she acts first, and then the trams move. A key that's refused takes no time.
 - A shift ends at 10:00 wherever she is, even partway through a call or a walk to shelter.
 
@@ -42,39 +43,41 @@ These are the ones that neither SPEC.md nor README.md gives.
 
 **Stones**
 - A missed stone stays loose until she finds it, and its slow order lasts for the rest of that day.
-  The order is the same however many stones are loose there, and the printed times don't allow for it.
+  The order is the same however many stones are loose there, and the printed times don't allow for
+  it.
 - An echo marks each untested stone at its distance with `?`, until she chalks one that could have
   made it. One echo can be two stones, so when she chalks one, the other goes back to untested.
 
 **What she knows**
-- The marks on shelters come only from what she knows. They allow for the timetable, slow orders, her
-  closure and delays that the depot has told her of, but not for one tram having to wait for another.
+- The marks on shelters come only from what she knows. They allow for the timetable, slow orders,
+  her closure and delays that the depot has told her of, but not for one tram having to wait for
+  another.
 - She must beat a tram to every step of the way as well as to the alcove, and a tie isn't safe. So a
   tram that's moving away from her along that way also withholds the tick until it's clear.
 - She can tap and listen from shelter. A signal's lamp shows three steps further than she can see.
-- The rails give a tram that's level with her as West. They give one on the other branch as West too,
-  since the way to it is by the Junction.
+- The rails give a tram that's level with her as West. They give one on the other branch as West
+  too, since the way to it is by the Junction.
 - Within 18 steps of the Depot, the Summit or the Quarry, every report from the rails ends by saying
   that she can't hear into that shed.
 - The depot mentions a tram from 16 minutes before its start until it finishes.
 
 **The screen**
 - Where trams overlap, a nose covers a body, and either covers the mark for a tram that might be
-  there. Of two noses or two bodies, the higher-numbered tram's is on top. She covers them all. While
-  she's on the open track where the body of a tram at a stop would be, just its nose is drawn.
+  there. Of two noses or two bodies, the higher-numbered tram's is on top. She covers them all.
+  While she's on the open track where the body of a tram at a stop would be, just its nose is drawn.
 - If one of a number's digits is covered, isn't drawn, or is on another line than its other digit,
   what still shows of the number is `■`. A number may be on another line than its nose. Two whole
   numbers that touch, as in `◄109►`, both stay.
 - A line of the journal that's too wide for the screen goes on below.
-- A long call starts in full. It covers the panels, and then as much of the picture as it needs, until
-  her next action, and a refused key isn't one. The bottom line says what Enter will do, after any
-  refusal's reason, unless a question takes the whole line. Once the shift is over, Enter goes to the
-  payslip instead.
+- A long call starts in full. It covers the panels, and then as much of the picture as it needs,
+  until her next action, and a refused key isn't one. The bottom line says what Enter will do, after
+  any refusal's reason, unless a question takes the whole line. Once the shift is over, Enter goes
+  to the payslip instead.
 - While the window is too small, only q and Ctrl-C work, on any page, and a question that's on show
   can be answered, though not by an arrow. There q ends any rest, and puts its own question in the
-  place of any other. Every other key is dropped, even Ctrl-Z, and counts for nothing then or later. A
-  rest waits and then goes on, but a minute of it that's already due can pass before the game learns
-  that the window has shrunk.
+  place of any other. Every other key is dropped, even Ctrl-Z, and counts for nothing then or later.
+  A rest waits and then goes on, but a minute of it that's already due can pass before the game
+  learns that the window has shrunk.
 
 **Closures**
 - b is refused for the first of these that applies: the shift is over, she isn't on a platform, she
@@ -94,7 +97,7 @@ These are the ones that neither SPEC.md nor README.md gives.
 **Resting**
 - A rest compares each minute's SHELTER panel with the one before, even if a call covered it. So a
   row that stops being safe and then is safe again ends it. A further shelter, with no row, doesn't.
-- A key with Ctrl, Alt or Shift stops a rest too, but pasted text and keypad 5 with Num Lock off don't.
-  The half second after a rest follows even one that ends in its first minute, and includes exactly
-  half a second. It covers all four plain arrows, with track that way or not, and the bottom line then
-  says "Your rest had just ended. Press again to walk."
+- A key with Ctrl, Alt or Shift stops a rest too, but pasted text and keypad 5 with Num Lock off
+  don't. The half second after a rest follows even one that ends in its first minute, and includes
+  exactly half a second. It covers all four plain arrows, with track that way or not, and the bottom
+  line then says "Your rest had just ended. Press again to walk."
