@@ -334,6 +334,7 @@ fn Shift.follow(edit self, way: Way) {
 
   var left = way
   while left.from != left.to and not @is_over() {
+    // She stands at the start of what's left of the way.
     invariant left.start() == @place and left.end() == way.end()
 
     // What's left of the way stays clear, and so no step of it costs her anything.
