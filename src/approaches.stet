@@ -6,7 +6,7 @@ import ./viaduct { last_step }
 // A tram that could pass her within this many minutes is always named or counted.
 pub const warning_minutes = 15
 
-const max_rows = 4
+pub const max_rows = 4
 
 pub data Approach { index: Size, due: Int, earliest: Int }
 

@@ -9,7 +9,7 @@ import ./shift { Shift }
 import ./timetable { clock_time }
 import ./viaduct { Direction, Place }
 
-pub const height = 5
+pub const height = 1 + approaches.max_rows  // counting the heading
 
 // Shows where she's standing, the nearest shelter in each direction, and her closures.
 pub fn draw_shelters(edit frame: Frame, today: Shift) {
